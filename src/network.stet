@@ -1,0 +1,39 @@
+// The drainage network, as the surveys describe it. Surveys, junctions and links refer to each
+// other by their positions in a Network's lists.
+import ./heights { Height }
+
+// Ten kilometers, which is wider than any canal.
+pub const max_length = 10_000_000
+
+// Millimeters across a channel.
+pub type Length = Int where 1 <= it <= max_length
+
+pub type Section = round(diameter: Length) | rectangle(width: Length, depth: Length)
+
+// The row that something was read from.
+pub data Source { file: Text, line: Int }
+
+pub Source is Shown {
+  fn text(self) -> Text { "{@file}:{@line}" }
+}
+
+// A junction's bottom, as one survey measured it.
+pub data Reading { survey: Size, bottom: Height, source: Source }
+
+// A junction has one reading from each survey that lists it. With two or more, it's a boundary
+// junction.
+pub data Junction { id: Text, is_outlet: Bool, readings: List<Reading> }
+
+// The height of a channel's bottom where it meets a junction, and of that junction's own bottom.
+pub data End { bottom: Height, junction_bottom: Height }
+
+// A link that water runs along by gravity. All of its heights come from its own survey, so they
+// can be compared with each other even if that survey's reference level is wrong.
+pub data Channel { section: Section, start: End, end: End }
+
+// Pumps and siphons may lift water, so they have no heights to check.
+pub type Structure = pipe(Channel) | canal(Channel) | gate(Channel) | siphon(Section) | pump
+
+pub data Link { id: Text, survey: Size, from: Size, to: Size, structure: Structure, source: Source }
+
+pub data Network { surveys: List<Text>, junctions: List<Junction>, links: List<Link> }

@@ -1,0 +1,152 @@
+// Reads the surveys' CSV files into rows. Each row is checked alone here, and src/assembly.stet
+// checks how they fit together.
+import csv
+import ./heights { Height }
+import ./network { Length, Section, Source }
+
+pub type LinkKind = pipe | canal | gate | siphon | pump
+
+pub data JunctionRow { id: Text, survey: Text, is_outlet: Bool, bottom: Height, source: Source }
+
+pub data LinkRow {
+  id: Text,
+  survey: Text,
+  kind: LinkKind,
+  from: Text,
+  to: Text,
+  section: Section?,
+  from_bottom: Height?,
+  to_bottom: Height?,
+  source: Source,
+}
+
+// Something in a file that keeps the network from being checked.
+pub data Problem { source: Source, message: Text }
+
+pub data Tables {
+  junctions: List<JunctionRow> = [],
+  links: List<LinkRow> = [],
+  problems: List<Problem> = [],
+  // The user is told about these, since one may be a misspelling of an optional column.
+  unread_columns: Set<Text> = Set(),
+}
+
+const junction_columns: List<Text> = ["id", "survey", "kind", "bottom_m"]
+const link_columns: List<Text> = ["id", "survey", "kind", "from", "to"]
+
+const optional_link_columns: List<Text> = [
+  "diameter_mm", "width_mm", "depth_mm", "from_bottom_m", "to_bottom_m",
+]
+
+// Says what's wrong with a row, to a caller that knows where the row is.
+pub data BadRow { message: Text }
+
+// Adds a file's rows, or a problem for each one that can't be read. Its header says whether it
+// holds junctions or links.
+pub fn Tables.add_file(edit self, file: Str, text: Str) {
+  @add_rows(file, text) catch e {
+    source = Source { file, line: e.line }
+    @problems.push(Problem { source, message: "{e.kind.message()}" })
+  }
+}
+
+fn Tables.add_rows(edit self, file: Str, text: Str) {
+  var reader = csv.named_reader(text, ',')
+  reader.rename_columns(name => name.trim().lower_ascii())
+
+  holds_links = reader.names.has("from") or reader.names.has("to")
+  required = if holds_links { link_columns } else { junction_columns }
+  missing = required.filter(name => not reader.names.has(name))
+  if not missing.is_empty() {
+    message = "the header of a table of {if holds_links { "links" } else { "junctions" }} lacks "
+      + missing.join(", ")
+    @problems.push(Problem { source: Source { file, line: 1 }, message })
+    return
+  }
+
+  for name in reader.names {
+    is_read = required.has(name) or (holds_links and optional_link_columns.has(name))
+    if not is_read and not name.is_empty() { @unread_columns.add(name) }
+  }
+
+  while reader.next() {
+    if reader.row.all(text_of_cell => text_of_cell.is_blank()) { continue }
+    source = Source { file, line: reader.line }
+    {
+      if holds_links {
+        @links.push(link_row(reader, source))
+      } else {
+        @junctions.push(junction_row(reader, source))
+      }
+    } catch e {
+      @problems.push(Problem { source, message: e.message })
+    }
+  }
+}
+
+fn junction_row(row: csv.Reader, source: Source) -> JunctionRow {
+  id = required_cell(row, "id")
+  survey = required_cell(row, "survey")
+  is_outlet = match (cell(row, "kind") else "junction").lower_ascii() {
+    "junction" => false
+    "outlet" => true
+    else => fail bad_cell(row, "kind", "junction or outlet")
+  }
+
+  bottom = height(row, "bottom_m") else fail BadRow { message: "bottom_m is blank" }
+  JunctionRow { id, survey, is_outlet, bottom, source }
+}
+
+fn link_row(row: csv.Reader, source: Source) -> LinkRow {
+  id = required_cell(row, "id")
+  survey = required_cell(row, "survey")
+  kind = LinkKind.from_name(required_cell(row, "kind").lower_ascii())
+    else fail bad_cell(row, "kind", "pipe, canal, gate, siphon or pump")
+
+  LinkRow {
+    id,
+    survey,
+    kind,
+    from: required_cell(row, "from"),
+    to: required_cell(row, "to"),
+    section: section(row),
+    from_bottom: height(row, "from_bottom_m"),
+    to_bottom: height(row, "to_bottom_m"),
+    source,
+  }
+}
+
+fn section(row: csv.Reader) -> Section? {
+  match (length(row, "diameter_mm"), length(row, "width_mm"), length(row, "depth_mm")) {
+    (none, none, none) => none
+    (some(diameter), none, none) => :round(diameter)
+    (none, some(width), some(depth)) => :rectangle(width, depth)
+    else => fail BadRow { message: "give either diameter_mm, or both width_mm and depth_mm" }
+  }
+}
+
+fn length(row: csv.Reader, column: Str) -> Length? {
+  text = try cell(row, column)
+  if text.to_int() is some(number) and Length.of(number) is some(valid) { return valid }
+  fail bad_cell(row, column, "whole millimeters from 1 to {network.max_length.with_commas()}")
+}
+
+fn height(row: csv.Reader, column: Str) -> Height? {
+  text = try cell(row, column)
+  if heights.parse_meters(text) is some(valid) { return valid }
+  fail bad_cell(row, column, "meters such as -1.25, up to a million either way")
+}
+
+// Returns none if the cell is blank, or the file has no such column.
+fn cell(row: csv.Reader, column: Str) -> Str? {
+  text = (try row.get(column)).trim()
+  if text.is_empty() { none } else { text }
+}
+
+fn required_cell(row: csv.Reader, column: Str) -> Text {
+  cell(row, column) else fail BadRow { message: "{column} is blank" }
+}
+
+fn bad_cell(row: csv.Reader, column: Str, expected: Str) -> BadRow {
+  BadRow { message: "{column} is \"{cell(row, column) else ""}\", but should be {expected}" }
+}

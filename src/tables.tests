@@ -1,0 +1,70 @@
+const junction_header = "id,survey,kind,bottom_m\n"
+const link_header = "id,survey,kind,from,to,diameter_mm,width_mm,depth_mm,from_bottom_m\n"
+
+fn tables_of(text: Str) -> Tables {
+  var tables = Tables {}
+  tables.add_file("a.csv", text)
+  tables
+}
+
+fn problems_in(text: Str) -> List<Text> {
+  tables_of(text).problems.map(problem => "{problem.source}: {problem.message}")
+}
+
+test "a spreadsheet's export is read, whatever its order of columns" {
+  tables = tables_of(
+    "\u{feff}Kind, ID ,street,Bottom_m,survey\r\nOutlet, J1 ,\"Quay, N\",-2.5,east\r\n,,,,\r\n"
+  )
+
+  source = Source { file: "a.csv", line: 2 }
+  expect tables.junctions
+    == [JunctionRow { id: "J1", survey: "east", is_outlet: true, bottom: -2500, source }]
+  expect tables.problems.is_empty() and tables.unread_columns.keys() == ["street"]
+}
+
+test "a link is round, rectangular or has no size" {
+  links = tables_of(
+    link_header + "P,s,pipe,a,b,300,,,1.5\nC,s,canal,a,b,,4000,2000,\nU,s,pump,a,b,,,,\n"
+  ).links
+
+  expect links.map(link => link.section) == [:round(300), :rectangle(4000, 2000), none]
+  expect links.map(link => link.from_bottom) == [1500, none, none]
+}
+
+test "every bad junction is named by its line" {
+  expect problems_in(junction_header + ",s,,1\nJ,,,1\nJ,s,sea,1\nJ,s,,\nJ,s,,1\nJ,s,,1m\n") == [
+    "a.csv:2: id is blank",
+    "a.csv:3: survey is blank",
+    `a.csv:4: kind is "sea", but should be junction or outlet`,
+    "a.csv:5: bottom_m is blank",
+    `a.csv:7: bottom_m is "1m", but should be meters such as -1.25, up to a million either way`,
+  ]
+}
+
+test "every bad link is named by its line" {
+  rows = "P,s,tube,a,b,1,,,\nP,s,pipe,,b,1,,,\nP,s,pipe,a,b,1,1,1,\nP,s,pipe,a,b,,1,,\n"
+  expect problems_in(link_header + rows) == [
+    `a.csv:2: kind is "tube", but should be pipe, canal, gate, siphon or pump`,
+    "a.csv:3: from is blank",
+    "a.csv:4: give either diameter_mm, or both width_mm and depth_mm",
+    "a.csv:5: give either diameter_mm, or both width_mm and depth_mm",
+  ]
+}
+
+test "a size is a positive number of whole millimeters" {
+  size = each("0", "-300", "0.3", "10000001")
+  expect problems_in(link_header + "P,s,pipe,a,b,{size},,,\n")
+    == ["a.csv:2: diameter_mm is \"{size}\", but should be whole millimeters from 1 to 10,000,000"]
+}
+
+test "a file without the needed columns is refused" {
+  expect problems_in("")
+    == ["a.csv:1: the header of a table of junctions lacks id, survey, kind, bottom_m"]
+  expect problems_in("id,kind,from\n")
+    == ["a.csv:1: the header of a table of links lacks survey, to"]
+}
+
+test "broken CSV is refused at its line" {
+  problems = tables_of(junction_header + "J,s,,1\n" + each("K,s,,1,5\n", "\"K,s,,1\n")).problems
+  expect problems.map(problem => problem.source.line) == [3]
+}
