@@ -5,17 +5,26 @@ import cli
 import io
 import system
 import ./assembly
+import ./checks { Thresholds }
+import ./findings
 import ./network { Network }
+import ./report
 import ./tables { Tables }
 
 // Checks the surveys of a drainage network. Each FILE is a CSV table of junctions or of links.
-data Options { files: Files }
+data Options {
+  files: Files,
+  allow_rise: Size = 0,  // don't flag a climb of up to MM millimeters
+}
 
 type Files = List<cli.File> where it.size > 0
 
-Options is cli.Cli { files as "FILE" }
+Options is cli.Cli { files as "FILE", allow_rise as "--allow-rise MM" }
 
+const exit_clean: u8 = 0
+const exit_findings: u8 = 1
 const exit_unchecked: u8 = 2
+const exit_report_lost: u8 = 3
 
 type NoJunctions {}
 
@@ -50,6 +59,12 @@ fn main() -> u8 {
     return exit_unchecked
   }
 
-  Console.print("Read {city.junctions.size.with_noun("junction")}.")
-  0
+  thresholds = Thresholds { allowed_rise: options.allow_rise }
+  found = findings.describe(city, checks.check(city, thresholds))
+  io.with_stdout(add => add(report.as_text(city, found))) catch e {
+    warn("the report is incomplete: {e.text()}")
+    return exit_report_lost
+  }
+
+  if found.is_empty() { exit_clean } else { exit_findings }
 }

@@ -12,7 +12,33 @@ fn refusal(stderr: Str) -> CommandResult { CommandResult { exit_code: 2, stderr 
 
 test "the files may come in any order" with scenarios {
   with_tool(() => {
-    expect run_command(each("j l", "l j")) == CommandResult { stdout: "Read 2 junctions.\n" }
+    expect run_command(each("j l", "l j"))
+      == CommandResult { stdout: "Checked 2 junctions and 1 link in 1 survey: no findings.\n" }
+  })
+}
+
+test "a finding exits with 1, unless an option allows it" with scenarios {
+  with_tool(() => {
+    write_file("j", "id,survey,kind,bottom_m\nA,s,,-1.012\nSEA,s,outlet,-1\n")
+    stdout = """
+      uphill: pipe P climbs 0.012 m from A to SEA
+        starts at -1.012 m and ends at -1.000 m (s, l:2)
+
+      Checked 2 junctions and 1 link in 1 survey: 1 finding.
+
+      """
+
+    expect run_command("j l") == CommandResult { exit_code: 1, stdout }
+    expect run_command("j l --allow-rise 12").exit_code == 0
+    expect run_command("j l --allow-rise=-1").exit_code == 2
+  })
+}
+
+test "a name can't forge a line or steer the terminal" with scenarios {
+  with_tool(() => {
+    write_file("l", links + "\"Q\u{1b}[2J\nChecked\",s,pipe,SEA,A,300\n")
+    expect run_command("j l").stdout.starts_with("uphill: pipe Q\u{fffd}[2J\u{fffd}Checked climbs")
+    expect not run_command("l").stderr.contains("\u{1b}")
   })
 }
 

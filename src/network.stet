@@ -37,3 +37,23 @@ pub type Structure = pipe(Channel) | canal(Channel) | gate(Channel) | siphon(Sec
 pub data Link { id: Text, survey: Size, from: Size, to: Size, structure: Structure, source: Source }
 
 pub data Network { surveys: List<Text>, junctions: List<Junction>, links: List<Link> }
+
+pub fn Link.kind(self) -> Str {
+  match @structure {
+    :pipe(_) => "pipe"
+    :canal(_) => "canal"
+    :gate(_) => "gate"
+    :siphon(_) => "siphon"
+    :pump => "pump"
+  }
+}
+
+pub fn Link.channel(self) -> Channel? {
+  match @structure {
+    :pipe(channel) | :canal(channel) | :gate(channel) => channel
+    :siphon(_) | :pump => none
+  }
+}
+
+// How much higher the channel ends than it starts, in millimeters. It's negative if it falls.
+pub fn Channel.rise(self) -> Int { @end.bottom - @start.bottom }
