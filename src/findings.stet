@@ -2,15 +2,37 @@
 import ./checks { Faults }
 import ./heights { in_meters }
 import ./network { Link, Network }
+import ./tracing { DeadEnd }
 
 pub table Kind | title: Str {
+  dead_end     | "dead end"
   uphill       | "uphill"
 }
 
 pub data Finding { kind: Kind, summary: Text, evidence: List<Text> }
 
 pub fn describe(city: Network, faults: Faults) -> List<Finding> {
-  faults.uphill_links.map(number => uphill(city, city.links[number]))
+  faults.dead_ends.map(found => dead_end(city, found))
+    + faults.uphill_links.map(number => uphill(city, city.links[number]))
+}
+
+fn dead_end(city: Network, found: DeadEnd) -> Finding {
+  first = city.junctions[found.junctions[0]]
+  var evidence = first.readings.map(reading => {
+    "{first.id} isn't marked as an outlet ({city.surveys[reading.survey]}, {reading.source})"
+  })
+
+  if not found.upstream.is_empty() {
+    evidence.push("also cut off from every outlet: {some_names(city, found.upstream)}")
+  }
+
+  summary = if found.junctions.size == 1 {
+    "no link leaves junction {first.id}"
+  } else {
+    "no link leaves the loop of junctions {some_names(city, found.junctions)}"
+  }
+
+  Finding { kind: :dead_end, summary, evidence }
 }
 
 fn uphill(city: Network, link: Link) -> Finding {
@@ -32,4 +54,11 @@ fn slope_line(city: Network, link: Link) -> Text {
   channel = link.channel() else panic("only a channel has a slope")
   "starts at {in_meters(channel.start.bottom)} and ends at {in_meters(channel.end.bottom)}"
     + " ({city.surveys[link.survey]}, {link.source})"
+}
+
+// One missing link can strand a whole district, so a long list is cut short.
+fn some_names(city: Network, junctions: [Size]) -> Text {
+  shown = junctions.first_items(10).map(junction => copy city.junctions[junction].id)
+  more = junctions.size - shown.size
+  if more == 0 { shown.join(", ") } else { "{shown.join(", ")} and {more.with_commas()} more" }
 }

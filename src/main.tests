@@ -34,6 +34,27 @@ test "a finding exits with 1, unless an option allows it" with scenarios {
   })
 }
 
+test "a dead end names the first of the junctions that it strands" with scenarios {
+  with_tool(() => {
+    var more_junctions = "", more_links = ""
+    for number in 10..22 {
+      more_junctions.add("J{number},s,,2\n")
+      more_links.add("P{number},s,pipe,J{number},B,300\n")
+    }
+
+    write_file("j", "{junctions}B,s,,1\n{more_junctions}")
+    write_file("l", links + more_links)
+    expect run_command("j l").stdout == """
+      dead end: no link leaves junction B
+        B isn't marked as an outlet (s, j:4)
+        also cut off from every outlet: J10, J11, J12, J13, J14, J15, J16, J17, J18, J19 and 2 more
+
+      Checked 15 junctions and 13 links in 1 survey: 1 finding.
+
+      """
+  })
+}
+
 test "a name can't forge a line or steer the terminal" with scenarios {
   with_tool(() => {
     write_file("l", links + "\"Q\u{1b}[2J\nChecked\",s,pipe,SEA,A,300\n")

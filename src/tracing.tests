@@ -1,0 +1,51 @@
+import ./samples { network_of }
+
+// Junctions are written as "A=3 B=2", with their heights in meters, and Z is an outlet. Links are
+// written as "AB BC", for pipes, or as "AB:pump".
+fn sketch(junctions: Str, links: Str) -> Network {
+  network_of(
+    junctions.words().map(word => {
+      "{word[..1]},s,{if word.starts_with("Z") { "outlet" } else { "" }},{word[2..]}"
+    }),
+    links.words().map(word => {
+      "{word},s,{word.cut(':').1 else "pipe"},{word[..1]},{word[1..2]},300"
+    }),
+  )
+}
+
+fn names(city: Network, junctions: [Size]) -> Text {
+  junctions.map(junction => copy city.junctions[junction].id).join("")
+}
+
+// Each dead end is written as its junctions, "<" and the junctions upstream of it.
+fn dead_ends_in(junctions: Str, links: Str) -> List<Text> {
+  city = sketch(junctions, links)
+  trace_network(city).dead_ends.map(found => {
+    "{names(city, found.junctions)}<{names(city, found.upstream)}"
+  })
+}
+
+test "water may reach an outlet by any kind of link" {
+  expect dead_ends_in("A=0 B=-1 C=4 D=5 E=3 Z=2", "AB:canal BC:pump CD:siphon DE:gate EZ") == []
+}
+
+test "a missing link is one dead end, however much lies upstream" {
+  expect dead_ends_in("A=4 B=3 C=3 D=2 E=1 Z=0", "AB BD CD EZ") == ["D<ABC"]
+}
+
+test "a junction with another way out isn't stranded by a dead end" {
+  expect dead_ends_in("A=3 B=2 Z=0", "AB AZ") == ["B<"]
+}
+
+test "a closed loop is one dead end, and a loop with a way out is none" {
+  expect dead_ends_in("A=3 B=2 C=1 Z=0", "AB BC CB:pump") == ["BC<A"]
+  expect dead_ends_in("A=3 B=2 C=1 Z=0", "AB BC CB:pump CZ") == []
+}
+
+test "a junction with no links is a dead end, and an unused outlet isn't" {
+  expect dead_ends_in("A=1 Z=0", "") == ["A<"]
+}
+
+test "a junction above two dead ends is named once" {
+  expect dead_ends_in("A=3 B=2 C=1", "AB AC") == ["B<A", "C<"]
+}
