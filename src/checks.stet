@@ -1,16 +1,18 @@
 // Runs every check on a network.
 import ./network { Network }
 import ./slopes
-import ./tracing { DeadEnd }
+import ./tracing { DeadEnd, Reversal }
 
 pub data Thresholds { allowed_rise: Size = 0 }
 
-pub data Faults { dead_ends: List<DeadEnd>, uphill_links: List<Size> }
+pub data Faults { dead_ends: List<DeadEnd>, reversals: List<Reversal>, uphill_links: List<Size> }
 
 pub fn check(city: Network, thresholds: Thresholds) -> Faults {
-  traced = tracing.trace_network(city)
+  // The later checks see backward links turned around, so that each mistake is reported once.
+  traced = tracing.trace_network(city, thresholds.allowed_rise)
   Faults {
     dead_ends: traced.dead_ends,
-    uphill_links: slopes.uphill_links(city.links, thresholds.allowed_rise),
+    reversals: traced.reversals,
+    uphill_links: slopes.uphill_links(traced.links, thresholds.allowed_rise),
   }
 }

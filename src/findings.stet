@@ -2,17 +2,19 @@
 import ./checks { Faults }
 import ./heights { in_meters }
 import ./network { Link, Network }
-import ./tracing { DeadEnd }
+import ./tracing { DeadEnd, Reversal }
 
-pub table Kind | title: Str {
-  dead_end     | "dead end"
-  uphill       | "uphill"
+pub table Kind  | title: Str {
+  dead_end      | "dead end"
+  reversed_link | "reversed link"
+  uphill        | "uphill"
 }
 
 pub data Finding { kind: Kind, summary: Text, evidence: List<Text> }
 
 pub fn describe(city: Network, faults: Faults) -> List<Finding> {
   faults.dead_ends.map(found => dead_end(city, found))
+    + faults.reversals.map(found => reversed_link(city, found))
     + faults.uphill_links.map(number => uphill(city, city.links[number]))
 }
 
@@ -33,6 +35,18 @@ fn dead_end(city: Network, found: DeadEnd) -> Finding {
   }
 
   Finding { kind: :dead_end, summary, evidence }
+}
+
+fn reversed_link(city: Network, found: Reversal) -> Finding {
+  link = city.links[found.link]
+  Finding {
+    kind: :reversed_link,
+    summary: "{name(link)} is entered {route(city, link)}, but probably runs the other way",
+    evidence: [
+      slope_line(city, link),
+      "cut off from every outlet until it's turned: {some_names(city, found.freed)}",
+    ],
+  }
 }
 
 fn uphill(city: Network, link: Link) -> Finding {

@@ -55,6 +55,20 @@ test "a dead end names the first of the junctions that it strands" with scenario
   })
 }
 
+test "a backward link is one finding" with scenarios {
+  with_tool(() => {
+    write_file("l", links.replace("A,SEA", "SEA,A"))
+    expect run_command("j l").stdout == """
+      reversed link: pipe P is entered from SEA to A, but probably runs the other way
+        starts at -1.000 m and ends at 1.000 m (s, l:2)
+        cut off from every outlet until it's turned: A
+
+      Checked 2 junctions and 1 link in 1 survey: 1 finding.
+
+      """
+  })
+}
+
 test "a name can't forge a line or steer the terminal" with scenarios {
   with_tool(() => {
     write_file("l", links + "\"Q\u{1b}[2J\nChecked\",s,pipe,SEA,A,300\n")

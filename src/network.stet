@@ -57,3 +57,17 @@ pub fn Link.channel(self) -> Channel? {
 
 // How much higher the channel ends than it starts, in millimeters. It's negative if it falls.
 pub fn Channel.rise(self) -> Int { @end.bottom - @start.bottom }
+
+// The same link, as it would have been entered from its other end.
+pub fn Link.turned(self) -> Link {
+  structure: Structure = match @structure {
+    :pipe(channel) => :pipe(channel.turned())
+    :canal(channel) => :canal(channel.turned())
+    :gate(channel) => :gate(channel.turned())
+    :siphon(_) | :pump => @structure
+  }
+
+  Link { ..self, from: @to, to: @from, structure }
+}
+
+fn Channel.turned(self) -> Channel { Channel { ..self, start: @end, end: @start } }

@@ -6,11 +6,7 @@ pub data Arc { from: Size, to: Size }
 // Says for each junction whether it's a goal, or arcs lead from it to one.
 pub fn reaches_goal(is_goal: [Bool], arcs: [Arc]) -> List<Bool> {
   feeders = feeders_of(is_goal.size, arcs)
-  var reaches = copy is_goal, pending = List<Size>()
-  for junction, is_start in is_goal {
-    if is_start { pending.push(junction) }
-  }
-
+  var reaches = copy is_goal, pending = positions_of(is_goal)
   while pending.pop() is some(junction) {
     for feeder in feeders[junction] {
       if not reaches[feeder] {
@@ -28,4 +24,13 @@ fn feeders_of(junction_count: Size, arcs: [Arc]) -> List<List<Size>> {
   var feeders = List.filled(junction_count, List<Size>())
   for arc in arcs { feeders[arc.to].push(arc.from) }
   feeders
+}
+
+pub fn positions_of(flags: [Bool]) -> List<Size> {
+  var positions = List<Size>()
+  for position, is_set in flags {
+    if is_set { positions.push(position) }
+  }
+
+  positions
 }

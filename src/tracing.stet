@@ -1,18 +1,85 @@
 // Traces water toward the outlets, and explains why some of it can't get there.
 import graph { Graph }
-import ./network { Network }
-import ./reach { Arc, reaches_goal }
+import ./network { Link, Network }
+import ./reach { Arc, positions_of, reaches_goal }
 
 // A place that water can't leave: one junction, or several that only lead to each other. The water
 // of the junctions in `upstream` can get there, and not to an outlet.
 pub data DeadEnd { junctions: List<Size>, upstream: List<Size> }
 
-pub data Trace { dead_ends: List<DeadEnd> }
+// A link that was probably entered backward. Turning it lets the junctions in `freed` drain.
+pub data Reversal { link: Size, freed: List<Size> }
 
-pub fn trace_network(city: Network) -> Trace {
+// `links` has all the network's links, with the reversed ones turned around.
+pub data Trace { reversals: List<Reversal>, dead_ends: List<DeadEnd>, links: List<Link> }
+
+pub fn trace_network(city: Network, allowed_rise: Size) -> Trace {
   is_outlet = city.junctions.map(junction => junction.is_outlet)
-  arcs = city.links.map(link => Arc { from: link.from, to: link.to })
-  Trace { dead_ends: dead_ends(reaches_goal(is_outlet, arcs), arcs) }
+  reversals = find_reversals(is_outlet, city.links, allowed_rise)
+  var links = copy city.links
+  for reversal in reversals { links[reversal.link] = city.links[reversal.link].turned() }
+
+  arcs = arcs_of(links)
+  Trace { reversals, dead_ends: dead_ends(reaches_goal(is_outlet, arcs), arcs), links }
+}
+
+// Works upstream from what already drains, turning one link at a time, so that a run of backward
+// links is found too.
+fn find_reversals(is_outlet: [Bool], links: [Link], allowed_rise: Size) -> List<Reversal> {
+  arcs = arcs_of(links)
+  var drains = reaches_goal(is_outlet, arcs)
+  exits = turnable_exits(is_outlet, links, allowed_rise)
+  upstream = graph_of(is_outlet.size, arcs).reversed()
+
+  // A link that climbs is a likelier culprit than a level one. After that, the one that ends
+  // furthest downstream goes first, since it may free the junctions that the others would.
+  depths = upstream.strongly_connected_components().labels
+  var ranks = List<(Bool, Int)>()
+  for link in links {
+    climbs = link.channel() is some(channel) and channel.rise() > allowed_rise
+    ranks.push((not climbs, -Int(depths[link.to])))
+  }
+
+  var suspects = Heap<Size>(), reversals = List<Reversal>()
+  var newly_drained = positions_of(drains)
+  loop {
+    for junction in newly_drained {
+      for exit in exits[junction] { suspects.push(exit, (a, b) => (ranks[a], a) < (ranks[b], b)) }
+    }
+
+    link = suspects.pop((a, b) => (ranks[a], a) < (ranks[b], b)) else break
+    marked = upstream.mark_reached(edit drains, [links[link].to], (_, _) => true)
+    newly_drained = marked.map(junction => Size(junction)).sorted()
+    if not newly_drained.is_empty() { reversals.push(Reversal { link, freed: newly_drained }) }
+  }
+
+  reversals.sorted_by(reversal => reversal.link)
+}
+
+// Lists for each junction the links out of it that may have been entered backward. One that leads
+// on to a dead end that no turning could drain is left out, since that dead end explains it better.
+fn turnable_exits(is_outlet: [Bool], links: [Link], allowed_rise: Size) -> List<List<Size>> {
+  arcs = arcs_of(links)
+  backward = links.filter_map(link => {
+    if can_turn(link, allowed_rise) { Arc { from: link.to, to: link.from } } else { none }
+  })
+
+  is_hopeless = reaches_goal(is_outlet, arcs + backward).map(could_drain => not could_drain)
+  leads_to_hopeless = reaches_goal(is_hopeless, arcs)
+  var exits = List.filled(is_outlet.size, List<Size>())
+  for number, link in links {
+    if can_turn(link, allowed_rise) and not leads_to_hopeless[link.to] {
+      exits[link.from].push(number)
+    }
+  }
+
+  exits
+}
+
+// Whether the link wouldn't be uphill the other way. Heights say nothing about which way a pump or
+// a siphon runs, so those are taken at their word.
+fn can_turn(link: Link, allowed_rise: Size) -> Bool {
+  link.channel() is some(channel) and -channel.rise() <= allowed_rise
 }
 
 // Names each junction that doesn't drain just once, even if it leads to several dead ends.
@@ -49,3 +116,5 @@ fn graph_of(junction_count: Size, arcs: [Arc]) -> Graph {
   Graph.from_edges(junction_count, arcs.map(arc => (Int(arc.from), Int(arc.to))))
     else panic("links join the network's junctions, and fewer than 2^30 fit in memory")
 }
+
+fn arcs_of(links: [Link]) -> List<Arc> { links.map(link => Arc { from: link.from, to: link.to }) }

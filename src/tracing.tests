@@ -20,7 +20,7 @@ fn names(city: Network, junctions: [Size]) -> Text {
 // Each dead end is written as its junctions, "<" and the junctions upstream of it.
 fn dead_ends_in(junctions: Str, links: Str) -> List<Text> {
   city = sketch(junctions, links)
-  trace_network(city).dead_ends.map(found => {
+  trace_network(city, 0).dead_ends.map(found => {
     "{names(city, found.junctions)}<{names(city, found.upstream)}"
   })
 }
@@ -48,4 +48,49 @@ test "a junction with no links is a dead end, and an unused outlet isn't" {
 
 test "a junction above two dead ends is named once" {
   expect dead_ends_in("A=3 B=2 C=1", "AB AC") == ["B<A", "C<"]
+}
+
+// Each reversal is written as its link, "<" and the junctions that it frees.
+fn reversals_in(junctions: Str, links: Str, allowed_rise: Size = 0) -> List<Text> {
+  city = sketch(junctions, links)
+  trace_network(city, allowed_rise).reversals
+    .map(found => { "{city.links[found.link].id}<{names(city, found.freed)}" })
+}
+
+test "a backward link is reported in place of the dead end that it makes" {
+  expect reversals_in("A=3 B=2 C=1 Z=0", "AB CB CZ") == ["CB<AB"]
+  expect dead_ends_in("A=3 B=2 C=1 Z=0", "AB CB CZ") == []
+}
+
+test "a run of backward links is found, even out of an outlet" {
+  expect reversals_in("A=3 B=2 C=1 Z=0", "BA CB ZC") == ["BA<A", "CB<B", "ZC<C"]
+}
+
+test "a level canal can be backward too, but one that falls can't" {
+  expect reversals_in("A=1 B=1 Z=0", "BA:canal BZ") == ["BA:canal<A"]
+  expect reversals_in("A=0.999 B=1 Z=0", "BA:canal BZ") == []
+  expect reversals_in("A=0.999 B=1 Z=0", "BA:canal BZ", allowed_rise: 1) == ["BA:canal<A"]
+}
+
+test "a pump or a siphon is never called backward" {
+  links = "BZ BA:" + each("pump", "siphon")
+  expect reversals_in("A=2 B=1 Z=0", links) == []
+  expect dead_ends_in("A=2 B=1 Z=0", links) == ["A<"]
+}
+
+test "a climbing link isn't backward if water gets out beyond it" {
+  expect reversals_in("A=1 B=2 Z=0", "AB AZ BZ") == []
+}
+
+test "a climbing link isn't backward if it leads on to a real dead end" {
+  expect reversals_in("A=1 B=2 C=0.5 Z=0", "AB AZ BC") == []
+  expect dead_ends_in("A=1 B=2 C=0.5 Z=0", "AB AZ BC") == ["C<B"]
+}
+
+test "a climbing link is suspected before a level one" {
+  expect reversals_in("A=2 B=2 C=1 Z=0", "AB AZ CB CZ") == ["CB<B"]
+}
+
+test "one backward link is preferred to two" {
+  expect reversals_in("A=2 B=2 C=1 D=1 Z=0", "AB AZ BC DC DZ") == ["DC<BC"]
 }
