@@ -1,18 +1,27 @@
 // Runs every check on a network.
+import ./bottlenecks { Bottleneck, Ratio }
 import ./network { Network }
 import ./slopes
 import ./tracing { DeadEnd, Reversal }
 
-pub data Thresholds { allowed_rise: Size = 0 }
+pub data Thresholds { allowed_rise: Size, bottleneck_ratio: Ratio }
 
-pub data Faults { dead_ends: List<DeadEnd>, reversals: List<Reversal>, uphill_links: List<Size> }
+pub data Faults {
+  dead_ends: List<DeadEnd>,
+  reversals: List<Reversal>,
+  uphill_links: List<Size>,
+  bottlenecks: List<Bottleneck>,
+}
 
 pub fn check(city: Network, thresholds: Thresholds) -> Faults {
   // The later checks see backward links turned around, so that each mistake is reported once.
   traced = tracing.trace_network(city, thresholds.allowed_rise)
+  mended = traced.mended
+  connections = mended.connections()
   Faults {
     dead_ends: traced.dead_ends,
     reversals: traced.reversals,
-    uphill_links: slopes.uphill_links(traced.links, thresholds.allowed_rise),
+    uphill_links: slopes.uphill_links(mended.links, thresholds.allowed_rise),
+    bottlenecks: bottlenecks.find_bottlenecks(mended, connections, thresholds.bottleneck_ratio),
   }
 }

@@ -1,4 +1,5 @@
 // Puts faults into words, with the rows that someone should look at.
+import ./bottlenecks { Bottleneck }
 import ./checks { Faults }
 import ./heights { in_meters }
 import ./network { Link, Network }
@@ -8,6 +9,7 @@ pub table Kind  | title: Str {
   dead_end      | "dead end"
   reversed_link | "reversed link"
   uphill        | "uphill"
+  bottleneck    | "bottleneck"
 }
 
 pub data Finding { kind: Kind, summary: Text, evidence: List<Text> }
@@ -16,6 +18,7 @@ pub fn describe(city: Network, faults: Faults) -> List<Finding> {
   faults.dead_ends.map(found => dead_end(city, found))
     + faults.reversals.map(found => reversed_link(city, found))
     + faults.uphill_links.map(number => uphill(city, city.links[number]))
+    + faults.bottlenecks.map(found => bottleneck(city, found))
 }
 
 fn dead_end(city: Network, found: DeadEnd) -> Finding {
@@ -58,6 +61,17 @@ fn uphill(city: Network, link: Link) -> Finding {
   }
 }
 
+fn bottleneck(city: Network, found: Bottleneck) -> Finding {
+  junction = city.junctions[found.junction]
+  inflow = city.links[found.inflow]
+  Finding {
+    kind: :bottleneck,
+    summary: "{name(inflow)} is far larger than all that leaves junction {junction.id}",
+    evidence: ["in: {size_line(city, inflow)}"]
+      + found.outflows.map(number => "out: {size_line(city, city.links[number])}"),
+  }
+}
+
 fn name(link: Link) -> Text { "{link.kind()} {link.id}" }
 
 fn route(city: Network, link: Link) -> Text {
@@ -68,6 +82,11 @@ fn slope_line(city: Network, link: Link) -> Text {
   channel = link.channel() else panic("only a channel has a slope")
   "starts at {in_meters(channel.start.bottom)} and ends at {in_meters(channel.end.bottom)}"
     + " ({city.surveys[link.survey]}, {link.source})"
+}
+
+fn size_line(city: Network, link: Link) -> Text {
+  section = link.section() else panic("a pump is no part of a bottleneck")
+  "{name(link)}, {section} ({city.surveys[link.survey]}, {link.source})"
 }
 
 // One missing link can strand a whole district, so a long list is cut short.

@@ -5,6 +5,7 @@ import cli
 import io
 import system
 import ./assembly
+import ./bottlenecks { Ratio }
 import ./checks { Thresholds }
 import ./findings
 import ./network { Network }
@@ -14,12 +15,15 @@ import ./tables { Tables }
 // Checks the surveys of a drainage network. Each FILE is a CSV table of junctions or of links.
 data Options {
   files: Files,
-  allow_rise: Size = 0,  // don't flag a climb of up to MM millimeters
+  allow_rise: Size = 0,         // don't flag a climb of up to MM millimeters
+  bottleneck_ratio: Ratio = 4,  // flag a channel with N times the area of all that it feeds
 }
 
 type Files = List<cli.File> where it.size > 0
 
-Options is cli.Cli { files as "FILE", allow_rise as "--allow-rise MM" }
+Options is cli.Cli {
+  files as "FILE", allow_rise as "--allow-rise MM", bottleneck_ratio as "--bottleneck-ratio N"
+}
 
 const exit_clean: u8 = 0
 const exit_findings: u8 = 1
@@ -59,7 +63,11 @@ fn main() -> u8 {
     return exit_unchecked
   }
 
-  thresholds = Thresholds { allowed_rise: options.allow_rise }
+  thresholds = Thresholds {
+    allowed_rise: options.allow_rise,
+    bottleneck_ratio: options.bottleneck_ratio,
+  }
+
   found = findings.describe(city, checks.check(city, thresholds))
   io.with_stdout(add => add(report.as_text(city, found))) catch e {
     warn("the report is incomplete: {e.text()}")

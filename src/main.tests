@@ -69,6 +69,24 @@ test "a backward link is one finding" with scenarios {
   })
 }
 
+test "a bottleneck shows the sizes on both sides" with scenarios {
+  with_tool(() => {
+    write_file("j", junctions + "B,s,,2\n")
+    write_file("c", "id,survey,kind,from,to,width_mm,depth_mm\nC,s,canal,B,A,1000,500\n")
+    expect run_command("j l c").stdout == """
+      bottleneck: canal C is far larger than all that leaves junction A
+        in: canal C, 1000 x 500 mm (s, c:2)
+        out: pipe P, 300 mm round (s, l:2)
+
+      Checked 3 junctions and 2 links in 1 survey: 1 finding.
+
+      """
+
+    expect run_command("j l c --bottleneck-ratio 8").exit_code == 0
+    expect run_command("j l c --bottleneck-ratio 1").exit_code == 2
+  })
+}
+
 test "a name can't forge a line or steer the terminal" with scenarios {
   with_tool(() => {
     write_file("l", links + "\"Q\u{1b}[2J\nChecked\",s,pipe,SEA,A,300\n")

@@ -10,6 +10,15 @@ pub type Length = Int where 1 <= it <= max_length
 
 pub type Section = round(diameter: Length) | rectangle(width: Length, depth: Length)
 
+pub Section is Shown {
+  fn text(self) -> Text {
+    match self {
+      :round(diameter) => "{diameter} mm round"
+      :rectangle(width, depth) => "{width} x {depth} mm"
+    }
+  }
+}
+
 // The row that something was read from.
 pub data Source { file: Text, line: Int }
 
@@ -38,6 +47,19 @@ pub data Link { id: Text, survey: Size, from: Size, to: Size, structure: Structu
 
 pub data Network { surveys: List<Text>, junctions: List<Junction>, links: List<Link> }
 
+// The links that end at a junction, and those that start there.
+pub data Connections { inflows: List<Size> = [], outflows: List<Size> = [] }
+
+pub fn Network.connections(self) -> List<Connections> {
+  var connections = List.filled(@junctions.size, Connections {})
+  for number, link in @links {
+    connections[link.from].outflows.push(number)
+    connections[link.to].inflows.push(number)
+  }
+
+  connections
+}
+
 pub fn Link.kind(self) -> Str {
   match @structure {
     :pipe(_) => "pipe"
@@ -52,6 +74,14 @@ pub fn Link.channel(self) -> Channel? {
   match @structure {
     :pipe(channel) | :canal(channel) | :gate(channel) => channel
     :siphon(_) | :pump => none
+  }
+}
+
+pub fn Link.section(self) -> Section? {
+  match @structure {
+    :pipe(channel) | :canal(channel) | :gate(channel) => channel.section
+    :siphon(section) => section
+    :pump => none
   }
 }
 

@@ -10,17 +10,19 @@ pub data DeadEnd { junctions: List<Size>, upstream: List<Size> }
 // A link that was probably entered backward. Turning it lets the junctions in `freed` drain.
 pub data Reversal { link: Size, freed: List<Size> }
 
-// `links` has all the network's links, with the reversed ones turned around.
-pub data Trace { reversals: List<Reversal>, dead_ends: List<DeadEnd>, links: List<Link> }
+// `mended` is the network with the reversed links turned around.
+pub data Trace { reversals: List<Reversal>, dead_ends: List<DeadEnd>, mended: Network }
 
 pub fn trace_network(city: Network, allowed_rise: Size) -> Trace {
   is_outlet = city.junctions.map(junction => junction.is_outlet)
   reversals = find_reversals(is_outlet, city.links, allowed_rise)
-  var links = copy city.links
-  for reversal in reversals { links[reversal.link] = city.links[reversal.link].turned() }
+  var mended = copy city
+  for reversal in reversals {
+    mended.links[reversal.link] = city.links[reversal.link].turned()
+  }
 
-  arcs = arcs_of(links)
-  Trace { reversals, dead_ends: dead_ends(reaches_goal(is_outlet, arcs), arcs), links }
+  arcs = arcs_of(mended.links)
+  Trace { reversals, dead_ends: dead_ends(reaches_goal(is_outlet, arcs), arcs), mended }
 }
 
 // Works upstream from what already drains, turning one link at a time, so that a run of backward

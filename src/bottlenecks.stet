@@ -1,0 +1,56 @@
+// Finds junctions where a large channel feeds ones that are far smaller.
+import ./network { Connections, Link, Network, Section }
+
+// How many times larger a channel has to be than all that it feeds.
+pub type Ratio = Int where it >= 2
+
+// `inflow` is the junction's largest link in, and `outflows` are all its links out.
+pub data Bottleneck { junction: Size, inflow: Size, outflows: List<Size> }
+
+pub fn find_bottlenecks(
+  city: Network,
+  connections: [Connections],
+  ratio: Ratio,
+) -> List<Bottleneck> {
+  var found = List<Bottleneck>()
+  for junction, joined in connections {
+    if city.junctions[junction].is_outlet { continue }
+    inflows = sections_of(city.links, joined.inflows)
+    outflows = sections_of(city.links, joined.outflows)
+    if choked_inflow(inflows, outflows, ratio) is some(at) {
+      found.push(Bottleneck { junction, inflow: joined.inflows[at], outflows: joined.outflows })
+    }
+  }
+
+  found
+}
+
+fn sections_of(links: [Link], numbers: [Size]) -> List<Section?> {
+  numbers.map(number => links[number].section())
+}
+
+// Returns the position of the largest inflow, if it's `ratio` times all the outflows together. A
+// pump has no section: its size says little about what it moves, so it's taken to be enough.
+fn choked_inflow(inflows: [Section?], outflows: [Section?], ratio: Ratio) -> Size? {
+  // With no way out it's a dead end, which is reported as one.
+  if outflows.is_empty() { return none }
+
+  var room: i128 = 0
+  for outflow in outflows { room += area(try outflow) }
+
+  largest = try inflows.find_max_by(inflow => area_or_zero(inflow))
+  if room <= area_or_zero(inflows[largest]) / ratio { largest } else { none }
+}
+
+fn area_or_zero(section: Section?) -> Int {
+  if section is some(known) { area(known) } else { 0 }
+}
+
+// In units of 1/452 of a square millimeter, which keeps circles whole: pi/4 is 355/452 to six
+// places.
+fn area(section: Section) -> Int {
+  match section {
+    :round(diameter) => 355 * diameter * diameter
+    :rectangle(width, depth) => 452 * width * depth
+  }
+}
