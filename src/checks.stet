@@ -1,7 +1,7 @@
 // Runs every check on a network.
 import ./bottlenecks { Bottleneck, Ratio }
 import ./network { Network }
-import ./slopes
+import ./slopes { Step }
 import ./tracing { DeadEnd, Reversal }
 
 pub data Thresholds { allowed_rise: Size, bottleneck_ratio: Ratio }
@@ -10,6 +10,7 @@ pub data Faults {
   dead_ends: List<DeadEnd>,
   reversals: List<Reversal>,
   uphill_links: List<Size>,
+  steps: List<Step>,
   bottlenecks: List<Bottleneck>,
 }
 
@@ -22,6 +23,7 @@ pub fn check(city: Network, thresholds: Thresholds) -> Faults {
     dead_ends: traced.dead_ends,
     reversals: traced.reversals,
     uphill_links: slopes.uphill_links(mended.links, thresholds.allowed_rise),
+    steps: slopes.uphill_steps(mended, connections, thresholds.allowed_rise),
     bottlenecks: bottlenecks.find_bottlenecks(mended, connections, thresholds.bottleneck_ratio),
   }
 }

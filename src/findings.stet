@@ -3,12 +3,14 @@ import ./bottlenecks { Bottleneck }
 import ./checks { Faults }
 import ./heights { in_meters }
 import ./network { Link, Network }
+import ./slopes { Step }
 import ./tracing { DeadEnd, Reversal }
 
 pub table Kind  | title: Str {
   dead_end      | "dead end"
   reversed_link | "reversed link"
   uphill        | "uphill"
+  uphill_step   | "uphill step"
   bottleneck    | "bottleneck"
 }
 
@@ -18,6 +20,7 @@ pub fn describe(city: Network, faults: Faults) -> List<Finding> {
   faults.dead_ends.map(found => dead_end(city, found))
     + faults.reversals.map(found => reversed_link(city, found))
     + faults.uphill_links.map(number => uphill(city, city.links[number]))
+    + faults.steps.map(found => uphill_step(city, found))
     + faults.bottlenecks.map(found => bottleneck(city, found))
 }
 
@@ -58,6 +61,20 @@ fn uphill(city: Network, link: Link) -> Finding {
     kind: :uphill,
     summary: "{name(link)} climbs {in_meters(channel.rise())} {route(city, link)}",
     evidence: [slope_line(city, link)],
+  }
+}
+
+fn uphill_step(city: Network, found: Step) -> Finding {
+  junction = city.junctions[found.junction]
+  inflow = city.links[found.inflow]
+  outflow = city.links[found.outflow]
+  Finding {
+    kind: :uphill_step,
+    summary: "water has to climb {in_meters(found.rise)} to leave junction {junction.id}",
+    evidence: [
+      "in: {name(inflow)} {slope_line(city, inflow)}",
+      "out: {name(outflow)} {slope_line(city, outflow)}",
+    ],
   }
 }
 

@@ -101,3 +101,6 @@ pub fn Link.turned(self) -> Link {
 }
 
 fn Channel.turned(self) -> Channel { Channel { ..self, start: @end, end: @start } }
+
+// Unlike the heights themselves, this can be compared between two surveys.
+pub fn End.above_junction(self) -> Int { @bottom - @junction_bottom }

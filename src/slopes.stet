@@ -1,5 +1,5 @@
 // Finds where water would have to run uphill.
-import ./network { Link }
+import ./network { Connections, Link, Network }
 
 // Returns the positions of the links that climb by more than `allowed_rise` millimeters.
 pub fn uphill_links(links: [Link], allowed_rise: Size) -> List<Size> {
@@ -9,4 +9,31 @@ pub fn uphill_links(links: [Link], allowed_rise: Size) -> List<Size> {
   }
 
   uphill
+}
+
+// A junction whose lowest way out, `outflow`, starts `rise` millimeters above where `inflow` ends.
+pub data Step { junction: Size, inflow: Size, outflow: Size, rise: Int }
+
+// Finds the climbs that lie between channels, where each channel may well fall.
+pub fn uphill_steps(city: Network, connections: [Connections], allowed_rise: Size) -> List<Step> {
+  var steps = List<Step>()
+  for junction, joined in connections {
+    if city.junctions[junction].is_outlet { continue }
+    if joined.outflows.any(number => city.links[number].channel() is none) { continue }
+
+    entries = joined.inflows.filter_map(number => {
+      ((try city.links[number].channel()).end.above_junction(), number)
+    })
+
+    exits = joined.outflows.filter_map(number => {
+      ((try city.links[number].channel()).start.above_junction(), number)
+    })
+
+    (entry_height, inflow) = entries.min() else continue
+    (exit_height, outflow) = exits.min() else continue
+    rise = exit_height - entry_height
+    if rise > allowed_rise { steps.push(Step { junction, inflow, outflow, rise }) }
+  }
+
+  steps
 }

@@ -28,3 +28,29 @@ test "a channel's own heights count before its junctions'" {
   city = network_of(["A,s,,1", "B,s,,2"], ["P,s,pipe,A,B,300,2.5", "Q,s,pipe,B,A,300,,2.5"])
   expect uphill_links(city.links, 0) == [1]
 }
+
+// Pipe AB ends at the bottom of junction B, which is at 1 m in survey s and 6 m in survey t.
+fn steps_with(exits: [Text], kind: Str = "", allowed_rise: Size = 0) -> List<Step> {
+  city = network_of(
+    ["A,s,,2", "B,s,{kind},1", "C,s,,0", "B,t,{kind},6", "C,t,,5"],
+    ["AB,s,pipe,A,B,300"] + exits,
+  )
+
+  uphill_steps(city, city.connections(), allowed_rise)
+}
+
+test "a way out that starts above the way in is a step" {
+  expect steps_with(["BC,s,pipe,B,C,300,1.4"])
+    == [Step { junction: 1, inflow: 0, outflow: 1, rise: 400 }]
+  expect steps_with(["BC,s,pipe,B,C,300,1.4"], allowed_rise: 400) == []
+  expect steps_with(["BC,s,pipe,B,C,300,1.4"], kind: "outlet") == []
+}
+
+test "a high overflow beside a low way out, a pump or a siphon is no step" {
+  expect steps_with(["BC,s,pipe,B,C,300,1.4", "L,s,{each("pipe", "pump", "siphon")},B,C,300"]) == []
+}
+
+test "two surveys' reference levels don't make a step, or hide one" {
+  expect steps_with(["BC,t,pipe,B,C,300"]) == []
+  expect steps_with(["BC,t,pipe,B,C,300,6.001"]).map(step => step.rise) == [1]
+}
