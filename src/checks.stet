@@ -1,12 +1,14 @@
 // Runs every check on a network.
 import ./bottlenecks { Bottleneck, Ratio }
+import ./boundaries { Mismatch }
 import ./network { Network }
 import ./slopes { Step }
 import ./tracing { DeadEnd, Reversal }
 
-pub data Thresholds { allowed_rise: Size, bottleneck_ratio: Ratio }
+pub data Thresholds { allowed_rise: Size, bottleneck_ratio: Ratio, tolerance: Size }
 
 pub data Faults {
+  mismatches: List<Mismatch>,
   dead_ends: List<DeadEnd>,
   reversals: List<Reversal>,
   uphill_links: List<Size>,
@@ -19,7 +21,9 @@ pub fn check(city: Network, thresholds: Thresholds) -> Faults {
   traced = tracing.trace_network(city, thresholds.allowed_rise)
   mended = traced.mended
   connections = mended.connections()
+  offsets = List.filled(city.surveys.size, 0)
   Faults {
+    mismatches: boundaries.find_mismatches(city, offsets, thresholds.tolerance),
     dead_ends: traced.dead_ends,
     reversals: traced.reversals,
     uphill_links: slopes.uphill_links(mended.links, thresholds.allowed_rise),

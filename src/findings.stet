@@ -1,27 +1,39 @@
 // Puts faults into words, with the rows that someone should look at.
 import ./bottlenecks { Bottleneck }
+import ./boundaries { Mismatch }
 import ./checks { Faults }
 import ./heights { in_meters }
-import ./network { Link, Network }
+import ./network { Link, Network, Reading }
 import ./slopes { Step }
 import ./tracing { DeadEnd, Reversal }
 
-pub table Kind  | title: Str {
-  dead_end      | "dead end"
-  reversed_link | "reversed link"
-  uphill        | "uphill"
-  uphill_step   | "uphill step"
-  bottleneck    | "bottleneck"
+pub table Kind    | title: Str {
+  height_mismatch | "height mismatch"
+  dead_end        | "dead end"
+  reversed_link   | "reversed link"
+  uphill          | "uphill"
+  uphill_step     | "uphill step"
+  bottleneck      | "bottleneck"
 }
 
 pub data Finding { kind: Kind, summary: Text, evidence: List<Text> }
 
 pub fn describe(city: Network, faults: Faults) -> List<Finding> {
-  faults.dead_ends.map(found => dead_end(city, found))
+  faults.mismatches.map(found => height_mismatch(city, found))
+    + faults.dead_ends.map(found => dead_end(city, found))
     + faults.reversals.map(found => reversed_link(city, found))
     + faults.uphill_links.map(number => uphill(city, city.links[number]))
     + faults.steps.map(found => uphill_step(city, found))
     + faults.bottlenecks.map(found => bottleneck(city, found))
+}
+
+fn height_mismatch(city: Network, found: Mismatch) -> Finding {
+  junction = city.junctions[found.junction]
+  Finding {
+    kind: :height_mismatch,
+    summary: "the surveys of junction {junction.id} are {in_meters(found.spread)} apart",
+    evidence: junction.readings.map(reading => reading_line(city, reading)),
+  }
 }
 
 fn dead_end(city: Network, found: DeadEnd) -> Finding {
@@ -99,6 +111,10 @@ fn slope_line(city: Network, link: Link) -> Text {
   channel = link.channel() else panic("only a channel has a slope")
   "starts at {in_meters(channel.start.bottom)} and ends at {in_meters(channel.end.bottom)}"
     + " ({city.surveys[link.survey]}, {link.source})"
+}
+
+fn reading_line(city: Network, reading: Reading) -> Text {
+  "{in_meters(reading.bottom)} ({city.surveys[reading.survey]}, {reading.source})"
 }
 
 fn size_line(city: Network, link: Link) -> Text {

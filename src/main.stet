@@ -17,12 +17,14 @@ data Options {
   files: Files,
   allow_rise: Size = 0,         // don't flag a climb of up to MM millimeters
   bottleneck_ratio: Ratio = 4,  // flag a channel with N times the area of all that it feeds
+  tolerance: Size = 50,         // let surveys of one junction differ by up to MM millimeters
 }
 
 type Files = List<cli.File> where it.size > 0
 
 Options is cli.Cli {
   files as "FILE", allow_rise as "--allow-rise MM", bottleneck_ratio as "--bottleneck-ratio N"
+  tolerance as "--tolerance MM"
 }
 
 const exit_clean: u8 = 0
@@ -66,6 +68,7 @@ fn main() -> u8 {
   thresholds = Thresholds {
     allowed_rise: options.allow_rise,
     bottleneck_ratio: options.bottleneck_ratio,
+    tolerance: options.tolerance,
   }
 
   found = findings.describe(city, checks.check(city, thresholds))

@@ -102,6 +102,22 @@ test "a step shows the channels on both sides" with scenarios {
   })
 }
 
+test "a mismatch shows each survey's reading" with scenarios {
+  with_tool(() => {
+    write_file("j", junctions + "A,t,,1.051\n")
+    expect run_command("j l").stdout == """
+      height mismatch: the surveys of junction A are 0.051 m apart
+        1.000 m (s, j:2)
+        1.051 m (t, j:4)
+
+      Checked 2 junctions and 1 link in 2 surveys: 1 finding.
+
+      """
+
+    expect run_command("j l --tolerance 51").exit_code == 0
+  })
+}
+
 test "a name can't forge a line or steer the terminal" with scenarios {
   with_tool(() => {
     write_file("l", links + "\"Q\u{1b}[2J\nChecked\",s,pipe,SEA,A,300\n")
