@@ -122,9 +122,8 @@ fn Assembly.channel(self, row: LinkRow) -> Channel {
 
 // Another survey's reading is never borrowed, since it may have another reference level.
 fn Assembly.end(self, junction_id: Str, survey: Str, bottom: Height?) -> End {
-  number = @survey_number(survey)
-  readings = @junctions[@junction_number(junction_id)].readings
-  own = readings.first_where(reading => reading.survey == number) else fail BadRow {
+  junction = @junctions[@junction_number(junction_id)]
+  own = junction.reading_by(@survey_number(survey)) else fail BadRow {
     message: "joins {junction_id}, so its survey, {survey}, has to list that junction too",
   }
 

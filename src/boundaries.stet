@@ -22,3 +22,33 @@ pub fn find_mismatches(city: Network, offsets: [Int], tolerance: Size) -> List<M
 
   found
 }
+
+// How far a survey's bottom of a junction is above a neighboring survey's, in millimeters.
+pub data Comparison { junction: Size, neighbor: Size, difference: Int }
+
+// Lists each survey's boundary junctions.
+pub fn boundaries_of(city: Network) -> List<List<Size>> {
+  var boundaries = List.filled(city.surveys.size, List<Size>())
+  for number, junction in city.junctions {
+    if junction.readings.size < 2 { continue }
+    for reading in junction.readings { boundaries[reading.survey].push(number) }
+  }
+
+  boundaries
+}
+
+// Compares a survey with the neighbor that's closest to it. So a junction is one piece of evidence
+// however many surveys meet there, and isn't against a survey that any other agrees with.
+pub fn compare_at(city: Network, junction: Size, survey: Size, offsets: [Int]) -> Comparison {
+  here = city.junctions[junction]
+  own = corrected(here.reading_by(survey) else panic("it's on the survey's boundary"), offsets)
+  var closest: Comparison? = none
+  for other in here.readings {
+    if other.survey == survey { continue }
+    difference = own - corrected(other, offsets)
+    if closest is some(best) and best.difference.abs() <= difference.abs() { continue }
+    closest = Comparison { junction, neighbor: other.survey, difference }
+  }
+
+  closest else panic("a boundary junction has a second reading")
+}

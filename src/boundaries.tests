@@ -13,3 +13,14 @@ test "an offset explains some mismatches, and reveals others" {
   expect find_mismatches(three_surveys(), [0, 2000, 0], 100)
     == [Mismatch { junction: 1, spread: 1950 }]
 }
+
+test "a survey's boundary is the junctions that it shares" {
+  expect boundaries_of(three_surveys()) == [[1, 2], [1, 2], [2]]
+}
+
+test "where three surveys meet, each is compared with the closest" {
+  expect compare_at(three_surveys(), 2, 0, [0, 0, 0])
+    == Comparison { junction: 2, neighbor: 2, difference: -100 }
+  expect compare_at(three_surveys(), 2, 0, [0, 1990, 0])
+    == Comparison { junction: 2, neighbor: 1, difference: -10 }
+}

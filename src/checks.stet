@@ -1,13 +1,21 @@
 // Runs every check on a network.
 import ./bottlenecks { Bottleneck, Ratio }
 import ./boundaries { Mismatch }
+import ./evidence { Several }
 import ./network { Network }
+import ./references { References }
 import ./slopes { Step }
 import ./tracing { DeadEnd, Reversal }
 
-pub data Thresholds { allowed_rise: Size, bottleneck_ratio: Ratio, tolerance: Size }
+pub data Thresholds {
+  allowed_rise: Size,
+  bottleneck_ratio: Ratio,
+  tolerance: Size,
+  min_junctions: Several,
+}
 
 pub data Faults {
+  references: References,
   mismatches: List<Mismatch>,
   dead_ends: List<DeadEnd>,
   reversals: List<Reversal>,
@@ -21,9 +29,10 @@ pub fn check(city: Network, thresholds: Thresholds) -> Faults {
   traced = tracing.trace_network(city, thresholds.allowed_rise)
   mended = traced.mended
   connections = mended.connections()
-  offsets = List.filled(city.surveys.size, 0)
+  levels = references.find_reference_errors(city, thresholds.tolerance, thresholds.min_junctions)
   Faults {
-    mismatches: boundaries.find_mismatches(city, offsets, thresholds.tolerance),
+    references: levels,
+    mismatches: boundaries.find_mismatches(city, levels.offsets, thresholds.tolerance),
     dead_ends: traced.dead_ends,
     reversals: traced.reversals,
     uphill_links: slopes.uphill_links(mended.links, thresholds.allowed_rise),

@@ -1,13 +1,15 @@
 // Puts faults into words, with the rows that someone should look at.
 import ./bottlenecks { Bottleneck }
-import ./boundaries { Mismatch }
+import ./boundaries { Comparison, Mismatch }
 import ./checks { Faults }
 import ./heights { in_meters }
 import ./network { Link, Network, Reading }
+import ./references { ReferenceError }
 import ./slopes { Step }
 import ./tracing { DeadEnd, Reversal }
 
 pub table Kind    | title: Str {
+  reference_error | "reference error"
   height_mismatch | "height mismatch"
   dead_end        | "dead end"
   reversed_link   | "reversed link"
@@ -19,7 +21,9 @@ pub table Kind    | title: Str {
 pub data Finding { kind: Kind, summary: Text, evidence: List<Text> }
 
 pub fn describe(city: Network, faults: Faults) -> List<Finding> {
-  faults.mismatches.map(found => height_mismatch(city, found))
+  offsets = faults.references.offsets
+  faults.references.errors.map(found => reference_error(city, found))
+    + faults.mismatches.map(found => height_mismatch(city, found, offsets))
     + faults.dead_ends.map(found => dead_end(city, found))
     + faults.reversals.map(found => reversed_link(city, found))
     + faults.uphill_links.map(number => uphill(city, city.links[number]))
@@ -27,12 +31,48 @@ pub fn describe(city: Network, faults: Faults) -> List<Finding> {
     + faults.bottlenecks.map(found => bottleneck(city, found))
 }
 
-fn height_mismatch(city: Network, found: Mismatch) -> Finding {
+fn reference_error(city: Network, found: ReferenceError) -> Finding {
+  offset = found.offset
+  var evidence: List<Text> = [
+    "{offset.supporters.size} of its {offset.boundary_size} boundary junctions show this, among "
+      + "them {some_names(city, offset.witnesses.sorted())}, which no link joins",
+  ]
+
+  evidence.append(
+    offset.supporters.map(supporter => comparison_line(city, found.survey, supporter))
+  )
+  neighbor = offset.supporters[0].neighbor
+  if offset.supporters.all(supporter => supporter.neighbor == neighbor) {
+    evidence.push("all are shared with {city.surveys[neighbor]}, so check its reference level too")
+  }
+
+  direction = if offset.millimeters > 0 { "high" } else { "low" }
+  Finding {
+    kind: :reference_error,
+    summary: "survey {city.surveys[found.survey]} is probably "
+      + "{in_meters(offset.millimeters.abs())} too {direction}",
+    evidence,
+  }
+}
+
+fn comparison_line(city: Network, survey: Size, comparison: Comparison) -> Text {
+  junction = city.junctions[comparison.junction]
+  (some(own), some(other)) = (junction.reading_by(survey), junction.reading_by(comparison.neighbor))
+    else panic("a comparison is of two readings")
+
+  // This is the neighbor's offset when they were compared, which is 0 if it was only found later.
+  neighbor_offset = other.bottom - (own.bottom - comparison.difference)
+  "{junction.id}: {reading_line(city, own, 0)} against {reading_line(city, other, neighbor_offset)}"
+}
+
+fn height_mismatch(city: Network, found: Mismatch, offsets: [Int]) -> Finding {
   junction = city.junctions[found.junction]
   Finding {
     kind: :height_mismatch,
     summary: "the surveys of junction {junction.id} are {in_meters(found.spread)} apart",
-    evidence: junction.readings.map(reading => reading_line(city, reading)),
+    evidence: junction.readings.map(
+      reading => reading_line(city, reading, offsets[reading.survey])
+    ),
   }
 }
 
@@ -113,8 +153,13 @@ fn slope_line(city: Network, link: Link) -> Text {
     + " ({city.surveys[link.survey]}, {link.source})"
 }
 
-fn reading_line(city: Network, reading: Reading) -> Text {
-  "{in_meters(reading.bottom)} ({city.surveys[reading.survey]}, {reading.source})"
+fn reading_line(city: Network, reading: Reading, offset: Int) -> Text {
+  line = "{in_meters(reading.bottom)} ({city.surveys[reading.survey]}, {reading.source})"
+  if offset == 0 {
+    line
+  } else {
+    "{line}, or {in_meters(reading.bottom - offset)} once corrected"
+  }
 }
 
 fn size_line(city: Network, link: Link) -> Text {

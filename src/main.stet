@@ -7,6 +7,7 @@ import system
 import ./assembly
 import ./bottlenecks { Ratio }
 import ./checks { Thresholds }
+import ./evidence { Several }
 import ./findings
 import ./network { Network }
 import ./report
@@ -18,13 +19,17 @@ data Options {
   allow_rise: Size = 0,         // don't flag a climb of up to MM millimeters
   bottleneck_ratio: Ratio = 4,  // flag a channel with N times the area of all that it feeds
   tolerance: Size = 50,         // let surveys of one junction differ by up to MM millimeters
+  min_junctions: Several = 3,   // suggest an offset only if N independent junctions show it
 }
 
 type Files = List<cli.File> where it.size > 0
 
 Options is cli.Cli {
-  files as "FILE", allow_rise as "--allow-rise MM", bottleneck_ratio as "--bottleneck-ratio N"
+  files as "FILE"
+  allow_rise as "--allow-rise MM"
+  bottleneck_ratio as "--bottleneck-ratio N"
   tolerance as "--tolerance MM"
+  min_junctions as "--min-junctions N"
 }
 
 const exit_clean: u8 = 0
@@ -69,6 +74,7 @@ fn main() -> u8 {
     allowed_rise: options.allow_rise,
     bottleneck_ratio: options.bottleneck_ratio,
     tolerance: options.tolerance,
+    min_junctions: options.min_junctions,
   }
 
   found = findings.describe(city, checks.check(city, thresholds))

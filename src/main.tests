@@ -118,6 +118,50 @@ test "a mismatch shows each survey's reading" with scenarios {
   })
 }
 
+const two_surveys = """
+  id,survey,kind,bottom_m
+  A,s,outlet,1
+  B,s,outlet,2
+  C,s,outlet,3
+  D,s,outlet,4
+  E,s,outlet,5
+  A,t,outlet,-0.51
+  B,t,outlet,0.5
+  C,t,outlet,1.52
+  D,t,outlet,4
+  """
+
+test "a reference error lists its junctions, and one that doesn't fit is a mismatch"
+    with scenarios {
+  with_tool(() => {
+    write_file("j", two_surveys)
+    expect run_command("j").stdout == """
+      reference error: survey t is probably 1.500 m too low
+        3 of its 4 boundary junctions show this, among them A, B, C, which no link joins
+        A: -0.510 m (t, j:7) against 1.000 m (s, j:2)
+        B: 0.500 m (t, j:8) against 2.000 m (s, j:3)
+        C: 1.520 m (t, j:9) against 3.000 m (s, j:4)
+        all are shared with s, so check its reference level too
+
+      height mismatch: the surveys of junction D are 1.500 m apart
+        4.000 m (s, j:5)
+        4.000 m (t, j:10), or 5.500 m once corrected
+
+      Checked 5 junctions and 0 links in 2 surveys: 2 findings.
+
+      """
+  })
+}
+
+test "with too few junctions for an offset, each is a mismatch" with scenarios {
+  with_tool(() => {
+    write_file("j", two_surveys)
+    printed = run_command("j --min-junctions 4").stdout
+    expect printed.count("height mismatch:") == 3 and printed.ends_with("3 findings.\n")
+    expect run_command("j --min-junctions 2").exit_code == 2
+  })
+}
+
 test "a name can't forge a line or steer the terminal" with scenarios {
   with_tool(() => {
     write_file("l", links + "\"Q\u{1b}[2J\nChecked\",s,pipe,SEA,A,300\n")

@@ -33,6 +33,10 @@ pub data Reading { survey: Size, bottom: Height, source: Source }
 // junction.
 pub data Junction { id: Text, is_outlet: Bool, readings: List<Reading> }
 
+pub fn Junction.reading_by(self, survey: Size) -> read Reading? {
+  @readings.first_where(reading => reading.survey == survey)
+}
+
 // The height of a channel's bottom where it meets a junction, and of that junction's own bottom.
 pub data End { bottom: Height, junction_bottom: Height }
 

@@ -1,0 +1,75 @@
+// Decides whether a survey's boundary shows that all of its heights are off by the same amount.
+import ./boundaries { Comparison }
+import ./network { Link }
+
+// How many independent junctions an offset needs.
+pub type Several = Int where it >= 3
+
+// `supporters` are the junctions that show the offset, out of `boundary_size`. `witnesses` are
+// enough of them to meet the rule, no two of which are joined by a link.
+pub data Offset {
+  millimeters: Int,
+  supporters: List<Comparison>,
+  witnesses: List<Size>,
+  boundary_size: Size,
+}
+
+// Lists for each junction those that a link joins it to, in either direction.
+pub fn adjacent_junctions(junction_count: Size, links: [Link]) -> List<List<Size>> {
+  var adjacent = List.filled(junction_count, List<Size>())
+  for link in links {
+    adjacent[link.from].push(link.to)
+    adjacent[link.to].push(link.from)
+  }
+
+  adjacent
+}
+
+// `boundary` has one comparison for each of a survey's boundary junctions.
+pub fn supported_offset(
+  boundary: [Comparison],
+  adjacent: [List<Size>],
+  tolerance: Size,
+  needed: Several,
+) -> Offset? {
+  disagreeing = boundary.filter(comparison => comparison.difference.abs() > tolerance)
+  millimeters = try median(disagreeing.map(comparison => comparison.difference))
+  supporters =
+    disagreeing.filter(comparison => { (comparison.difference - millimeters).abs() <= tolerance })
+
+  // A junction that already agrees counts heavily against, since the offset would spoil it.
+  agreeing_count = boundary.size - disagreeing.size
+  if 2 * supporters.size <= boundary.size or supporters.size < 3 * agreeing_count { return none }
+
+  witnesses = try pick_independent(least_joined_first(supporters, adjacent), adjacent, needed)
+  Offset { millimeters, supporters, witnesses, boundary_size: boundary.size }
+}
+
+// Takes the lower of two middle values, so that the answer is always one that was measured.
+fn median(values: [Int]) -> Int? {
+  if values.is_empty() { none } else { values.sorted()[(values.size - 1) / 2] }
+}
+
+// In this order, picking a junction rules out few others.
+fn least_joined_first(supporters: [Comparison], adjacent: [List<Size>]) -> List<Size> {
+  junctions = supporters.map(comparison => comparison.junction)
+  is_supporter = Set.of(junctions)
+  ranked = junctions.map(junction => {
+    (Set.of(adjacent[junction]).count(other => is_supporter.has(other)), junction)
+  })
+
+  ranked.sorted().map(((_, junction)) => junction)
+}
+
+// The two ends of a link were often leveled from one setup, and so share any slip that was made
+// there. They count as one piece of evidence.
+fn pick_independent(junctions: [Size], adjacent: [List<Size>], needed: Several) -> List<Size>? {
+  var picked = List<Size>()
+  for junction in junctions {
+    if picked.any(other => other == junction or adjacent[junction].has(other)) { continue }
+    picked.push(junction)
+    if picked.size == needed { return picked }
+  }
+
+  none
+}

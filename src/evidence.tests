@@ -1,0 +1,61 @@
+import ./network
+
+// Junction n of the boundary has the nth difference.
+fn offset_from(differences: [Int], joined: [(Size, Size)] = [], needed: Several = 3) -> Offset? {
+  var boundary = List<Comparison>()
+  for junction, difference in differences {
+    boundary.push(Comparison { junction, neighbor: 0, difference })
+  }
+
+  source = network.Source { file: "", line: 1 }
+  links = joined.map(((from, to)) => Link { id: "", survey: 0, from, to, structure: :pump, source })
+  supported_offset(boundary, adjacent_junctions(differences.size, links), 50, needed)
+}
+
+test "three similar differences make an offset, up or down" {
+  expect offset_from([1990, 2030, 2000])?.millimeters == 2000
+  expect offset_from([-51, -51, -51])?.millimeters == -51
+}
+
+test "fewer than several don't" {
+  expect offset_from([]) is none
+  expect offset_from([2000, 2000]) is none
+  expect offset_from([2000, 2000, 2000], needed: 4) is none
+}
+
+test "differences within the tolerance of zero are agreement" {
+  expect offset_from([50, 50, 50]) is none
+}
+
+test "the differences have to be within the tolerance of their median" {
+  expect offset_from([1950, 2000, 2050]) is not none
+  expect offset_from([1949, 2000, 2050]) is none
+  expect offset_from([2000, -2000, 2000]) is none
+}
+
+test "an outlier neither supports the offset nor moves it" {
+  found = offset_from([2000, 90_000, 2000, 2000]) else panic("three of four support it")
+  expect found.millimeters == 2000 and found.boundary_size == 4
+  expect found.supporters.map(comparison => comparison.junction) == [0, 2, 3]
+}
+
+test "more than half of the boundary has to show it" {
+  expect offset_from([300, 2000, 2000, 2000, 7000]) is not none
+  expect offset_from([300, 900, 2000, 2000, 2000, 7000]) is none
+}
+
+test "supporters have to be three for each junction that agrees" {
+  expect offset_from([2000, 2000, 2000, 0]) is not none
+  expect offset_from([2000, 2000, 2000, 2000, 2000, 0, 0]) is none
+}
+
+test "the two ends of a link count once" {
+  expect offset_from([2000, 2000, 2000], joined: [each((0, 1), (2, 0))]) is none
+  expect offset_from(List.filled(4, 2000), joined: [(0, 1), (1, 2), (2, 3)]) is none
+  expect offset_from(List.filled(5, 2000), joined: [(0, 1), (1, 2), (2, 3), (3, 4)])?.witnesses
+    == [0, 4, 2]
+}
+
+test "a hub doesn't rule out the junctions around it" {
+  expect offset_from(List.filled(4, 2000), joined: [(1, 0), (2, 0), (3, 0)])?.witnesses == [1, 2, 3]
+}

@@ -1,0 +1,44 @@
+import ./samples { network_of }
+
+// Each border is two surveys' names and how many junctions they share, as in "ab3". `wrong` gives
+// the meters that are added to some surveys' heights. Errors are written as "b+2000".
+fn errors_in(borders: Str, wrong: [(Str, Int)], more_junctions: [Text] = []) -> List<Text> {
+  var junctions = copy more_junctions
+  for border in borders.words() {
+    for number in 0..(border[2..].to_int() else panic("a border ends with a count")) {
+      for survey in [border[..1], border[1..2]] {
+        meters = wrong.filter(((name, _)) => name == survey).sum(((_, added)) => added)
+        junctions.push("{border}-{number},{survey},,{meters - number}")
+      }
+    }
+  }
+
+  city = network_of(junctions, [])
+  find_reference_errors(city, 50, 3).errors.map(found => {
+    millimeters = found.offset.millimeters
+    "{city.surveys[found.survey]}{if millimeters > 0 { "+" } else { "" }}{millimeters}"
+  })
+}
+
+test "surveys that agree have no errors" { expect errors_in("ab5 bc5", []) == [] }
+
+test "a wrong survey is one error, though each of its neighbors disagrees with it too" {
+  expect errors_in("ab3 bc3 bd3", [("b", 2)]) == ["b+2000"]
+}
+
+test "the evidence may be one junction with each of several neighbors" {
+  expect errors_in("ab1 bc1 bd1", [("b", -1)]) == ["b-1000"]
+}
+
+test "a survey that agrees with another neighbor isn't the one suspected" {
+  expect errors_in("ab1 bc9", [("c", 2)]) == ["c+2000"]
+}
+
+test "between two surveys alone, the smaller is suspected" {
+  expect errors_in("ab3", [("b", 2)], more_junctions: ["X,a,,0"]) == ["b+2000"]
+  expect errors_in("ab3", [("b", 2)], more_junctions: ["X,b,,0"]) == ["a-2000"]
+}
+
+test "a survey is judged again once its wrong neighbor is corrected" {
+  expect errors_in("ab9 ad9 bc2 cd2", [("b", 2), ("c", 1)]) == ["b+2000", "c+1000"]
+}
