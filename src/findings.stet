@@ -1,4 +1,5 @@
 // Puts faults into words, with the rows that someone should look at.
+import json { Json }
 import ./bottlenecks { Bottleneck }
 import ./boundaries { Comparison, Mismatch }
 import ./checks { Faults }
@@ -18,7 +19,20 @@ pub table Kind    | title: Str {
   bottleneck      | "bottleneck"
 }
 
-pub data Finding { kind: Kind, summary: Text, evidence: List<Text> }
+// The summary and evidence are for people. The rest is for programs, such as one that marks the
+// findings on a map.
+pub data Finding {
+  kind: Kind,
+  summary: Text,
+  evidence: List<Text>,
+  survey: Text? = none,
+  millimeters: Int? = none,
+  junctions: List<Text>,
+  links: List<Text> = [],
+  cut_off: List<Text> = [],
+}
+
+pub Finding is Json
 
 pub fn describe(city: Network, faults: Faults) -> List<Finding> {
   offsets = faults.references.offsets
@@ -52,6 +66,9 @@ fn reference_error(city: Network, found: ReferenceError) -> Finding {
     summary: "survey {city.surveys[found.survey]} is probably "
       + "{in_meters(offset.millimeters.abs())} too {direction}",
     evidence,
+    survey: city.surveys[found.survey],
+    millimeters: offset.millimeters,
+    junctions: ids(city, offset.supporters.map(supporter => supporter.junction)),
   }
 }
 
@@ -73,6 +90,8 @@ fn height_mismatch(city: Network, found: Mismatch, offsets: [Int]) -> Finding {
     evidence: junction.readings.map(
       reading => reading_line(city, reading, offsets[reading.survey])
     ),
+    millimeters: found.spread,
+    junctions: [junction.id],
   }
 }
 
@@ -92,7 +111,13 @@ fn dead_end(city: Network, found: DeadEnd) -> Finding {
     "no link leaves the loop of junctions {some_names(city, found.junctions)}"
   }
 
-  Finding { kind: :dead_end, summary, evidence }
+  Finding {
+    kind: :dead_end,
+    summary,
+    evidence,
+    junctions: ids(city, found.junctions),
+    cut_off: ids(city, found.upstream),
+  }
 }
 
 fn reversed_link(city: Network, found: Reversal) -> Finding {
@@ -104,6 +129,9 @@ fn reversed_link(city: Network, found: Reversal) -> Finding {
       slope_line(city, link),
       "cut off from every outlet until it's turned: {some_names(city, found.freed)}",
     ],
+    junctions: ids(city, [link.from, link.to]),
+    links: [link.id],
+    cut_off: ids(city, found.freed),
   }
 }
 
@@ -113,6 +141,9 @@ fn uphill(city: Network, link: Link) -> Finding {
     kind: :uphill,
     summary: "{name(link)} climbs {in_meters(channel.rise())} {route(city, link)}",
     evidence: [slope_line(city, link)],
+    millimeters: channel.rise(),
+    junctions: ids(city, [link.from, link.to]),
+    links: [link.id],
   }
 }
 
@@ -127,6 +158,9 @@ fn uphill_step(city: Network, found: Step) -> Finding {
       "in: {name(inflow)} {slope_line(city, inflow)}",
       "out: {name(outflow)} {slope_line(city, outflow)}",
     ],
+    millimeters: found.rise,
+    junctions: [junction.id],
+    links: [inflow.id, outflow.id],
   }
 }
 
@@ -138,6 +172,8 @@ fn bottleneck(city: Network, found: Bottleneck) -> Finding {
     summary: "{name(inflow)} is far larger than all that leaves junction {junction.id}",
     evidence: ["in: {size_line(city, inflow)}"]
       + found.outflows.map(number => "out: {size_line(city, city.links[number])}"),
+    junctions: [junction.id],
+    links: [inflow.id] + found.outflows.map(number => copy city.links[number].id),
   }
 }
 
@@ -167,9 +203,13 @@ fn size_line(city: Network, link: Link) -> Text {
   "{name(link)}, {section} ({city.surveys[link.survey]}, {link.source})"
 }
 
+fn ids(city: Network, junctions: [Size]) -> List<Text> {
+  junctions.map(junction => copy city.junctions[junction].id)
+}
+
 // One missing link can strand a whole district, so a long list is cut short.
 fn some_names(city: Network, junctions: [Size]) -> Text {
-  shown = junctions.first_items(10).map(junction => copy city.junctions[junction].id)
+  shown = ids(city, junctions.first_items(10))
   more = junctions.size - shown.size
   if more == 0 { shown.join(", ") } else { "{shown.join(", ")} and {more.with_commas()} more" }
 }

@@ -16,6 +16,7 @@ import ./tables { Tables }
 // Checks the surveys of a drainage network. Each FILE is a CSV table of junctions or of links.
 data Options {
   files: Files,
+  json: Bool,                   // print JSON, which has long lists in full
   allow_rise: Size = 0,         // don't flag a climb of up to MM millimeters
   bottleneck_ratio: Ratio = 4,  // flag a channel with N times the area of all that it feeds
   tolerance: Size = 50,         // let surveys of one junction differ by up to MM millimeters
@@ -78,7 +79,8 @@ fn main() -> u8 {
   }
 
   found = findings.describe(city, checks.check(city, thresholds))
-  io.with_stdout(add => add(report.as_text(city, found))) catch e {
+  output = if options.json { report.as_json(city, found) } else { report.as_text(city, found) }
+  io.with_stdout(add => add(output)) catch e {
     warn("the report is incomplete: {e.text()}")
     return exit_report_lost
   }

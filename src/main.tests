@@ -52,6 +52,8 @@ test "a dead end names the first of the junctions that it strands" with scenario
       Checked 15 junctions and 13 links in 1 survey: 1 finding.
 
       """
+
+    expect run_command("j l --json").stdout.contains(`"J19","J20","J21"]`)
   })
 }
 
@@ -159,6 +161,19 @@ test "with too few junctions for an offset, each is a mismatch" with scenarios {
     printed = run_command("j --min-junctions 4").stdout
     expect printed.count("height mismatch:") == 3 and printed.ends_with("3 findings.\n")
     expect run_command("j --min-junctions 2").exit_code == 2
+  })
+}
+
+test "--json gives the same findings and exit code to a program" with scenarios {
+  with_tool(() => {
+    expect run_command("j l --json")
+      == CommandResult { stdout: `{"surveys":1,"junctions":2,"links":1,"findings":[]}` + "\n" }
+
+    write_file("j", two_surveys)
+    run = run_command("j --json")
+    expect run.exit_code == 1
+    expect run.stdout.contains(`"findings":[{"kind":"reference_error","summary":"survey t is`)
+    expect run.stdout.contains(`"survey":"t","millimeters":-1500,"junctions":["A","B","C"],`)
   })
 }
 

@@ -1,4 +1,5 @@
 // Lays out the findings for printing.
+import json { Json }
 import printf
 import ./findings { Finding }
 import ./network { Network }
@@ -21,3 +22,18 @@ pub fn as_text(city: Network, found: [Finding]) -> Text {
 // Names come from other people's files, so they mustn't be able to forge a line or steer a
 // terminal.
 fn add_line(edit text: Text, line: Str) { text.add("{printf.replace_control_chars(line)}\n") }
+
+data Report { surveys: Int, junctions: Int, links: Int, findings: List<Finding> }
+
+Report is Json
+
+pub fn as_json(city: Network, found: [Finding]) -> Text {
+  report = Report {
+    surveys: city.surveys.size,
+    junctions: city.junctions.size,
+    links: city.links.size,
+    findings: found,
+  }
+
+  json.encode(report) + "\n"
+}
