@@ -1,0 +1,89 @@
+// Makes up small, tangled towns for generated tests. Heights and sizes come from short lists, so
+// that ties, loops and level channels are common.
+import random
+import ./heights { in_meters }
+import ./network { Network }
+import ./samples { network_of }
+
+pub const survey_count = 3
+
+// `bottoms` has a height for each survey that lists the junction.
+pub data Place { is_outlet: Bool, bottoms: List<Int?> }
+
+// `start` and `end` are above the survey's bottoms of the two junctions.
+pub data Way { survey: Int, kind: Text, from: Int, to: Int, diameter: Int, start: Int, end: Int }
+
+// Junction n is called Jn and link n is called Ln.
+pub data Town { places: List<Place>, ways: List<Way> }
+
+const kinds: List<Text> = ["pipe", "pipe", "pipe", "canal", "gate", "siphon", "pump"]
+
+pub fn town_from(seed: Int) -> Town {
+  var rng = random.new(seed), town = Town { places: [], ways: [] }
+  errors = List.filled_by(survey_count, _ => [0, 0, 0, 60, -2000][rng.below(5)])
+  for _ in 0..(2 + rng.below(9)) {
+    level = [-1, 0, 0, 1, 700][rng.below(5)]
+    owner = rng.below(survey_count)
+    bottoms = List.filled_by(survey_count, survey => {
+      slip = [0, 0, 0, 0, 0, 0, 50, -300][rng.below(8)]
+      if survey == owner or rng.chance(0.6) { some(level + errors[survey] + slip) } else { none }
+    })
+
+    town.places.push(Place { is_outlet: rng.chance(0.2), bottoms })
+  }
+
+  for _ in 0..rng.below(20) {
+    way = Way {
+      survey: rng.below(survey_count),
+      kind: kinds[rng.below(kinds.size)],
+      from: rng.below(town.places.size),
+      to: rng.below(town.places.size),
+      diameter: [100, 200, 201, 600][rng.below(4)],
+      start: [0, 0, 0, 1, 400][rng.below(5)],
+      end: [0, 0, 0, 1, 400][rng.below(5)],
+    }
+
+    is_listed = [way.from, way.to].all(at => town.places[at].bottoms[way.survey] is not none)
+    if is_listed and way.from != way.to { town.ways.push(way) }
+  }
+
+  town
+}
+
+pub fn Town.bottom(self, place: Int, survey: Int) -> Int {
+  @places[place].bottoms[survey] else panic("that survey doesn't list the junction")
+}
+
+pub fn Town.raise(edit self, survey: Int, millimeters: Int) {
+  for edit place in @places {
+    if edit place.bottoms[survey] is some(bottom) { bottom += millimeters }
+  }
+}
+
+// The seed chooses the order of the rows.
+pub fn Town.network(self, seed: Int = 0) -> Network {
+  var junctions = List<Text>(), links = List<Text>()
+  for number, place in @places {
+    kind = if place.is_outlet { "outlet" } else { "junction" }
+    for survey, listed in place.bottoms {
+      if listed is some(bottom) {
+        junctions.push("J{number},s{survey},{kind},{meters(bottom)}")
+      }
+    }
+  }
+
+  for number, way in @ways {
+    start = meters(@bottom(way.from, way.survey) + way.start)
+    end = meters(@bottom(way.to, way.survey) + way.end)
+    links.push(
+      "L{number},s{way.survey},{way.kind},J{way.from},J{way.to},{way.diameter},{start},{end}"
+    )
+  }
+
+  var rng = random.new(seed)
+  rng.shuffle(edit junctions)
+  rng.shuffle(edit links)
+  network_of(junctions, links)
+}
+
+fn meters(millimeters: Int) -> Text { in_meters(millimeters).trim_suffix(" m") }
