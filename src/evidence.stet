@@ -33,7 +33,7 @@ pub fn supported_offset(
   needed: Several,
 ) -> Offset? {
   disagreeing = boundary.filter(comparison => comparison.difference.abs() > tolerance)
-  millimeters = try median(disagreeing.map(comparison => comparison.difference))
+  millimeters = try commonest(disagreeing.map(comparison => comparison.difference), tolerance)
   supporters =
     disagreeing.filter(comparison => { (comparison.difference - millimeters).abs() <= tolerance })
 
@@ -45,9 +45,20 @@ pub fn supported_offset(
   Offset { millimeters, supporters, witnesses, boundary_size: boundary.size }
 }
 
-// Takes the lower of two middle values, so that the answer is always one that was measured.
-fn median(values: [Int]) -> Int? {
-  if values.is_empty() { none } else { values.sorted()[(values.size - 1) / 2] }
+// Returns a value that's within `tolerance` of as many of the values as can be. The others, such as
+// the differences from a neighbor that's wrong too, have no pull on it.
+fn commonest(values: [Int], tolerance: Size) -> Int? {
+  sorted = values.sorted()
+  var cluster = sorted[..0], start = 0
+  for end, value in sorted {
+    while value - sorted[start] > 2 * tolerance { start += 1 }
+    if end - start >= cluster.size { cluster = sorted[start..=end] }
+  }
+
+  lowest = try cluster.first()
+  highest = try cluster.last()
+  median = cluster[(cluster.size - 1) / 2]
+  median.clamp(highest - tolerance, lowest + tolerance)
 }
 
 // In this order, picking a junction rules out few others.

@@ -27,8 +27,9 @@ test "differences within the tolerance of zero are agreement" {
   expect offset_from([50, 50, 50]) is none
 }
 
-test "the differences have to be within the tolerance of their median" {
+test "the differences have to be within the tolerance of one offset" {
   expect offset_from([1950, 2000, 2050]) is not none
+  expect offset_from([1950, 1950, 2050])?.millimeters == 2000
   expect offset_from([1949, 2000, 2050]) is none
   expect offset_from([2000, -2000, 2000]) is none
 }
@@ -37,6 +38,11 @@ test "an outlier neither supports the offset nor moves it" {
   found = offset_from([2000, 90_000, 2000, 2000]) else panic("three of four support it")
   expect found.millimeters == 2000 and found.boundary_size == 4
   expect found.supporters.map(comparison => comparison.junction) == [0, 2, 3]
+}
+
+test "a neighbor that's wrong too doesn't pull the offset toward its own" {
+  expect offset_from([1830, 1850, 1850, 1870, 2150, 2150, 2150])?.millimeters == 1850
+  expect offset_from([1550, 1550, 1550, 1830, 1850, 1850, 1870])?.millimeters == 1850
 }
 
 test "more than half of the boundary has to show it" {
