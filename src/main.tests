@@ -1,6 +1,9 @@
 // These tests run the real main on a simulated machine.
 import server/scenarios { CommandResult, run_command, write_file }
 
+const example_junctions: [u8] = embed "../example/junctions.csv"
+const example_links: [u8] = embed "../example/links.csv"
+
 const junctions = "id,survey,kind,bottom_m\nA,s,,1\nSEA,s,outlet,-1\n"
 const links = "id,survey,kind,from,to,diameter_mm\nP,s,pipe,A,SEA,300\n"
 
@@ -201,6 +204,28 @@ test "a column that isn't read is named, in case it's a misspelling" with scenar
   with_tool(() => {
     write_file("l", "id,survey,kind,from,to,diameter_mm,to_bottom\nP,s,pipe,A,SEA,300,5\n")
     expect run_command("j l").stderr == "draincheck: these columns aren't read: to_bottom\n"
+  })
+}
+
+// Changes one byte of a file, or cuts the file short there.
+test "a damaged file gets a report or a refusal, never both or a crash" (
+  damages_links: Bool,
+  position: u16,
+  new_byte: u8?,
+) with scenarios {
+  var damaged = copy if damages_links { example_links } else { example_junctions }
+  at = Int(position) % damaged.size
+  if new_byte is some(byte) { damaged[at] = byte } else { damaged.truncate(at) }
+  with_tool(() => {
+    write_file("j", if damages_links { example_junctions } else { damaged[..] })
+    write_file("l", if damages_links { damaged[..] } else { example_links })
+    run = run_command("j l")
+    if run.exit_code == 2 {
+      expect run.stdout == "" and run.stderr.starts_with("draincheck: ")
+    } else {
+      expect run.exit_code == if run.stdout.ends_with(": no findings.\n") { 0 } else { 1 }
+      expect run.stdout.contains("Checked ")
+    }
   })
 }
 

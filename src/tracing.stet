@@ -50,6 +50,8 @@ fn find_reversals(is_outlet: [Bool], links: [Link], allowed_rise: Size) -> List<
     }
 
     link = suspects.pop((a, b) => (ranks[a], a) < (ranks[b], b)) else break
+
+    // allow(slow-guard): it checks one start.
     marked = upstream.mark_reached(edit drains, [links[link].to], (_, _) => true)
     newly_drained = marked.map(junction => Size(junction)).sorted()
     if not newly_drained.is_empty() { reversals.push(Reversal { link, freed: newly_drained }) }
@@ -104,6 +106,8 @@ fn dead_ends(drains: [Bool], arcs: [Arc]) -> List<DeadEnd> {
   }
 
   found.sort_by(dead_end => dead_end.junctions[0])
+
+  // allow(slow-guard): it checks each dead end once.
   destinations = downstream.first_goal(found.map(dead_end => Int(dead_end.junctions[0])))
   for junction, destination in destinations {
     if destination is some(number) and has_exit[components.labels[junction]] {
