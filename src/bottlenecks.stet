@@ -32,6 +32,16 @@ fn sections_of(links: [Link], numbers: [Size]) -> List<Section?> {
 // Returns the position of the largest inflow, if it's `ratio` times all the outflows together. A
 // pump has no section: its size says little about what it moves, so it's taken to be enough.
 fn choked_inflow(inflows: [Section?], outflows: [Section?], ratio: Ratio) -> Size? {
+  claim (result is not none) == any inflow in inflows { overwhelms(inflow, outflows, ratio) }
+  claim if result is some(at) {
+    at < inflows.size and overwhelms(inflows[at], outflows, ratio)
+  }
+
+  // A channel is never flagged if it has a way out that's as large as itself.
+  claim if result is some(at) {
+    every outflow in outflows { exact_area(outflow) < exact_area(inflows[at]) }
+  }
+
   // With no way out it's a dead end, which is reported as one.
   if outflows.is_empty() { return none }
 
@@ -53,4 +63,18 @@ fn area(section: Section) -> Int {
     :round(diameter) => 355 * diameter * diameter
     :rectangle(width, depth) => 452 * width * depth
   }
+}
+
+spec fn exact_area(section: Section?) -> Int {
+  match section {
+    some(:round(diameter)) => 355 * diameter * diameter
+    some(:rectangle(width, depth)) => 452 * width * depth
+    none => 0
+  }
+}
+
+spec fn overwhelms(inflow: Section?, outflows: [Section?], ratio: Int) -> Bool {
+  outflows.size > 0
+    and (every outflow in outflows { outflow is not none })
+    and exact_area(inflow) >= ratio * outflows.sum(outflow => exact_area(outflow))
 }

@@ -16,6 +16,11 @@ pub data Offset {
 
 // Lists for each junction those that a link joins it to, in either direction.
 pub fn adjacent_junctions(junction_count: Size, links: [Link]) -> List<List<Size>> {
+  claim result.size == junction_count
+  claim every link in links {
+    result[link.from].has(link.to) and result[link.to].has(link.from)
+  }
+
   var adjacent = List.filled(junction_count, List<Size>())
   for link in links {
     adjacent[link.from].push(link.to)
@@ -32,6 +37,34 @@ pub fn supported_offset(
   tolerance: Size,
   needed: Several,
 ) -> Offset? {
+  // The evidence is real: each supporter is on the boundary, disagrees with its neighbor, and
+  // would agree once the offset is taken off.
+  claim if result is some(offset) {
+    every supporter in offset.supporters {
+      boundary.has(supporter)
+        and supporter.difference.abs() > tolerance
+        and (supporter.difference - offset.millimeters).abs() <= tolerance
+    }
+  }
+
+  // Several of the supporters are independent.
+  claim if result is some(offset) {
+    offset.witnesses.size == needed and are_independent(offset.witnesses, adjacent)
+  }
+
+  claim if result is some(offset) {
+    every witness in offset.witnesses {
+      any supporter in offset.supporters { supporter.junction == witness }
+    }
+  }
+
+  // A survey that mostly agrees with its neighbors is never told to move.
+  claim if result is not none {
+    4 * boundary.count(comparison => comparison.difference.abs() <= tolerance) <= boundary.size
+  }
+
+  claim if result is some(offset) { 2 * offset.supporters.size > boundary.size }
+
   disagreeing = boundary.filter(comparison => comparison.difference.abs() > tolerance)
   millimeters = try commonest(disagreeing.map(comparison => comparison.difference), tolerance)
   supporters =
@@ -75,6 +108,11 @@ fn least_joined_first(supporters: [Comparison], adjacent: [List<Size>]) -> List<
 // The two ends of a link were often leveled from one setup, and so share any slip that was made
 // there. They count as one piece of evidence.
 fn pick_independent(junctions: [Size], adjacent: [List<Size>], needed: Several) -> List<Size>? {
+  claim if result is some(found) { found.size == needed and are_independent(found, adjacent) }
+  claim if result is some(found) {
+    every junction in found { junctions.has(junction) }
+  }
+
   var picked = List<Size>()
   for junction in junctions {
     if picked.any(other => other == junction or adjacent[junction].has(other)) { continue }
@@ -83,4 +121,14 @@ fn pick_independent(junctions: [Size], adjacent: [List<Size>], needed: Several) 
   }
 
   none
+}
+
+spec fn are_independent(junctions: [Size], adjacent: [List<Size>]) -> Bool {
+  every later in 0..junctions.size {
+    every earlier in 0..later {
+      junctions[earlier] != junctions[later]
+        and junctions[later] < adjacent.size
+        and not adjacent[junctions[later]].has(junctions[earlier])
+    }
+  }
 }

@@ -1,8 +1,23 @@
 // Finds where water would have to run uphill.
 import ./network { Connections, Link, Network }
 
+spec fn climbs(link: Link, allowed_rise: Int) -> Bool {
+  match link.structure {
+    :pipe(channel) | :canal(channel) | :gate(channel) => {
+      channel.end.bottom > channel.start.bottom + allowed_rise
+    }
+    :siphon(_) | :pump => false
+  }
+}
+
 // Returns the positions of the links that climb by more than `allowed_rise` millimeters.
 pub fn uphill_links(links: [Link], allowed_rise: Size) -> List<Size> {
+  claim every number in result { number < links.size }
+  claim every number, link in links { result.has(number) == climbs(link, allowed_rise) }
+
+  // Nobody is sent to look at a pump or a siphon for lifting water.
+  claim every number in result { links[number].structure is not :pump | :siphon(_) }
+
   var uphill = List<Size>()
   for number, link in links {
     if link.channel() is some(channel) and channel.rise() > allowed_rise { uphill.push(number) }
