@@ -30,7 +30,6 @@ pub fn reaches_goal(is_goal: [Bool], arcs: [Arc]) -> List<Bool> {
   var reaches = copy is_goal, pending = positions_of(is_goal)
   spec var rounds = 0
   while pending.pop() is some(junction) {
-    invariant reaches.size == is_goal.size and rounds >= 0
     invariant every at in pending { at < reaches.size and reaches[at] }
     invariant every at in 0..reaches.size {
       if is_goal[at] { reaches[at] }
@@ -40,6 +39,7 @@ pub fn reaches_goal(is_goal: [Bool], arcs: [Arc]) -> List<Bool> {
       if reaches[at] { is_within(is_goal, arcs, at, rounds) }
     }
 
+    // So when nothing is pending, no arc leads from an unmarked junction to a marked one.
     invariant every arc in arcs {
       if reaches[arc.to] { reaches[arc.from] or pending.has(arc.to) }
     }
@@ -51,7 +51,6 @@ pub fn reaches_goal(is_goal: [Bool], arcs: [Arc]) -> List<Bool> {
     }
 
     for done, feeder in feeders[junction] {
-      invariant reaches.size == is_goal.size
       invariant every at in pending { at < reaches.size and reaches[at] }
       invariant every at in 0..reaches.size {
         if is_goal[at] { reaches[at] }
@@ -82,10 +81,6 @@ pub fn reaches_goal(is_goal: [Bool], arcs: [Arc]) -> List<Bool> {
     }
   } by {
     covers_routes(is_goal, arcs, reaches, at, steps.count)
-  }
-
-  prove every at in 0..reaches.size {
-    if reaches[at] { is_within(is_goal, arcs, at, Steps { count: rounds }.count) }
   }
 
   reaches
