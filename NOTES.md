@@ -21,5 +21,32 @@
    reported once, with those junctions as evidence, and sets off no other findings.
 5. A large channel that feeds a tiny one is reported, but not one that splits among several
    channels with room enough between them.
-6. Data that can't be read is refused with its file and line. It's never skipped or guessed at,
-   so a clean report means that everything was checked.
+6. A row that can't be read is refused with its file and line, and then there's no report. It's
+   never skipped or guessed at.
+
+## Other rules
+- The order of files and rows changes no finding.
+- Ids and survey names are case-sensitive. Column names and kinds aren't. Spaces around a cell and
+  blank rows are dropped, and columns that aren't read are named on standard error.
+- Refused: a link to an unlisted junction or to its own start, a link id that's used twice, a
+  junction that one survey lists twice or that only some surveys call an outlet, and input with no
+  junctions.
+- A height is within a million meters of zero, and a half millimeter rounds upward. A size is from
+  1 mm to 10 km.
+- A gate is taken to be open. Water is traced along an uphill channel too, so that it's one finding.
+- A pump's size and heights and a siphon's heights aren't used. Neither is ever called reversed, so
+  one that's entered backward shows as a dead end.
+- A backward channel is only called reversed if turning it lets something drain, and it doesn't
+  lead on to a real dead end. Otherwise it's uphill. Steps and bottlenecks are judged with reversed
+  links turned around.
+- A stranded junction is named under just one finding. The text shows ten names from a long list.
+- An outlet is never a step or a bottleneck. Inflows are judged one at a time, and outflows together.
+- Differences are "similar" if they're within the tolerance of the offset, and each is itself over
+  the tolerance. Those junctions have to be three times as many as the ones that already agree.
+- Where three or more surveys meet, each is compared with the closest of the others.
+- Independent junctions are picked greedily, least linked first. In a densely linked boundary that
+  can miss a set that exists, and the junctions are then reported as mismatches.
+- An offset is relative to the neighbors, after any corrections to them that are reported before
+  it. The survey with the strongest evidence is blamed first, and in a tie the one with fewer
+  junctions. If all the evidence is against one neighbor, the report says to check that one too.
+- A survey that shares no junction has nothing to be compared with, and gets no such finding.
