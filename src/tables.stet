@@ -41,6 +41,9 @@ const optional_link_columns: List<Text> = [
 // Says what's wrong with a row, to a caller that knows where the row is.
 pub data BadRow { message: Text }
 
+// A row's cells, and the names of their columns.
+type Row { names: [Text], cells: [Text] }
+
 // Adds a file's rows, or a problem for each one that can't be read. Its header says whether it
 // holds junctions or links.
 pub fn Tables.add_file(edit self, file: Str, text: Str) {
@@ -51,40 +54,69 @@ pub fn Tables.add_file(edit self, file: Str, text: Str) {
 }
 
 fn Tables.add_rows(edit self, file: Str, text: Str) {
-  var reader = csv.named_reader(text, ',')
-  reader.rename_columns(name => name.trim().lower_ascii())
+  // `csv.named_reader` would take a line of spaces for the header, or for a row that's too short.
+  var reader = csv.reader(text, ',')
+  has_header = next_filled_row(edit reader)
+  names: List<Text> = if has_header {
+    reader.row.map(name => name.trim().lower_ascii())
+  } else {
+    []
+  }
 
-  holds_links = reader.names.has("from") or reader.names.has("to")
-  required = if holds_links { link_columns } else { junction_columns }
-  missing = required.filter(name => not reader.names.has(name))
-  if not missing.is_empty() {
-    message = "the header of a table of {if holds_links { "links" } else { "junctions" }} lacks "
-      + missing.join(", ")
-    @problems.push(Problem { source: Source { file, line: 1 }, message })
+  holds_links = names.has("from") or names.has("to")
+  @check_header(names, holds_links) catch e {
+    source = Source { file, line: if has_header { reader.line } else { 1 } }
+    @problems.push(Problem { source, message: e.message })
     return
   }
 
-  for name in reader.names {
-    is_read = required.has(name) or (holds_links and optional_link_columns.has(name))
-    if not is_read and not name.is_empty() { @unread_columns.add(name) }
-  }
-
-  while reader.next() {
-    if reader.row.all(text_of_cell => text_of_cell.is_blank()) { continue }
+  while next_filled_row(edit reader) {
     source = Source { file, line: reader.line }
-    {
-      if holds_links {
-        @links.push(link_row(reader, source))
-      } else {
-        @junctions.push(junction_row(reader, source))
-      }
-    } catch e {
+    @add_row(Row { names, cells: reader.row }, holds_links, source) catch e {
       @problems.push(Problem { source, message: e.message })
     }
   }
 }
 
-fn junction_row(row: csv.Reader, source: Source) -> JunctionRow {
+// Passes over blank rows, however many cells they have. Returns false at the end of the file.
+fn next_filled_row(edit reader: csv.Reader) -> Bool {
+  while reader.next() {
+    if reader.row.any(text => not text.is_blank()) { return true }
+  }
+
+  false
+}
+
+fn Tables.check_header(edit self, names: [Text], holds_links: Bool) {
+  named = names.filter(name => not name.is_empty())
+  if Set.of(named).size < named.size { fail BadRow { message: "two columns have the same name" } }
+
+  required = if holds_links { link_columns } else { junction_columns }
+  missing = required.filter(name => not named.has(name))
+  if not missing.is_empty() {
+    contents = if holds_links { "links" } else { "junctions" }
+    fail BadRow { message: "the header of a table of {contents} lacks {missing.join(", ")}" }
+  }
+
+  for name in named {
+    is_read = required.has(name) or (holds_links and optional_link_columns.has(name))
+    if not is_read { @unread_columns.add(name) }
+  }
+}
+
+fn Tables.add_row(edit self, row: Row, holds_links: Bool, source: Source) {
+  if row.cells.size != row.names.size {
+    fail BadRow { message: "a row has a different number of cells than the header" }
+  }
+
+  if holds_links {
+    @links.push(link_row(row, source))
+  } else {
+    @junctions.push(junction_row(row, source))
+  }
+}
+
+fn junction_row(row: Row, source: Source) -> JunctionRow {
   id = required_cell(row, "id")
   survey = required_cell(row, "survey")
   is_outlet = match (cell(row, "kind") else "junction").lower_ascii() {
@@ -97,7 +129,7 @@ fn junction_row(row: csv.Reader, source: Source) -> JunctionRow {
   JunctionRow { id, survey, is_outlet, bottom, source }
 }
 
-fn link_row(row: csv.Reader, source: Source) -> LinkRow {
+fn link_row(row: Row, source: Source) -> LinkRow {
   id = required_cell(row, "id")
   survey = required_cell(row, "survey")
   kind = LinkKind.from_name(required_cell(row, "kind").lower_ascii())
@@ -116,7 +148,7 @@ fn link_row(row: csv.Reader, source: Source) -> LinkRow {
   }
 }
 
-fn section(row: csv.Reader) -> Section? {
+fn section(row: Row) -> Section? {
   match (length(row, "diameter_mm"), length(row, "width_mm"), length(row, "depth_mm")) {
     (none, none, none) => none
     (some(diameter), none, none) => :round(diameter)
@@ -125,28 +157,28 @@ fn section(row: csv.Reader) -> Section? {
   }
 }
 
-fn length(row: csv.Reader, column: Str) -> Length? {
+fn length(row: Row, column: Str) -> Length? {
   text = try cell(row, column)
   if text.to_int() is some(number) and Length.of(number) is some(valid) { return valid }
   fail bad_cell(row, column, "whole millimeters from 1 to {network.max_length.with_commas()}")
 }
 
-fn height(row: csv.Reader, column: Str) -> Height? {
+fn height(row: Row, column: Str) -> Height? {
   text = try cell(row, column)
   if heights.parse_meters(text) is some(valid) { return valid }
   fail bad_cell(row, column, "meters such as -1.25, up to a million either way")
 }
 
 // Returns none if the cell is blank, or the file has no such column.
-fn cell(row: csv.Reader, column: Str) -> Str? {
-  text = (try row.get(column)).trim()
+fn cell(row: Row, column: Str) -> Str? {
+  text = row.cells[try row.names.find_where(name => name == column)].trim()
   if text.is_empty() { none } else { text }
 }
 
-fn required_cell(row: csv.Reader, column: Str) -> Text {
+fn required_cell(row: Row, column: Str) -> Text {
   cell(row, column) else fail BadRow { message: "{column} is blank" }
 }
 
-fn bad_cell(row: csv.Reader, column: Str, expected: Str) -> BadRow {
+fn bad_cell(row: Row, column: Str, expected: Str) -> BadRow {
   BadRow { message: "{column} is \"{cell(row, column) else ""}\", but should be {expected}" }
 }

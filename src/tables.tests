@@ -68,3 +68,30 @@ test "broken CSV is refused at its line" {
   problems = tables_of(junction_header + "J,s,,1\n" + each("K,s,,1,5\n", "\"K,s,,1\n")).problems
   expect problems.map(problem => problem.source.line) == [3]
 }
+
+test "a blank row is dropped wherever it is, and still counts as a line" {
+  blank = each("", " ", " \t ", ",", " , , , ", ",,,,,,,", `""`, "\u{a0}") + each("\n", "\r\n")
+  tables = tables_of("{blank}{junction_header}{blank}J,s,,1\n{blank}K,s,,2\n{blank}  ")
+  expect tables.problems == []
+  expect tables.junctions.map(row => "{row.id}:{row.source.line}") == ["J:4", "K:6"]
+}
+
+test "a bad header is refused at its own line" {
+  expect problems_in("\n \nid,survey\n")
+    == ["a.csv:3: the header of a table of junctions lacks kind, bottom_m"]
+  expect problems_in("\nid,survey,kind,bottom_m,{each("id", " ID")}\nJ,s,,1,K\n")
+    == ["a.csv:2: two columns have the same name"]
+  expect problems_in(" \n,\n") == problems_in("")
+}
+
+test "several columns may have no name" {
+  tables = tables_of("id,survey,,kind,bottom_m,\nJ,s,,,1,\n")
+  expect tables.junctions.size == 1 and tables.problems == [] and tables.unread_columns.is_empty()
+}
+
+test "a row of the wrong length is refused, and hides no later problem" {
+  expect problems_in(junction_header + each("J", "J,s,", "J,s,,1,", ",,,,x") + "\nK,s,,\n") == [
+    "a.csv:2: a row has a different number of cells than the header",
+    "a.csv:3: bottom_m is blank",
+  ]
+}
