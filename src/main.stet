@@ -42,7 +42,7 @@ type NoJunctions {}
 
 fn read_network(files: [cli.File]) -> Network {
   var rows = Tables {}
-  for file in files { rows.add_file(file.text(), io.read_text(file.path())) }
+  for file in files { rows.add_file(file.text(), io.read(file.path())) }
   if not rows.unread_columns.is_empty() {
     warn("these columns aren't read: {rows.unread_columns.keys().join(", ")}")
   }

@@ -193,7 +193,7 @@ test "input that can't be checked is refused with 2, and gets no report" with sc
     write_file("header", "id,survey,kind,bottom_m\n")
     write_file("binary", [u8(255)])
     expect run_command("j x") == refusal("draincheck: x: no such file or folder\n")
-    expect run_command("j binary") == refusal("draincheck: binary: it isn't UTF-8 text\n")
+    expect run_command("j binary") == refusal("draincheck: binary:1: it isn't UTF-8 text\n")
     expect run_command("header") == refusal("draincheck: the files list no junctions\n")
     expect run_command("l") == refusal("draincheck: l:2: pipe P joins A, which no survey lists\n")
     expect run_command("").exit_code == 2
@@ -205,6 +205,11 @@ test "a column that isn't read is named, in case it's a misspelling" with scenar
     write_file("l", "id,survey,kind,from,to,diameter_mm,to_bottom\nP,s,pipe,A,SEA,300,5\n")
     expect run_command("j l").stderr == "draincheck: these columns aren't read: to_bottom\n"
   })
+}
+
+fn names_file_and_line(reason: Str) -> Bool {
+  ["draincheck", " j" | " l", line, _, ..] = reason.split(':').list() else return false
+  line.to_int() is some(number) and number >= 1
 }
 
 // Changes one byte of a file, or cuts the file short there.
@@ -222,6 +227,8 @@ test "a damaged file gets a report or a refusal, never both or a crash" (
     run = run_command("j l")
     if run.exit_code == 2 {
       expect run.stdout == "" and run.stderr.starts_with("draincheck: ")
+      reasons = run.stderr.lines().filter(line => not line.contains("these columns aren't read"))
+      expect not reasons.is_empty() and reasons.all(reason => names_file_and_line(reason))
     } else {
       expect run.exit_code == if run.stdout.ends_with(": no findings.\n") { 0 } else { 1 }
       expect run.stdout.contains("Checked ")

@@ -46,10 +46,25 @@ type Row { names: [Text], cells: [Text] }
 
 // Adds a file's rows, or a problem for each one that can't be read. Its header says whether it
 // holds junctions or links.
-pub fn Tables.add_file(edit self, file: Str, text: Str) {
+pub fn Tables.add_file(edit self, file: Str, contents: [u8]) {
+  text = contents.utf8() else {
+    @refuse_undecodable_lines(file, contents)
+    return
+  }
+
   @add_rows(file, text) catch e {
     source = Source { file, line: e.line }
     @problems.push(Problem { source, message: "{e.kind.message()}" })
+  }
+}
+
+fn Tables.refuse_undecodable_lines(edit self, file: Str, contents: [u8]) {
+  var line = 0
+  for bytes in contents.split('\n') {
+    line += 1
+    if bytes.utf8() is none {
+      @problems.push(Problem { source: Source { file, line }, message: "it isn't UTF-8 text" })
+    }
   }
 }
 

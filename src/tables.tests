@@ -1,14 +1,14 @@
 const junction_header = "id,survey,kind,bottom_m\n"
 const link_header = "id,survey,kind,from,to,diameter_mm,width_mm,depth_mm,from_bottom_m\n"
 
-fn tables_of(text: Str) -> Tables {
+fn tables_of(contents: [u8]) -> Tables {
   var tables = Tables {}
-  tables.add_file("a.csv", text)
+  tables.add_file("a.csv", contents)
   tables
 }
 
-fn problems_in(text: Str) -> List<Text> {
-  tables_of(text).problems.map(problem => "{problem.source}: {problem.message}")
+fn problems_in(contents: [u8]) -> List<Text> {
+  tables_of(contents).problems.map(problem => "{problem.source}: {problem.message}")
 }
 
 test "a spreadsheet's export is read, whatever its order of columns" {
@@ -94,4 +94,27 @@ test "a row of the wrong length is refused, and hides no later problem" {
     "a.csv:2: a row has a different number of cells than the header",
     "a.csv:3: bottom_m is blank",
   ]
+}
+
+test "each line that isn't UTF-8 is refused, and one with an accent in UTF-8 isn't" {
+  bad = [u8(each(0xe9, 0xc3, 0x80, 0xff))]
+  expect problems_in(concat([junction_header, "é,s,,1\r\n\nK", bad, ",s,,1\nL,s,,1\nM,s,,1", bad]))
+    == ["a.csv:4: it isn't UTF-8 text", "a.csv:6: it isn't UTF-8 text"]
+}
+
+test "whatever byte of a row is changed, the row is read or is refused at its line" {
+  (header, row) = each((junction_header, "J,s,outlet,-1.5"), (link_header, "P,s,pipe,a,b,30,,,1"))
+  for at in 0..row.size {
+    for byte in 0..256 {
+      var damaged = copy row.bytes
+      damaged[at] = u8(byte)
+      if damaged.has('\n') { continue }  // That would make two rows.
+
+      tables = tables_of(concat([header, "{row}\n", damaged, "\n{row}\n"]))
+      read_lines =
+        tables.junctions.map(one => one.source.line) + tables.links.map(one => one.source.line)
+      refused_lines = tables.problems.map(problem => problem.source.line)
+      expect refused_lines == if read_lines == [2, 3, 4] { [] } else { [3] }
+    }
+  }
 }
