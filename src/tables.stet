@@ -52,7 +52,14 @@ pub fn Tables.add_file(edit self, file: Str, contents: [u8]) {
     return
   }
 
-  @add_rows(file, text) catch e {
+  // Dropping the spaces around quoted cells copies the file, so one with no quotes is spared it.
+  {
+    if text.has('"') {
+      @add_rows(file, csv.repair(text, ',', csv.Leniency { trim_around_quotes: true }))
+    } else {
+      @add_rows(file, text)
+    }
+  } catch e {
     source = Source { file, line: e.line }
     @problems.push(Problem { source, message: "{e.kind.message()}" })
   }

@@ -118,3 +118,15 @@ test "whatever byte of a row is changed, the row is read or is refused at its li
     }
   }
 }
+
+test "spaces around a quoted cell are dropped too" {
+  tables = tables_of(junction_header + " \"J\" , \"Quay,\nN\"\t,, \"1\" \r\nK,s,,2\n")
+  expect tables.problems == []
+  expect tables.junctions.map(row => "{row.id}|{row.survey}|{row.bottom}|{row.source.line}")
+    == ["J|Quay,\nN|1000|2", "K|s|2000|4"]
+}
+
+test "any other text beside a quote is still refused" {
+  problems = tables_of(junction_header + each(`J,s "t",,1`, `J,"s" t,,1`, `J,"s" "t",,1`)).problems
+  expect problems.map(problem => problem.source.line) == [2]
+}
