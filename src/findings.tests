@@ -1,14 +1,13 @@
 // Checks the findings for made-up towns against slow, plain readings of the rules, which call none
 // of the checks' code.
-import ./checks { Thresholds }
+import ./checks
 import ./towns { Town, Way, survey_count, town_from }
 
-const town_count = 1500
+const town_count = 3000
 
-fn findings_for(town: Town, allowed_rise: Size = 0, row_order: Int = 0) -> List<Finding> {
+fn findings_for(town: Town, row_order: Int = 0) -> List<Finding> {
   city = town.network(row_order)
-  thresholds = Thresholds { allowed_rise, bottleneck_ratio: 4, tolerance: 50, min_junctions: 3 }
-  describe(city, checks.check(city, thresholds))
+  describe(city, checks.check(city, town.thresholds))
 }
 
 fn of_kind(found: [Finding], kind: Kind) -> List<Finding> { found.filter(one => one.kind == kind) }
@@ -102,41 +101,82 @@ test "turning the reversed links drains what they cut off, and leaves just the d
 }
 
 test "each climbing channel is reported once, and no pump, siphon or falling channel is" {
-  allowed = each(0, 1)
+  allowed: Size = each(0, 1, 400)
   for seed in 0..town_count {
-    town = town_from(seed)
-    found = findings_for(town, allowed_rise: allowed)
+    var town = town_from(seed)
+    town.thresholds.allowed_rise = allowed
+    found = findings_for(town)
     for number, way in town.ways {
       is_reversed = links_named(found, :reversed_link).has(number)
       climbs = not lifts(way) and climb(town, way) > allowed
-      expect links_named(found, :uphill).has(number) == (climbs and not is_reversed)
+      reports = of_kind(found, :uphill).filter(one => numbers(one.links) == [number])
+      expect reports.map(one => one.millimeters)
+        == if climbs and not is_reversed { [climb(town, way)] } else { [] }
       if is_reversed { expect not lifts(way) and climb(town, way) >= -allowed }
     }
   }
 }
 
-test "steps and bottlenecks are where the plain rules put them" {
+// The links that a finding names, in its own order.
+fn ways_of(town: Town, one: Finding) -> List<Way> {
+  one.links.map(id => copy town.ways[numbers([id])[0]])
+}
+
+// The most that water from any channel has to climb to leave the place.
+fn step_at(town: Town, at: Int) -> Int? {
+  outs = town.ways.filter(way => way.from == at)
+  if town.places[at].is_outlet or outs.any(out => lifts(out)) { return none }
+  ins = town.ways.filter(way => way.to == at and not lifts(way))
+  ins.filter_map(way => outs.map(out => out.start - way.end).min()).max()
+}
+
+test "steps are where the plain rule puts them, with their height and their two channels" {
   for seed in 0..town_count {
     found = findings_for(town_from(seed))
     town = with_reversals_turned(town_from(seed), found)
-    var steps = List<Int>(), chokes = List<Int>()
-    for at, place in town.places {
-      ins = town.ways.filter(way => way.to == at)
-      outs = town.ways.filter(way => way.from == at)
-      if place.is_outlet or outs.is_empty() { continue }
-      if ins.any(
-        way => not lifts(way) and outs.all(out => not lifts(out) and out.start > way.end)
-      ) {
-        steps.push(at)
-      }
+    expect junctions_named(found, :uphill_step) == places_where(town, at => {
+      step_at(town, at) is some(rise) and rise > town.thresholds.allowed_rise
+    })
 
-      room = outs.sum(out => out.diameter * out.diameter)
-      is_fed = ins.any(way => way.kind != "pump" and way.diameter * way.diameter >= 4 * room)
-      if is_fed and outs.all(out => out.kind != "pump") { chokes.push(at) }
+    for step in of_kind(found, :uphill_step) {
+      at = numbers(step.junctions)[0]
+      [way, out] = ways_of(town, step) else panic("a step names two links")
+      expect way.to == at and out.from == at
+      expect step.millimeters == step_at(town, at) and step.millimeters == out.start - way.end
     }
+  }
+}
 
-    expect junctions_named(found, :uphill_step) == steps
-    expect junctions_named(found, :bottleneck) == chokes
+// In billionths of a square millimeter, with another value of pi than the code's.
+fn area(way: Way) -> Int {
+  match way.section {
+    :round(diameter) => 785_398_163 * diameter * diameter
+    :rectangle(width, depth) => 1_000_000_000 * width * depth
+  }
+}
+
+fn largest_area_into(town: Town, at: Int) -> Int? {
+  town.ways.filter(way => way.to == at and way.kind != "pump").map(way => area(way)).max()
+}
+
+test "bottlenecks are where the plain rule puts them, with the largest way in and each way out" {
+  for seed in 0..town_count {
+    found = findings_for(town_from(seed))
+    town = with_reversals_turned(town_from(seed), found)
+    expect junctions_named(found, :bottleneck) == places_where(town, at => {
+      outs = town.ways.filter(way => way.from == at)
+      if town.places[at].is_outlet or outs.is_empty() { return false }
+      outs.all(out => out.kind != "pump")
+        and largest_area_into(town, at) is some(largest)
+        and largest >= town.thresholds.bottleneck_ratio * outs.sum(out => area(out))
+    })
+
+    for choke in of_kind(found, :bottleneck) {
+      at = numbers(choke.junctions)[0]
+      named = ways_of(town, choke)
+      expect named[0].to == at and area(named[0]) == largest_area_into(town, at)
+      expect named[1..] == town.ways.filter(way => way.from == at)
+    }
   }
 }
 
@@ -144,30 +184,37 @@ fn are_apart(town: Town, a: Int, b: Int) -> Bool {
   a != b and not town.ways.any(way => (way.from, way.to) == (a, b) or (way.to, way.from) == (a, b))
 }
 
-test "each offset has three junctions apart that it mends, and what's left is a mismatch" {
+// Whether any `count` of the places are all apart from each other.
+fn has_apart(town: Town, places: [Int], count: Int) -> Bool {
+  if count == 0 { return true }
+  first = places.first() else return false
+  has_apart(town, places.filter(other => are_apart(town, first, other)), count - 1)
+    or has_apart(town, places[1..], count)
+}
+
+test "each offset has enough junctions apart that it mends, and what's left is a mismatch" {
   for seed in 0..town_count {
     var town = town_from(seed)
     found = findings_for(town)
+    tolerance = town.thresholds.tolerance
     for error in of_kind(found, :reference_error) {
       (some(survey_name), some(offset)) =
         (error.survey, error.millimeters) else panic("it has both")
       survey = numbers([survey_name])[0]
       town.raise(survey, -offset)
       shown = numbers(error.junctions)
-      expect shown.any(a => shown.any(b => shown.any(c => {
-        are_apart(town, a, b) and are_apart(town, a, c) and are_apart(town, b, c)
-      })))
-
+      expect has_apart(town, shown, town.thresholds.min_junctions)
       for at in shown {
         own = town.bottom(at, survey)
-        expect town.places[at].bottoms.count(other => other is some(h) and (h - own).abs() <= 50)
-          >= 2
+        expect town.places[at].bottoms.count(
+          other => other is some(h) and (h - own).abs() <= tolerance
+        ) >= 2
       }
     }
 
     expect junctions_named(found, :height_mismatch) == places_where(town, at => {
       bottoms = town.places[at].bottoms.filter_map(bottom => bottom)
-      bottoms.any(a => bottoms.any(b => a - b > 50))
+      bottoms.any(a => bottoms.any(b => a - b > tolerance))
     })
   }
 }

@@ -1,8 +1,9 @@
 // Makes up small, tangled towns for generated tests. Heights and sizes come from short lists, so
 // that ties, loops and level channels are common.
 import random
+import ./checks { Thresholds }
 import ./heights { in_meters }
-import ./network { Network }
+import ./network { Network, Section }
 import ./samples { network_of }
 
 pub const survey_count = 3
@@ -11,15 +12,48 @@ pub const survey_count = 3
 pub data Place { is_outlet: Bool, bottoms: List<Int?> }
 
 // `start` and `end` are above the survey's bottoms of the two junctions.
-pub data Way { survey: Int, kind: Text, from: Int, to: Int, diameter: Int, start: Int, end: Int }
+pub data Way { survey: Int, kind: Text, from: Int, to: Int, section: Section, start: Int, end: Int }
 
-// Junction n is called Jn and link n is called Ln.
-pub data Town { places: List<Place>, ways: List<Way> }
+// Junction 7 is called J07 and link 7 is called L07, so that names sort as their numbers do.
+// `thresholds` are the options that the town is checked with.
+pub data Town { places: List<Place>, ways: List<Way>, thresholds: Thresholds }
 
 const kinds: List<Text> = ["pipe", "pipe", "pipe", "canal", "gate", "siphon", "pump"]
 
+// Some are exactly 2, 4 or 9 times another. 177 x 177 and 177 x 178 lie on either side of 4 times
+// the smallest circle.
+const sections: List<Section> = [
+  :round(100),
+  :round(100),
+  :round(200),
+  :round(201),
+  :round(600),
+  :rectangle(100, 100),
+  :rectangle(200, 100),
+  :rectangle(100, 400),
+  :rectangle(399, 100),
+  :rectangle(177, 177),
+  :rectangle(177, 178),
+  :rectangle(900, 400),
+]
+
+// Half of the towns get the defaults.
+fn some_thresholds(edit rng: random.Rng) -> Thresholds {
+  if rng.chance(0.5) {
+    return Thresholds { allowed_rise: 0, bottleneck_ratio: 4, tolerance: 50, min_junctions: 3 }
+  }
+
+  Thresholds {
+    allowed_rise: [0, 1, 399, 400][rng.below(4)],
+    bottleneck_ratio: [2, 3, 4, 9][rng.below(4)],
+    tolerance: [0, 25, 49, 60, 300][rng.below(5)],
+    min_junctions: [3, 3, 4, 5][rng.below(4)],
+  }
+}
+
 pub fn town_from(seed: Int) -> Town {
-  var rng = random.new(seed), town = Town { places: [], ways: [] }
+  var rng = random.new(seed)
+  var town = Town { places: [], ways: [], thresholds: some_thresholds(edit rng) }
   errors = List.filled_by(survey_count, _ => [0, 0, 0, 60, -2000][rng.below(5)])
   for _ in 0..(2 + rng.below(9)) {
     level = [-1, 0, 0, 1, 700][rng.below(5)]
@@ -38,7 +72,7 @@ pub fn town_from(seed: Int) -> Town {
       kind: kinds[rng.below(kinds.size)],
       from: rng.below(town.places.size),
       to: rng.below(town.places.size),
-      diameter: [100, 200, 201, 600][rng.below(4)],
+      section: sections[rng.below(sections.size)],
       start: [0, 0, 0, 1, 400][rng.below(5)],
       end: [0, 0, 0, 1, 400][rng.below(5)],
     }
@@ -67,7 +101,7 @@ pub fn Town.network(self, seed: Int = 0) -> Network {
     kind = if place.is_outlet { "outlet" } else { "junction" }
     for survey, listed in place.bottoms {
       if listed is some(bottom) {
-        junctions.push("J{number},s{survey},{kind},{meters(bottom)}")
+        junctions.push("J{number.zero_pad(2)},s{survey},{kind},{meters(bottom)}")
       }
     }
   }
@@ -75,9 +109,13 @@ pub fn Town.network(self, seed: Int = 0) -> Network {
   for number, way in @ways {
     start = meters(@bottom(way.from, way.survey) + way.start)
     end = meters(@bottom(way.to, way.survey) + way.end)
-    links.push(
-      "L{number},s{way.survey},{way.kind},J{way.from},J{way.to},{way.diameter},{start},{end}"
-    )
+    ends = "J{way.from.zero_pad(2)},J{way.to.zero_pad(2)}"
+    measures = match way.section {
+      :round(diameter) => "{diameter},{start},{end}"
+      :rectangle(width, depth) => ",{start},{end},{width},{depth}"
+    }
+
+    links.push("L{number.zero_pad(2)},s{way.survey},{way.kind},{ends},{measures}")
   }
 
   var rng = random.new(seed)
