@@ -39,6 +39,9 @@
 - A backward channel is only called reversed if turning it lets something drain, and it doesn't
   lead on to a real dead end. Otherwise it's uphill. Steps and bottlenecks are judged with reversed
   links turned around.
+- Links are turned one at a time, upstream from what already drains. One that climbs is blamed
+  before a level one, then one that ends downstream of another's end, and for the same end or loop,
+  the first by name. With several backward links, that isn't always the fewest that would do.
 - A stranded junction is named under just one finding. The text shows ten names from a long list.
 - An outlet is never a step or a bottleneck. Inflows are judged one at a time, and outflows together.
 - Differences are "similar" if they're within the tolerance of the offset, and each is itself over

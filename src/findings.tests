@@ -1,7 +1,8 @@
 // Checks the findings for made-up towns against slow, plain readings of the rules, which call none
 // of the checks' code.
+import random
 import ./checks
-import ./towns { Town, Way, survey_count, town_from }
+import ./towns { Town, Way, maze_from, sound_town_from, survey_count, town_from }
 
 const town_count = 3000
 
@@ -56,11 +57,7 @@ fn climb(town: Town, way: Way) -> Int {
 
 fn with_reversals_turned(town: Town, found: [Finding]) -> Town {
   var mended = copy town
-  for number in links_named(found, :reversed_link) {
-    way = town.ways[number]
-    mended.ways[number] = Way { ..way, from: way.to, to: way.from, start: way.end, end: way.start }
-  }
-
+  for number in links_named(found, :reversed_link) { mended.turn(number) }
   mended
 }
 
@@ -74,8 +71,9 @@ test "the towns have every kind of finding" {
 }
 
 test "each junction that can't reach an outlet is named once, and no other is" {
+  is_maze = each(false, true)
   for seed in 0..town_count {
-    town = town_from(seed)
+    town = if is_maze { maze_from(seed) } else { town_from(seed) }
     found = findings_for(town)
     named = junctions_named(found, :dead_end) + numbers(found.flat_map(one => copy one.cut_off))
     expect named.sorted() == places_where(town, place => not drains(town, place))
@@ -83,9 +81,11 @@ test "each junction that can't reach an outlet is named once, and no other is" {
 }
 
 test "turning the reversed links drains what they cut off, and leaves just the dead ends" {
+  is_maze = each(false, true)
   for seed in 0..town_count {
-    found = findings_for(town_from(seed))
-    mended = with_reversals_turned(town_from(seed), found)
+    town = if is_maze { maze_from(seed) } else { town_from(seed) }
+    found = findings_for(town)
+    mended = with_reversals_turned(town, found)
     for reversal in of_kind(found, :reversed_link) {
       expect numbers(reversal.cut_off).all(place => drains(mended, place))
     }
@@ -97,6 +97,96 @@ test "turning the reversed links drains what they cut off, and leaves just the d
         not drains(mended, place) and downstream_of(mended, place).has_all(trap)
       })
     }
+  }
+}
+
+fn is_turnable(town: Town, way: Way) -> Bool {
+  not lifts(way) and climb(town, way) >= -town.thresholds.allowed_rise
+}
+
+// The links that could be backward, and lead to no place that would stay stranded whatever was
+// turned.
+fn suspects_in(town: Town) -> List<Int> {
+  var both_ways = copy town, suspects = List<Int>()
+  for way in town.ways {
+    if is_turnable(town, way) {
+      both_ways.ways.push(Way { ..way, from: way.to, to: way.from })
+    }
+  }
+
+  hopeless = Set.of(places_where(town, place => not drains(both_ways, place)))
+  for number, way in town.ways {
+    if is_turnable(town, way) and not downstream_of(town, way.to).has_any(hopeless) {
+      suspects.push(number)
+    }
+  }
+
+  suspects
+}
+
+// A climbing link is blamed before a level one, then one that ends downstream of the other's end,
+// and then the first by name. If neither's end leads to the other's, either may go first.
+fn is_blamed_before(town: Town, first: Int, second: Int) -> Bool {
+  (a, b) = (town.ways[first], town.ways[second])
+  a_climbs = climb(town, a) > town.thresholds.allowed_rise
+  b_climbs = climb(town, b) > town.thresholds.allowed_rise
+  if a_climbs != b_climbs { return a_climbs }
+  downstream_of(town, b.to).has(a.to)
+    and (first < second or not downstream_of(town, a.to).has(b.to))
+}
+
+// Whether the reversals can be made in some order, so that each is the one to blame in its turn
+// and frees just what it says, and no link that would free anything is left.
+fn are_due(town: Town, mended: Town, suspects: [Int], reversals: [Finding]) -> Bool {
+  stranded = places_where(mended, place => not drains(mended, place))
+  useful = suspects.filter(number => {
+    stranded.has(town.ways[number].to) and not stranded.has(town.ways[number].from)
+  })
+
+  if reversals.is_empty() { return useful.is_empty() }
+  reversals.any(reversal => {
+    number = numbers(reversal.links)[0]
+    var next = copy mended
+    next.turn(number)
+    useful.has(number)
+      and not useful.any(other => is_blamed_before(town, other, number))
+      and numbers(reversal.cut_off) == stranded.filter(place => drains(next, place))
+      and are_due(town, next, suspects, reversals.filter(other => other != reversal))
+  })
+}
+
+test "each reversal that's due is reported, and the right link is blamed" {
+  is_maze = each(false, true)
+  var contested = 0
+  for seed in 0..town_count {
+    town = if is_maze { maze_from(seed) } else { town_from(seed) }
+    reversals = of_kind(findings_for(town), :reversed_link)
+    suspects = suspects_in(town)
+    expect are_due(town, town, suspects, reversals)
+    if 0 < reversals.size < suspects.count(number => not drains(town, town.ways[number].to)) {
+      contested += 1
+    }
+  }
+
+  expect contested >= 100
+}
+
+test "of channels that were entered backward, each is found and no other link is blamed" {
+  has_branches = each(false, true)
+  for seed in 0..500 {
+    var town = sound_town_from(seed, has_branches), rng = random.new(-seed), turned = List<Int>()
+    expect findings_for(town) == []
+    for number in 0..town.ways.size {
+      if lifts(town.ways[number]) or rng.chance(0.7) { continue }
+      town.turn(number)
+      turned.push(number)
+    }
+
+    // Where water has another way out, a backward channel is only known to be uphill.
+    found = findings_for(town)
+    expect found.size == turned.size
+    expect (links_named(found, :reversed_link) + links_named(found, :uphill)).sorted() == turned
+    if not has_branches { expect links_named(found, :reversed_link) == turned }
   }
 }
 

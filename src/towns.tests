@@ -84,6 +84,52 @@ pub fn town_from(seed: Int) -> Town {
   town
 }
 
+fn plain_way(kind: Str, from: Int, to: Int) -> Way {
+  Way { survey: 0, kind, from, to, section: :round(300), start: 0, end: 0 }
+}
+
+// A town with one survey and one outlet, where several links could often be blamed.
+pub fn maze_from(seed: Int) -> Town {
+  var rng = random.new(seed)
+  var town = Town { places: [], ways: [], thresholds: some_thresholds(edit rng) }
+  for at in 0..(4 + rng.below(6)) {
+    town.places.push(Place { is_outlet: at == 0, bottoms: [[0, 0, 1, 400, 700][rng.below(5)]] })
+  }
+
+  for _ in 0..(town.places.size + rng.below(5)) {
+    from = rng.below(town.places.size)
+    to = 1 + rng.below(town.places.size - 1)
+    if from != to {
+      town.ways.push(plain_way(kinds[rng.below(kinds.size)], from, to))
+    }
+  }
+
+  town
+}
+
+// A town with no faults. Each place falls to a lower one, or with `has_branches` perhaps to two.
+pub fn sound_town_from(seed: Int, has_branches: Bool) -> Town {
+  var rng = random.new(seed)
+  var town = Town { places: [], ways: [], thresholds: some_thresholds(edit rng) }
+  var lowest_first = List.filled_by(2 + rng.below(12), at => Int(at))
+  rng.shuffle(edit lowest_first)
+  town.places = List.filled(lowest_first.size, Place { is_outlet: true, bottoms: [-5000] })
+  for rank in 1..lowest_first.size {
+    at = lowest_first[rank]
+    town.places[at] = Place { is_outlet: false, bottoms: [1000 * rank - 5000] }
+    for _ in 0..(if has_branches { 1 + rng.below(2) } else { 1 }) {
+      town.ways.push(plain_way(kinds[rng.below(kinds.size)], at, lowest_first[rng.below(rank)]))
+    }
+  }
+
+  town
+}
+
+pub fn Town.turn(edit self, number: Int) {
+  way = @ways[number]
+  @ways[number] = Way { ..way, from: way.to, to: way.from, start: way.end, end: way.start }
+}
+
 pub fn Town.bottom(self, place: Int, survey: Int) -> Int {
   @places[place].bottoms[survey] else panic("that survey doesn't list the junction")
 }
