@@ -46,6 +46,8 @@
 - An outlet is never a step or a bottleneck. Inflows are judged one at a time, and outflows together.
 - Differences are "similar" if they're within the tolerance of the offset, and each is itself over
   the tolerance. Those junctions have to be three times as many as the ones that already agree.
+- An offset comes from the largest group of similar differences that has enough independent
+  junctions, or the lowest of equal groups. It's their median, moved if that's needed to mend them all.
 - Where three or more surveys meet, each is compared with the closest of the others.
 - Independent junctions are picked greedily, least linked first. In a densely linked boundary that
   can miss a set that exists, and the junctions are then reported as mismatches.

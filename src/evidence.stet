@@ -66,32 +66,40 @@ pub fn supported_offset(
   claim if result is some(offset) { 2 * offset.supporters.size > boundary.size }
 
   disagreeing = boundary.filter(comparison => comparison.difference.abs() > tolerance)
-  millimeters = try commonest(disagreeing.map(comparison => comparison.difference), tolerance)
-  supporters =
-    disagreeing.filter(comparison => { (comparison.difference - millimeters).abs() <= tolerance })
-
-  // A junction that already agrees counts heavily against, since the offset would spoil it.
   agreeing_count = boundary.size - disagreeing.size
-  if 2 * supporters.size <= boundary.size or supporters.size < 3 * agreeing_count { return none }
+  differences = disagreeing.map(comparison => comparison.difference)
+  for millimeters in cluster_centers(differences, tolerance) {
+    supporters =
+      disagreeing.filter(comparison => { (comparison.difference - millimeters).abs() <= tolerance })
 
-  witnesses = try pick_independent(least_joined_first(supporters, adjacent), adjacent, needed)
-  Offset { millimeters, supporters, witnesses, boundary_size: boundary.size }
-}
+    // A junction that already agrees counts heavily against, since the offset would spoil it.
+    if 2 * supporters.size <= boundary.size or supporters.size < 3 * agreeing_count { break }
 
-// Returns a value that's within `tolerance` of as many of the values as can be. The others, such as
-// the differences from a neighbor that's wrong too, have no pull on it.
-fn commonest(values: [Int], tolerance: Size) -> Int? {
-  sorted = values.sorted()
-  var cluster = sorted[..0], start = 0
-  for end, value in sorted {
-    while value - sorted[start] > 2 * tolerance { start += 1 }
-    if end - start >= cluster.size { cluster = sorted[start..=end] }
+    candidates = least_joined_first(supporters, adjacent)
+    witnesses = pick_independent(candidates, adjacent, needed) else continue
+    return Offset { millimeters, supporters, witnesses, boundary_size: boundary.size }
   }
 
-  lowest = try cluster.first()
-  highest = try cluster.last()
-  median = cluster[(cluster.size - 1) / 2]
-  median.clamp(highest - tolerance, lowest + tolerance)
+  none
+}
+
+// A cluster is values that are all within `tolerance` of one center, and that no other could join.
+// The largest comes first. Values outside a cluster, such as the differences from a neighbor that's
+// wrong too, have no pull on its center.
+fn cluster_centers(values: [Int], tolerance: Size) -> List<Int> {
+  sorted = values.sorted()
+  var ranked = List<(Int, Int)>(), start = 0
+  for end, highest in sorted {
+    while highest - sorted[start] > 2 * tolerance { start += 1 }
+    lowest = sorted[start]
+    if sorted.get(end + 1) is some(next) and next - lowest <= 2 * tolerance { continue }
+
+    size = end + 1 - start
+    median = sorted[(start + end) / 2]
+    ranked.push((-size, median.clamp(highest - tolerance, lowest + tolerance)))
+  }
+
+  ranked.sorted().map(((_, center)) => center)
 }
 
 // In this order, picking a junction rules out few others.

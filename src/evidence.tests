@@ -65,3 +65,11 @@ test "the two ends of a link count once" {
 test "a hub doesn't rule out the junctions around it" {
   expect offset_from(List.filled(4, 2000), joined: [(1, 0), (2, 0), (3, 0)])?.witnesses == [1, 2, 3]
 }
+
+test "if the largest cluster has too few independent junctions, the next is tried" {
+  tied = offset_from([1900, 2000, 2000, 2100], joined: [(0, 1)])
+  expect tied?.millimeters == 2050 and tied?.witnesses == [1, 2, 3]
+
+  smaller = offset_from([1900, 1900, 2000, 2000, 2100], joined: [(0, 2), (1, 3)])
+  expect smaller?.millimeters == 2050 and smaller?.witnesses == [2, 3, 4]
+}
