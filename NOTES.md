@@ -49,8 +49,9 @@
 - An offset comes from the largest group of similar differences that has enough independent
   junctions, or the lowest of equal groups. It's their median, moved if that's needed to mend them all.
 - Where three or more surveys meet, each is compared with the closest of the others.
-- Independent junctions are picked greedily, least linked first. In a densely linked boundary that
-  can miss a set that exists, and the junctions are then reported as mismatches.
+- The search for independent junctions is complete for any number out of 16, and for three out of
+  80. Past that it may give up on a set that exists, and the survey then gets no offset. Its
+  junctions are reported as mismatches, or as a neighbor's error if they support that.
 - An offset is relative to the neighbors, after any corrections to them that are reported before
   it. The survey with the strongest evidence is blamed first, and in a tie the one with fewer
   junctions. If all the evidence is against one neighbor, the report says to check that one too.

@@ -5,6 +5,10 @@ import ./network { Link }
 // How many independent junctions an offset needs.
 pub type Several = Int where it >= 3
 
+// The search for independent junctions could take exponential time, so it gives up after this many
+// more tries than one pass takes. That covers every subset of 16 junctions, and every three of 80.
+const max_extra_tries = 100_000
+
 // `supporters` are the junctions that show the offset, out of `boundary_size`. `witnesses` are
 // enough of them to meet the rule, no two of which are joined by a link.
 pub data Offset {
@@ -115,16 +119,26 @@ fn least_joined_first(supporters: [Comparison], adjacent: [List<Size>]) -> List<
 
 // The two ends of a link were often leveled from one setup, and so share any slip that was made
 // there. They count as one piece of evidence.
+//
+// This picks each junction that it can, in order, and takes back its last pick when it runs out.
 fn pick_independent(junctions: [Size], adjacent: [List<Size>], needed: Several) -> List<Size>? {
   claim if result is some(found) { found.size == needed and are_independent(found, adjacent) }
   claim if result is some(found) {
     every junction in found { junctions.has(junction) }
   }
 
-  var picked = List<Size>()
-  for junction in junctions {
+  var picked = List<Size>(), after_picks = List<Size>(), next: Size = 0
+  for _ in 0..(junctions.size + max_extra_tries) {
+    while next == junctions.size {
+      next = try after_picks.pop()
+      _ = picked.pop()
+    }
+
+    junction = junctions[next]
+    next += 1
     if picked.any(other => other == junction or adjacent[junction].has(other)) { continue }
     picked.push(junction)
+    after_picks.push(next)
     if picked.size == needed { return picked }
   }
 

@@ -73,3 +73,28 @@ test "if the largest cluster has too few independent junctions, the next is trie
   smaller = offset_from([1900, 1900, 2000, 2000, 2100], joined: [(0, 2), (1, 3)])
   expect smaller?.millimeters == 2050 and smaller?.witnesses == [2, 3, 4]
 }
+
+test "independent junctions are found even if the first picks lead nowhere" {
+  joined: List<(Size, Size)> = [(0, 3), (0, 4), (1, 3), (1, 4), (1, 2)]
+  expect offset_from(List.filled(5, 2000), joined)?.witnesses == [2, 3, 4]
+}
+
+test "every other junction of a chain is found, whatever their names" {
+  joined: List<(Size, Size)> = [(2, 6), (6, 3), (3, 0), (0, 1), (1, 4), (4, 5)]
+  expect offset_from(List.filled(7, 2000), joined, needed: 4)?.witnesses == [2, 5, 1, 3]
+}
+
+test "the search finds the last three of 80 junctions" {
+  // The first 77 form two groups. Each group is all joined together, and to the last three.
+  all = List.filled_by(80, at => Size(at))
+  adjacent = all.map(a => all.filter(b => min(a, b) < 77 and (max(a, b) >= 77 or a % 2 == b % 2)))
+  expect pick_independent(all, adjacent, 3) == [77, 78, 79]
+}
+
+test "a hopeless search ends, and one long pass isn't cut short" {
+  pairs = List.filled_by(40, pair => (Size(2 * pair), Size(2 * pair + 1)))
+  expect offset_from(List.filled(80, 2000), joined: pairs, needed: 41) is none
+
+  long = List.filled(2 * max_extra_tries, Size(0)) + [1, 2]
+  expect pick_independent(long, [[], [], []], 3) == [0, 1, 2]
+}

@@ -42,3 +42,14 @@ test "between two surveys alone, the smaller is suspected" {
 test "a survey is judged again once its wrong neighbor is corrected" {
   expect errors_in("ab9 ad9 bc2 cd2", [("b", 2), ("c", 1)]) == ["b+2000", "c+1000"]
 }
+
+test "a neighbor isn't blamed because its part of the boundary is easier to search" {
+  junctions: List<Text> = [
+    "A,a,,0", "A,b,,2", "B,c,,0", "B,b,,2", "C,c,,0", "C,b,,2", "D,c,,0", "D,b,,2", "E,c,,0",
+    "E,b,,2",
+  ]
+
+  links = ["A,D", "A,E", "B,D", "B,E", "B,C"].map(ends => "{ends.replace(",", "")},b,pump,{ends}")
+  errors = find_reference_errors(network_of(junctions, links), 50, 3).errors
+  expect errors.map(found => (found.survey, found.offset.millimeters)) == [(1, 2000)]
+}
