@@ -48,11 +48,13 @@
   the tolerance. Those junctions have to be three times as many as the ones that already agree.
 - An offset comes from the largest group of similar differences that has enough independent
   junctions, or the lowest of equal groups. It's their median, moved if that's needed to mend them all.
-- Where three or more surveys meet, each is compared with the closest of the others.
+- Where three or more surveys meet, each is compared with the closest of the others, or in a tie
+  with the first by name.
 - The search for independent junctions is complete for any number out of 16, and for three out of
   80. Past that it may give up on a set that exists, and the survey then gets no offset. Its
   junctions are reported as mismatches, or as a neighbor's error if they support that.
 - An offset is relative to the neighbors, after any corrections to them that are reported before
   it. The survey with the strongest evidence is blamed first, and in a tie the one with fewer
-  junctions. If all the evidence is against one neighbor, the report says to check that one too.
+  junctions, and then the first by name. If all the evidence is against one neighbor, the report
+  says to check that one too.
 - A survey that shares no junction has nothing to be compared with, and gets no such finding.

@@ -2,7 +2,7 @@
 // of the checks' code.
 import random
 import ./checks
-import ./towns { Town, Way, maze_from, sound_town_from, survey_count, town_from }
+import ./towns { Town, Way, maze_from, patchwork_from, sound_town_from, survey_count, town_from }
 
 const town_count = 3000
 
@@ -282,9 +282,15 @@ fn has_apart(town: Town, places: [Int], count: Int) -> Bool {
     or has_apart(town, places[1..], count)
 }
 
+fn spread_at(town: Town, at: Int) -> Int {
+  bottoms = town.places[at].bottoms.filter_map(bottom => bottom).sorted()
+  bottoms[bottoms.size - 1] - bottoms[0]
+}
+
 test "each offset has enough junctions apart that it mends, and what's left is a mismatch" {
+  is_patchwork = each(false, true)
   for seed in 0..town_count {
-    var town = town_from(seed)
+    var town = if is_patchwork { patchwork_from(seed) } else { town_from(seed) }
     found = findings_for(town)
     tolerance = town.thresholds.tolerance
     for error in of_kind(found, :reference_error) {
@@ -302,11 +308,117 @@ test "each offset has enough junctions apart that it mends, and what's left is a
       }
     }
 
-    expect junctions_named(found, :height_mismatch) == places_where(town, at => {
-      bottoms = town.places[at].bottoms.filter_map(bottom => bottom)
-      bottoms.any(a => bottoms.any(b => a - b > tolerance))
-    })
+    expect junctions_named(found, :height_mismatch)
+      == places_where(town, at => spread_at(town, at) > tolerance)
+    for mismatch in of_kind(found, :height_mismatch) {
+      expect mismatch.millimeters == spread_at(town, numbers(mismatch.junctions)[0])
+    }
   }
+}
+
+data Blame { survey: Int, millimeters: Int, places: List<Int> }
+
+fn blames_in(found: [Finding]) -> List<Blame> {
+  of_kind(found, :reference_error).map(error => {
+    (some(survey), some(millimeters)) = (error.survey, error.millimeters) else panic("it has both")
+    Blame { survey: numbers([survey])[0], millimeters, places: numbers(error.junctions) }
+  })
+}
+
+// How far the survey is above the closest other one, if it shares the place.
+fn gap_at(town: Town, at: Int, survey: Int) -> Int? {
+  var others = copy town.places[at].bottoms
+  own = try others.remove(survey)
+  others.filter_map(other => own - (try other)).min_by(gap => gap.abs())
+}
+
+// Tries each group of similar differences that's not part of a larger one, largest first.
+fn due_blame(town: Town, survey: Int) -> Blame? {
+  tolerance = town.thresholds.tolerance
+  boundary = places_where(town, _ => true).filter_map(at => (try gap_at(town, at, survey), at))
+  agreeing = boundary.count(((gap, _)) => gap.abs() <= tolerance)
+  groups = boundary.sorted().map(((lowest, _)) => {
+    boundary.filter(((gap, _)) => gap.abs() > tolerance and lowest <= gap <= lowest + 2 * tolerance)
+  })
+
+  for group in groups.sorted_by(group => -group.size) {
+    if groups.any(other => other.size > group.size and group.all(one => other.has(one))) {
+      continue
+    }
+
+    if 2 * group.size <= boundary.size or group.size < 3 * agreeing { continue }
+    places = group.map(((_, at)) => at)
+    if not has_apart(town, places, town.thresholds.min_junctions) { continue }
+
+    gaps = group.map(((gap, _)) => gap).sorted()
+    var millimeters = gaps[(gaps.size - 1) / 2]
+    while gaps.any(gap => gap > millimeters + tolerance) { millimeters += 1 }
+    while gaps.any(gap => gap < millimeters - tolerance) { millimeters -= 1 }
+    return Blame { survey, millimeters, places }
+  }
+
+  none
+}
+
+// Judges every survey afresh after each correction.
+fn due_blames(take town: Town) -> List<Blame> {
+  var blames = List<Blame>()
+  var surveys = List.filled_by(town.places[0].bottoms.size, survey => Int(survey))
+  loop {
+    due = surveys.filter_map(survey => due_blame(town, survey))
+    worst = due.min_by(blame => {
+      listed = places_where(town, at => town.places[at].bottoms[blame.survey] is not none)
+      unexplained = listed.count(at => {
+        gap_at(town, at, blame.survey) is not none and not blame.places.has(at)
+      })
+
+      (unexplained - blame.places.size, listed.size)
+    }) else return blames
+
+    town.raise(worst.survey, -worst.millimeters)
+    surveys.retain(survey => survey != worst.survey)
+    blames.push(worst)
+  }
+}
+
+test "each offset that's due is reported, and the right survey is blamed" {
+  var with_several = 0
+  for seed in 0..town_count {
+    for town in [town_from(seed), patchwork_from(seed)] {
+      blames = blames_in(findings_for(town))
+      expect blames == due_blames(town)
+      if blames.size > 1 { with_several += 1 }
+    }
+  }
+
+  expect with_several >= 100
+}
+
+test "where one survey is moved, it's the only one blamed, and for just how far it was moved" {
+  var found_count = 0
+  for seed in 0..town_count {
+    var town = patchwork_from(seed, has_faults: false)
+    survey = seed % town.places[0].bottoms.size
+    millimeters = [town.thresholds.tolerance + 1, -1850, 900_000][seed / 7 % 3]
+    town.raise(survey, millimeters)
+
+    // If one neighbor lists the whole boundary, nothing shows which of the two has moved.
+    places = places_where(town, at => gap_at(town, at, survey) is not none)
+    surveys = List.filled_by(town.places[0].bottoms.size, other => other)
+    if surveys.count(other => places.all(at => town.places[at].bottoms[other] is not none)) > 1 {
+      continue
+    }
+
+    found = findings_for(town)
+    if has_apart(town, places, town.thresholds.min_junctions) {
+      expect blames_in(found) == [Blame { survey, millimeters, places }] and found.size == 1
+      found_count += 1
+    } else {
+      expect junctions_named(found, :height_mismatch) == places and found.size == places.size
+    }
+  }
+
+  expect found_count >= 500
 }
 
 test "raising or lowering the whole town changes no finding" (seed: Int, shift: i16) {

@@ -107,6 +107,33 @@ pub fn maze_from(seed: Int) -> Town {
   town
 }
 
+// A town of two to five surveys with long boundaries, whose slips are about the size of the
+// tolerance. With `has_faults` false, its surveys all agree exactly.
+pub fn patchwork_from(seed: Int, has_faults: Bool = true) -> Town {
+  var rng = random.new(seed)
+  var town = Town { places: [], ways: [], thresholds: some_thresholds(edit rng) }
+  tolerance = Int(town.thresholds.tolerance)
+  errors = List.filled_by(2 + rng.below(4), _ => [0, 0, tolerance + 1, 2000, -2000][rng.below(5)])
+  slips = [0, 0, 0, 0, 0, 1, tolerance, 2 * tolerance, -2 * tolerance, -2000]
+  for _ in 0..(4 + rng.below(20)) {
+    level = rng.below(1000) - 500
+    listers = [rng.below(errors.size), rng.below(errors.size)]
+    bottoms = List.filled_by(errors.size, survey => {
+      fault = if has_faults { errors[survey] + slips[rng.below(slips.size)] } else { 0 }
+      if listers.has(survey) or rng.chance(0.1) { some(level + fault) } else { none }
+    })
+
+    town.places.push(Place { is_outlet: true, bottoms })
+  }
+
+  for _ in 0..rng.below(2 * town.places.size) {
+    (from, to) = (rng.below(town.places.size), rng.below(town.places.size))
+    if from != to { town.ways.push(plain_way("pump", from, to)) }
+  }
+
+  town
+}
+
 // A town with no faults. Each place falls to a lower one, or with `has_branches` perhaps to two.
 pub fn sound_town_from(seed: Int, has_branches: Bool) -> Town {
   var rng = random.new(seed)
@@ -153,8 +180,8 @@ pub fn Town.network(self, seed: Int = 0) -> Network {
   }
 
   for number, way in @ways {
-    start = meters(@bottom(way.from, way.survey) + way.start)
-    end = meters(@bottom(way.to, way.survey) + way.end)
+    start = @end_cell(way.from, way.survey, way.start)
+    end = @end_cell(way.to, way.survey, way.end)
     ends = "J{way.from.zero_pad(2)},J{way.to.zero_pad(2)}"
     measures = match way.section {
       :round(diameter) => "{diameter},{start},{end}"
@@ -168,6 +195,11 @@ pub fn Town.network(self, seed: Int = 0) -> Network {
   rng.shuffle(edit junctions)
   rng.shuffle(edit links)
   network_of(junctions, links)
+}
+
+// It's blank for a pump at a junction that its survey doesn't list.
+fn Town.end_cell(self, place: Int, survey: Int, above: Int) -> Text {
+  if @places[place].bottoms[survey] is some(bottom) { meters(bottom + above) } else { "" }
 }
 
 fn meters(millimeters: Int) -> Text { in_meters(millimeters).trim_suffix(" m") }
