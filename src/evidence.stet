@@ -68,13 +68,27 @@ pub fn supported_offset(
   }
 
   claim if result is some(offset) { 2 * offset.supporters.size > boundary.size }
+  claim if result is some(offset) {
+    offset.supporters.size
+      >= 3 * boundary.count(comparison => comparison.difference.abs() <= tolerance)
+  }
 
-  disagreeing = boundary.filter(comparison => comparison.difference.abs() > tolerance)
-  agreeing_count = boundary.size - disagreeing.size
-  differences = disagreeing.map(comparison => comparison.difference)
-  for millimeters in cluster_centers(differences, tolerance) {
-    supporters =
-      disagreeing.filter(comparison => { (comparison.difference - millimeters).abs() <= tolerance })
+  // No supporter is counted twice or left out.
+  claim if result is some(offset) {
+    offset.boundary_size == boundary.size
+      and offset.supporters == boundary.filter(comparison => {
+        comparison.difference.abs() > tolerance
+          and (comparison.difference - offset.millimeters).abs() <= tolerance
+      })
+  }
+
+  differences = boundary.map(comparison => comparison.difference)
+  agreeing_count = boundary.count(comparison => comparison.difference.abs() <= tolerance)
+  for millimeters in cluster_centers(differences.filter(one => one.abs() > tolerance), tolerance) {
+    supporters = boundary.filter(comparison => {
+      comparison.difference.abs() > tolerance
+        and (comparison.difference - millimeters).abs() <= tolerance
+    })
 
     // A junction that already agrees counts heavily against, since the offset would spoil it.
     if 2 * supporters.size <= boundary.size or supporters.size < 3 * agreeing_count { break }
@@ -129,7 +143,11 @@ fn pick_independent(junctions: [Size], adjacent: [List<Size>], needed: Several) 
 
   var picked = List<Size>(), after_picks = List<Size>(), next: Size = 0
   for _ in 0..(junctions.size + max_extra_tries) {
+    invariant are_independent(picked, adjacent)
+
     while next == junctions.size {
+      invariant are_independent(picked, adjacent)
+
       next = try after_picks.pop()
       _ = picked.pop()
     }
