@@ -29,11 +29,21 @@ pub Source is Shown {
 // A junction's bottom, as one survey measured it.
 pub data Reading { survey: Size, bottom: Height, source: Source }
 
-// A junction has one reading from each survey that lists it. With two or more, it's a boundary
-// junction.
+// A junction has one reading from each survey that lists it, in the surveys' order. With two or
+// more, it's a boundary junction.
 pub data Junction { id: Text, is_outlet: Bool, readings: List<Reading> }
+  where every at in 1..readings.size { readings[at - 1].survey < readings[at].survey }
 
 pub fn Junction.reading_by(self, survey: Size) -> read Reading? {
+  claim if result is some(found) { found.survey == survey and @readings.has(found) }
+  claim every reading in @readings {
+    if reading.survey == survey { result is some(found) and found.bottom == reading.bottom }
+  }
+
+  prove every later in 0..@readings.size {
+    every earlier in 0..later { @readings[earlier].survey < @readings[later].survey }
+  }
+
   @readings.first_where(reading => reading.survey == survey)
 }
 
