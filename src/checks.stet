@@ -25,6 +25,20 @@ pub data Faults {
 }
 
 pub fn check(city: Network, thresholds: Thresholds) -> Faults {
+  // An offset is suggested only if the city's own readings and links support it, and just once.
+  claim references.are_supported(
+    city, result.references.errors, thresholds.tolerance, thresholds.min_junctions,
+  )
+  claim references.blames_each_once(result.references.errors)
+
+  // The mismatches are exactly the disagreements that those offsets leave.
+  claim result.references.offsets
+    == references.offsets_after(result.references.errors, city.surveys.size)
+  claim every number, junction in city.junctions {
+    (any mismatch in result.mismatches { mismatch.junction == number })
+      == boundaries.is_mismatched(junction, result.references.offsets, thresholds.tolerance)
+  }
+
   // The later checks see backward links turned around, so that each mistake is reported once.
   traced = tracing.trace_network(city, thresholds.allowed_rise)
   mended = traced.mended

@@ -18,12 +18,19 @@ pub data Offset {
   boundary_size: Size,
 }
 
+pub spec fn lists_both_ends(adjacent: [List<Size>], links: [Link]) -> Bool {
+  every link in links {
+    link.from < adjacent.size
+      and link.to < adjacent.size
+      and adjacent[link.from].has(link.to)
+      and adjacent[link.to].has(link.from)
+  }
+}
+
 // Lists for each junction those that a link joins it to, in either direction.
 pub fn adjacent_junctions(junction_count: Size, links: [Link]) -> List<List<Size>> {
   claim result.size == junction_count
-  claim every link in links {
-    result[link.from].has(link.to) and result[link.to].has(link.from)
-  }
+  claim lists_both_ends(result, links)
 
   var adjacent = List.filled(junction_count, List<Size>())
   for link in links {
