@@ -25,6 +25,18 @@ pub data Faults {
 }
 
 pub fn check(city: Network, thresholds: Thresholds) -> Faults {
+  // Every channel that climbs is reported, as uphill or else as reversed.
+  claim every number, link in city.links {
+    result.uphill_links.has(number)
+      == (slopes.climbs(link, thresholds.allowed_rise)
+        and not tracing.is_reversed(result.reversals, number))
+  }
+
+  // Nobody is told to turn a pump, a siphon, or a channel that would then be uphill.
+  claim every reversal in result.reversals {
+    tracing.may_be_backward(city.links, reversal.link, thresholds.allowed_rise)
+  }
+
   // An offset is suggested only if the city's own readings and links support it, and just once.
   claim references.are_supported(
     city, result.references.errors, thresholds.tolerance, thresholds.min_junctions,

@@ -104,6 +104,11 @@ pub fn Channel.rise(self) -> Int { @end.bottom - @start.bottom }
 
 // The same link, as it would have been entered from its other end.
 pub fn Link.turned(self) -> Link {
+  claim result.from == @to and result.to == @from and result.section() == @section()
+  claim if @channel() is some(was) {
+    result.channel() is some(now) and now.start == was.end and now.end == was.start
+  }
+
   structure: Structure = match @structure {
     :pipe(channel) => :pipe(channel.turned())
     :canal(channel) => :canal(channel.turned())

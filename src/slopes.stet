@@ -1,7 +1,7 @@
 // Finds where water would have to run uphill.
 import ./network { Connections, Link, Network }
 
-spec fn climbs(link: Link, allowed_rise: Int) -> Bool {
+pub spec fn climbs(link: Link, allowed_rise: Int) -> Bool {
   match link.structure {
     :pipe(channel) | :canal(channel) | :gate(channel) => {
       channel.end.bottom > channel.start.bottom + allowed_rise

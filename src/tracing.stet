@@ -13,11 +13,43 @@ pub data Reversal { link: Size, freed: List<Size> }
 // `mended` is the network with the reversed links turned around.
 pub data Trace { reversals: List<Reversal>, dead_ends: List<DeadEnd>, mended: Network }
 
+pub spec fn is_reversed(reversals: [Reversal], number: Int) -> Bool {
+  any reversal in reversals { reversal.link == number }
+}
+
+// Whether that link is a channel that falls by no more than it would be allowed to rise.
+pub spec fn may_be_backward(links: [Link], number: Int, allowed_rise: Int) -> Bool {
+  0 <= number < links.size and match links[number].structure {
+    :pipe(channel) | :canal(channel) | :gate(channel) => {
+      channel.start.bottom <= channel.end.bottom + allowed_rise
+    }
+    :siphon(_) | :pump => false
+  }
+}
+
+pub spec fn mended_links(links: [Link], reversals: [Reversal]) -> [Link] {
+  range_list(0, links.size).map(number => {
+    if is_reversed(reversals, number) { links[number].turned() } else { links[number] }
+  })
+}
+
 pub fn trace_network(city: Network, allowed_rise: Size) -> Trace {
+  claim every reversal in result.reversals {
+    may_be_backward(city.links, reversal.link, allowed_rise)
+  }
+
+  claim result.mended.junctions == city.junctions
+  claim result.mended.links == mended_links(city.links, result.reversals)
+
   is_outlet = city.junctions.map(junction => junction.is_outlet)
   reversals = find_reversals(is_outlet, city.links, allowed_rise)
   var mended = copy city
-  for reversal in reversals {
+  for done, reversal in reversals {
+    invariant every number, link in city.links {
+      mended.links[number]
+        == if is_reversed(reversals[..done], number) { link.turned() } else { link }
+    }
+
     mended.links[reversal.link] = city.links[reversal.link].turned()
   }
 
@@ -28,6 +60,8 @@ pub fn trace_network(city: Network, allowed_rise: Size) -> Trace {
 // Works upstream from what already drains, turning one link at a time, so that a run of backward
 // links is found too.
 fn find_reversals(is_outlet: [Bool], links: [Link], allowed_rise: Size) -> List<Reversal> {
+  claim every reversal in result { may_be_backward(links, reversal.link, allowed_rise) }
+
   arcs = arcs_of(links)
   var drains = reaches_goal(is_outlet, arcs)
   exits = turnable_exits(is_outlet, links, allowed_rise)
@@ -45,8 +79,19 @@ fn find_reversals(is_outlet: [Bool], links: [Link], allowed_rise: Size) -> List<
   var suspects = Heap<Size>(), reversals = List<Reversal>()
   var newly_drained = positions_of(drains)
   loop {
+    invariant every suspect in suspects.items() { may_be_backward(links, suspect, allowed_rise) }
+    invariant every reversal in reversals { may_be_backward(links, reversal.link, allowed_rise) }
+
     for junction in newly_drained {
-      for exit in exits[junction] { suspects.push(exit, (a, b) => (ranks[a], a) < (ranks[b], b)) }
+      invariant every suspect in suspects.items() { may_be_backward(links, suspect, allowed_rise) }
+
+      for exit in exits[junction] {
+        invariant every suspect in suspects.items() {
+          may_be_backward(links, suspect, allowed_rise)
+        }
+
+        suspects.push(exit, (a, b) => (ranks[a], a) < (ranks[b], b))
+      }
     }
 
     link = suspects.pop((a, b) => (ranks[a], a) < (ranks[b], b)) else break
@@ -63,6 +108,10 @@ fn find_reversals(is_outlet: [Bool], links: [Link], allowed_rise: Size) -> List<
 // Lists for each junction the links out of it that may have been entered backward. One that leads
 // on to a dead end that no turning could drain is left out, since that dead end explains it better.
 fn turnable_exits(is_outlet: [Bool], links: [Link], allowed_rise: Size) -> List<List<Size>> {
+  claim every listed in result {
+    every number in listed { may_be_backward(links, number, allowed_rise) }
+  }
+
   arcs = arcs_of(links)
   backward = links.filter_map(link => {
     if can_turn(link, allowed_rise) { Arc { from: link.to, to: link.from } } else { none }
