@@ -7,16 +7,44 @@ pub type Ratio = Int where it >= 2
 // `inflow` is the junction's largest link in, and `outflows` are all its links out.
 pub data Bottleneck { junction: Size, inflow: Size, outflows: List<Size> }
 
+// Whether some link into the junction overwhelms all the links out of it together.
+pub spec fn is_choked(links: [Link], junction: Int, ratio: Int) -> Bool {
+  any link in links {
+    link.to == junction and overwhelms(link.section(), sections_out(links, junction), ratio)
+  }
+}
+
+spec fn sections_out(links: [Link], junction: Int) -> [Section?] {
+  links.filter(link => link.from == junction).map(link => link.section())
+}
+
 pub fn find_bottlenecks(
   city: Network,
   connections: [Connections],
   ratio: Ratio,
 ) -> List<Bottleneck> {
+  proved require connections.size == city.junctions.size
+  proved require every junction, joined in connections { joined.are_of(city.links, junction) }
+
+  claim every number, junction in city.junctions {
+    (any bottleneck in result { bottleneck.junction == number })
+      == (not junction.is_outlet and is_choked(city.links, number, ratio))
+  }
+
   var found = List<Bottleneck>()
   for junction, joined in connections {
+    invariant every bottleneck in found { bottleneck.junction < junction }
+    invariant every number in 0..junction {
+      (any bottleneck in found { bottleneck.junction == number })
+        == (not city.junctions[number].is_outlet and is_choked(city.links, number, ratio))
+    }
+
     if city.junctions[junction].is_outlet { continue }
     inflows = sections_of(city.links, joined.inflows)
     outflows = sections_of(city.links, joined.outflows)
+    proof outflows_have_sections(city.links, junction, outflows)
+    prove (any inflow in inflows { overwhelms(inflow, outflows, ratio) })
+      == is_choked(city.links, junction, ratio)
     if choked_inflow(inflows, outflows, ratio) is some(at) {
       found.push(Bottleneck { junction, inflow: joined.inflows[at], outflows: joined.outflows })
     }
@@ -77,4 +105,19 @@ spec fn overwhelms(inflow: Section?, outflows: [Section?], ratio: Int) -> Bool {
   outflows.size > 0
     and (every outflow in outflows { outflow is not none })
     and exact_area(inflow) >= ratio * outflows.sum(outflow => exact_area(outflow))
+}
+
+proof fn outflows_have_sections(links: [Link], junction: Int, sections: [Section?]) {
+  require sections.size == network.outflows_of(links, junction).size
+  require every at, number in network.outflows_of(links, junction) {
+    sections[at] == links[number].section()
+  }
+
+  decreases links.size
+  claim sections == sections_out(links, junction)
+
+  if links.last() is some(last) {
+    earlier = if last.from == junction { sections[..sections.size - 1] } else { sections }
+    outflows_have_sections(links[..links.size - 1], junction, earlier)
+  }
 }

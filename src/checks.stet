@@ -37,6 +37,20 @@ pub fn check(city: Network, thresholds: Thresholds) -> Faults {
     tracing.may_be_backward(city.links, reversal.link, thresholds.allowed_rise)
   }
 
+  // Steps and bottlenecks are exactly where the rules put them, once those links are turned.
+  claim every number, junction in city.junctions {
+    links = tracing.mended_links(city.links, result.reversals)
+    (any step in result.steps { step.junction == number })
+      == (not junction.is_outlet and slopes.has_step(links, number, thresholds.allowed_rise))
+  }
+
+  claim every number, junction in city.junctions {
+    links = tracing.mended_links(city.links, result.reversals)
+    (any bottleneck in result.bottlenecks { bottleneck.junction == number })
+      == (not junction.is_outlet
+        and bottlenecks.is_choked(links, number, thresholds.bottleneck_ratio))
+  }
+
   // An offset is suggested only if the city's own readings and links support it, and just once.
   claim references.are_supported(
     city, result.references.errors, thresholds.tolerance, thresholds.min_junctions,

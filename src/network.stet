@@ -64,9 +64,34 @@ pub data Network { surveys: List<Text>, junctions: List<Junction>, links: List<L
 // The links that end at a junction, and those that start there.
 pub data Connections { inflows: List<Size> = [], outflows: List<Size> = [] }
 
+// The positions of the links that start at a junction, in order.
+pub spec fn outflows_of(links: [Link], junction: Int) -> [Int] {
+  claim every number in result { 0 <= number < links.size and links[number].from == junction }
+  claim every number, link in links {
+    if link.from == junction { result.has(number) }
+  }
+
+  last = links.last() else return []
+  before = outflows_of(links[..links.size - 1], junction)
+  if last.from == junction { before + [links.size - 1] } else { before }
+}
+
+pub spec fn Connections.are_of(self, links: [Link], junction: Int) -> Bool {
+  @outflows == outflows_of(links, junction)
+    and (every number in @inflows { number < links.size and links[number].to == junction })
+    and every number, link in links {
+      if link.to == junction { @inflows.has(number) }
+    }
+}
+
 pub fn Network.connections(self) -> List<Connections> {
+  claim result.size == @junctions.size
+  claim every junction, joined in result { joined.are_of(@links, junction) }
+
   var connections = List.filled(@junctions.size, Connections {})
   for number, link in @links {
+    invariant every junction, joined in connections { joined.are_of(@links[..number], junction) }
+
     connections[link.from].outflows.push(number)
     connections[link.to].inflows.push(number)
   }
@@ -92,6 +117,10 @@ pub fn Link.channel(self) -> Channel? {
 }
 
 pub fn Link.section(self) -> Section? {
+  claim (result is none) == (@structure is :pump)
+  claim if @channel() is some(channel) { result == channel.section }
+  claim if @structure is :siphon(section) { result == section }
+
   match @structure {
     :pipe(channel) | :canal(channel) | :gate(channel) => channel.section
     :siphon(section) => section

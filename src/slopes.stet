@@ -29,26 +29,76 @@ pub fn uphill_links(links: [Link], allowed_rise: Size) -> List<Size> {
 // A junction whose lowest way out, `outflow`, starts `rise` millimeters above where `inflow` ends.
 pub data Step { junction: Size, inflow: Size, outflow: Size, rise: Int }
 
+// Whether the junction has ways out, and all of them start too far above some channel coming in.
+pub spec fn has_step(links: [Link], junction: Int, allowed_rise: Int) -> Bool {
+  (any link in links { link.from == junction }) and any inflow in links {
+    inflow.to == junction and every outflow in links {
+      if outflow.from == junction { starts_above(outflow, inflow, allowed_rise) }
+    }
+  }
+}
+
+// Each end is measured from its own survey's bottom of the junction.
+spec fn starts_above(outflow: Link, inflow: Link, allowed_rise: Int) -> Bool {
+  (some(exit), some(entry)) = (outflow.channel(), inflow.channel()) else return false
+  exit.start.bottom - exit.start.junction_bottom
+    > entry.end.bottom - entry.end.junction_bottom + allowed_rise
+}
+
 // Finds the climbs that lie between channels, where each channel may well fall.
 pub fn uphill_steps(city: Network, connections: [Connections], allowed_rise: Size) -> List<Step> {
+  proved require connections.size == city.junctions.size
+  proved require every junction, joined in connections { joined.are_of(city.links, junction) }
+
+  claim every number, junction in city.junctions {
+    (any step in result { step.junction == number })
+      == (not junction.is_outlet and has_step(city.links, number, allowed_rise))
+  }
+
   var steps = List<Step>()
   for junction, joined in connections {
+    invariant every step in steps { step.junction < junction }
+    invariant every number in 0..junction {
+      (any step in steps { step.junction == number })
+        == (not city.junctions[number].is_outlet and has_step(city.links, number, allowed_rise))
+    }
+
     if city.junctions[junction].is_outlet { continue }
-    if joined.outflows.any(number => city.links[number].channel() is none) { continue }
-
-    entries = joined.inflows.filter_map(number => {
-      ((try city.links[number].channel()).end.above_junction(), number)
-    })
-
-    exits = joined.outflows.filter_map(number => {
-      ((try city.links[number].channel()).start.above_junction(), number)
-    })
-
-    (entry_height, inflow) = entries.min() else continue
-    (exit_height, outflow) = exits.min() else continue
-    rise = exit_height - entry_height
-    if rise > allowed_rise { steps.push(Step { junction, inflow, outflow, rise }) }
+    if step_at(city.links, junction, joined, allowed_rise) is some(step) { steps.push(step) }
   }
 
   steps
+}
+
+fn step_at(links: [Link], junction: Size, joined: Connections, allowed_rise: Size) -> Step? {
+  proved require joined.are_of(links, junction)
+
+  claim (result is not none) == has_step(links, junction, allowed_rise)
+  claim if result is some(step) { step.junction == junction }
+
+  if joined.outflows.any(number => links[number].channel() is none) { return none }
+
+  entries = joined.inflows.filter_map(number => {
+    ((try links[number].channel()).end.above_junction(), number)
+  })
+
+  exits = joined.outflows.filter_map(number => {
+    ((try links[number].channel()).start.above_junction(), number)
+  })
+
+  (entry_height, inflow) = try entries.min()
+  (exit_height, outflow) = try exits.min()
+  prove joined.inflows.has(inflow) and links[inflow].channel()?.end.above_junction() == entry_height
+  prove joined.outflows.has(outflow)
+    and links[outflow].channel()?.start.above_junction() == exit_height
+  prove every number in joined.outflows {
+    links[number].channel() is some(exit) and exit.start.above_junction() >= exit_height
+  }
+
+  prove every number in joined.inflows {
+    if links[number].channel() is some(entry) { entry.end.above_junction() >= entry_height }
+  }
+
+  rise = exit_height - entry_height
+  if rise > allowed_rise { Step { junction, inflow, outflow, rise } } else { none }
 }
