@@ -25,6 +25,12 @@ pub data Faults {
 }
 
 pub fn check(city: Network, thresholds: Thresholds) -> Faults {
+  // The junctions under dead ends and reversed links are exactly those that can't reach an outlet.
+  claim every junction in 0..city.junctions.size {
+    tracing.is_named(junction, result.reversals, result.dead_ends)
+      != tracing.can_drain(city, junction)
+  }
+
   // Every channel that climbs is reported, as uphill or else as reversed.
   claim every number, link in city.links {
     result.uphill_links.has(number)

@@ -3,10 +3,10 @@
 // A way for water to pass from one junction to another.
 pub data Arc { from: Size, to: Size }
 
-spec data Steps { count: Int }
+pub spec data Steps { count: Int }
 
 // Whether the junction is a goal, or at most `steps` arcs lead from it to one.
-spec fn is_within(is_goal: [Bool], arcs: [Arc], junction: Int, steps: Int) -> Bool {
+pub spec fn is_within(is_goal: [Bool], arcs: [Arc], junction: Int, steps: Int) -> Bool {
   decreases steps
 
   if not 0 <= junction < is_goal.size { return false }

@@ -33,16 +33,34 @@ pub spec fn mended_links(links: [Link], reversals: [Reversal]) -> [Link] {
   })
 }
 
+// Whether the junction is an outlet, or the links as they were entered lead from it to one.
+pub spec fn can_drain(city: Network, junction: Int) -> Bool {
+  is_outlet = city.junctions.map(each_junction => each_junction.is_outlet)
+  arcs = city.links.map(link => Arc { from: link.from, to: link.to })
+  any steps: reach.Steps { reach.is_within(is_outlet, arcs, junction, steps.count) }
+}
+
+pub spec fn is_named(junction: Int, reversals: [Reversal], ends: [DeadEnd]) -> Bool {
+  (any reversal in reversals { reversal.freed.has(junction) }) or any dead_end in ends {
+    dead_end.junctions.has(junction) or dead_end.upstream.has(junction)
+  }
+}
+
 pub fn trace_network(city: Network, allowed_rise: Size) -> Trace {
   claim every reversal in result.reversals {
     may_be_backward(city.links, reversal.link, allowed_rise)
+  }
+
+  claim every junction in 0..city.junctions.size {
+    is_named(junction, result.reversals, result.dead_ends) != can_drain(city, junction)
   }
 
   claim result.mended.junctions == city.junctions
   claim result.mended.links == mended_links(city.links, result.reversals)
 
   is_outlet = city.junctions.map(junction => junction.is_outlet)
-  reversals = find_reversals(is_outlet, city.links, allowed_rise)
+  drains = reaches_goal(is_outlet, arcs_of(city.links))
+  reversals = find_reversals(is_outlet, drains, city.links, allowed_rise)
   var mended = copy city
   for done, reversal in reversals {
     invariant every number, link in city.links {
@@ -54,16 +72,38 @@ pub fn trace_network(city: Network, allowed_rise: Size) -> Trace {
   }
 
   arcs = arcs_of(mended.links)
-  Trace { reversals, dead_ends: dead_ends(reaches_goal(is_outlet, arcs), arcs), mended }
+  ends = dead_ends(reaches_goal(is_outlet, arcs), arcs)
+
+  // The explanations rest on searches that aren't proved, so they're checked against one that is.
+  if unnamed_junctions(drains.size, reversals, ends) != drains {
+    panic("the findings name exactly the junctions that can't drain")
+  }
+
+  Trace { reversals, dead_ends: ends, mended }
+}
+
+fn unnamed_junctions(junction_count: Size, reversals: [Reversal], ends: [DeadEnd]) -> List<Bool> {
+  claim result.size == junction_count
+  claim every junction, is_unnamed in result { is_unnamed != is_named(junction, reversals, ends) }
+
+  named = reversals.flat_map(reversal => copy reversal.freed)
+    + ends.flat_map(dead_end => dead_end.junctions + dead_end.upstream)
+  var unnamed = List.filled(junction_count, true)
+  for junction in named { unnamed[junction] = false }
+  unnamed
 }
 
 // Works upstream from what already drains, turning one link at a time, so that a run of backward
 // links is found too.
-fn find_reversals(is_outlet: [Bool], links: [Link], allowed_rise: Size) -> List<Reversal> {
+fn find_reversals(
+  is_outlet: [Bool],
+  take drains: List<Bool>,
+  links: [Link],
+  allowed_rise: Size,
+) -> List<Reversal> {
   claim every reversal in result { may_be_backward(links, reversal.link, allowed_rise) }
 
   arcs = arcs_of(links)
-  var drains = reaches_goal(is_outlet, arcs)
   exits = turnable_exits(is_outlet, links, allowed_rise)
   upstream = graph_of(is_outlet.size, arcs).reversed()
 
