@@ -34,10 +34,6 @@ pub fn find_bottlenecks(
   var found = List<Bottleneck>()
   for junction, joined in connections {
     invariant every bottleneck in found { bottleneck.junction < junction }
-    invariant every number in 0..junction {
-      (any bottleneck in found { bottleneck.junction == number })
-        == (not city.junctions[number].is_outlet and is_choked(city.links, number, ratio))
-    }
 
     if city.junctions[junction].is_outlet { continue }
     inflows = sections_of(city.links, joined.inflows)

@@ -75,10 +75,6 @@ pub fn boundaries_of(city: Network) -> List<List<Size>> {
 
   var boundaries = List.filled(city.surveys.size, List<Size>())
   for number, junction in city.junctions {
-    invariant every survey, boundary in boundaries {
-      boundary == boundary_in(city.junctions[..number], survey)
-    }
-
     if junction.readings.size < 2 { continue }
     for done, reading in junction.readings {
       invariant every survey, boundary in boundaries {

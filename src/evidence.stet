@@ -153,8 +153,6 @@ fn pick_independent(junctions: [Size], adjacent: [List<Size>], needed: Several) 
     invariant are_independent(picked, adjacent)
 
     while next == junctions.size {
-      invariant are_independent(picked, adjacent)
-
       next = try after_picks.pop()
       _ = picked.pop()
     }

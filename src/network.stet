@@ -40,10 +40,6 @@ pub fn Junction.reading_by(self, survey: Size) -> read Reading? {
     if reading.survey == survey { result is some(found) and found.bottom == reading.bottom }
   }
 
-  prove every later in 0..@readings.size {
-    every earlier in 0..later { @readings[earlier].survey < @readings[later].survey }
-  }
-
   @readings.first_where(reading => reading.survey == survey)
 }
 

@@ -31,6 +31,8 @@ pub fn reaches_goal(is_goal: [Bool], arcs: [Arc]) -> List<Bool> {
   spec var rounds = 0
   while pending.pop() is some(junction) {
     invariant every at in pending { at < reaches.size and reaches[at] }
+
+    // A goal stays marked.
     invariant every at in 0..reaches.size {
       if is_goal[at] { reaches[at] }
     }

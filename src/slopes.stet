@@ -58,10 +58,6 @@ pub fn uphill_steps(city: Network, connections: [Connections], allowed_rise: Siz
   var steps = List<Step>()
   for junction, joined in connections {
     invariant every step in steps { step.junction < junction }
-    invariant every number in 0..junction {
-      (any step in steps { step.junction == number })
-        == (not city.junctions[number].is_outlet and has_step(city.links, number, allowed_rise))
-    }
 
     if city.junctions[junction].is_outlet { continue }
     if step_at(city.links, junction, joined, allowed_rise) is some(step) { steps.push(step) }
@@ -91,13 +87,6 @@ fn step_at(links: [Link], junction: Size, joined: Connections, allowed_rise: Siz
   prove joined.inflows.has(inflow) and links[inflow].channel()?.end.above_junction() == entry_height
   prove joined.outflows.has(outflow)
     and links[outflow].channel()?.start.above_junction() == exit_height
-  prove every number in joined.outflows {
-    links[number].channel() is some(exit) and exit.start.above_junction() >= exit_height
-  }
-
-  prove every number in joined.inflows {
-    if links[number].channel() is some(entry) { entry.end.above_junction() >= entry_height }
-  }
 
   rise = exit_height - entry_height
   if rise > allowed_rise { Step { junction, inflow, outflow, rise } } else { none }

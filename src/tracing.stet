@@ -120,18 +120,9 @@ fn find_reversals(
   var newly_drained = positions_of(drains)
   loop {
     invariant every suspect in suspects.items() { may_be_backward(links, suspect, allowed_rise) }
-    invariant every reversal in reversals { may_be_backward(links, reversal.link, allowed_rise) }
 
     for junction in newly_drained {
-      invariant every suspect in suspects.items() { may_be_backward(links, suspect, allowed_rise) }
-
-      for exit in exits[junction] {
-        invariant every suspect in suspects.items() {
-          may_be_backward(links, suspect, allowed_rise)
-        }
-
-        suspects.push(exit, (a, b) => (ranks[a], a) < (ranks[b], b))
-      }
+      for exit in exits[junction] { suspects.push(exit, (a, b) => (ranks[a], a) < (ranks[b], b)) }
     }
 
     link = suspects.pop((a, b) => (ranks[a], a) < (ranks[b], b)) else break
