@@ -56,3 +56,18 @@ test "an unreadable junction isn't blamed on its links" {
   expect problems_in(["A,s,,2", "B,s,,"], ["P,s,pipe,A,B,300"])
     == ["junctions.csv:3: bottom_m is blank"]
 }
+
+test "an outlet that a later survey doesn't call one is refused too" {
+  expect problems_in(["B,s,outlet,1", "B,t,,1"], [])
+    == ["junctions.csv:3: junction B isn't an outlet here, but is at junctions.csv:2"]
+}
+
+test "problems are listed by file, and then by line" {
+  problems = problems_in(["A,s,,1", "A,s,,1"], ["P,s,pump,A,A"])
+  expect problems.map(problem => copy problem.cut(' ').0) == ["junctions.csv:3:", "links.csv:2:"]
+}
+
+test "a link keeps its kind" {
+  kind = each("pipe", "canal", "gate", "siphon", "pump")
+  expect network_of(["A,s,,2", "B,s,,1"], ["L,s,{kind},A,B,300"]).links[0].kind() == kind
+}

@@ -34,3 +34,13 @@ test "a height reads back as it was written" (height: Height) {
 }
 
 expect in_meters(-50) == "-0.050 m"
+
+test "each hundredth of a millimeter rounds the same way, wherever sea level is" {
+  millimeters = each(-1001, -1000, -2, -1, 0, 1, 2, 999)
+  for extra in 0..100 {
+    hundredths = 100 * millimeters + extra
+    sign = if hundredths < 0 { "-" } else { "" }
+    text = "{sign}{hundredths.abs() / 100_000}.{(hundredths.abs() % 100_000).zero_pad(5)}"
+    expect parse_meters(text) == if extra < 50 { millimeters } else { millimeters + 1 }
+  }
+}

@@ -62,6 +62,8 @@ test "a file without the needed columns is refused" {
     == ["a.csv:1: the header of a table of junctions lacks id, survey, kind, bottom_m"]
   expect problems_in("id,kind,from\n")
     == ["a.csv:1: the header of a table of links lacks survey, to"]
+  expect problems_in("id,survey,kind,bottom_m,to\n")
+    == ["a.csv:1: the header of a table of links lacks from"]
 }
 
 test "broken CSV is refused at its line" {
@@ -129,4 +131,25 @@ test "spaces around a quoted cell are dropped too" {
 test "any other text beside a quote is still refused" {
   problems = tables_of(junction_header + each(`J,s "t",,1`, `J,"s" t,,1`, `J,"s" "t",,1`)).problems
   expect problems.map(problem => problem.source.line) == [2]
+}
+
+test "only a diameter alone, or a width with a depth, is a size" {
+  cells = "{each("", "1")},{each("", "2")},{each("", "3")}"
+  is_read = problems_in(link_header + "P,s,pipe,a,b,{cells},\n").is_empty()
+  expect is_read == (cells is ",," | "1,," | ",2,3")
+}
+
+test "a bad cell is refused even in an optional column" {
+  column = each("diameter_mm", "width_mm", "depth_mm", "from_bottom_m", "to_bottom_m")
+  problems = problems_in("id,survey,kind,from,to,{column}\nP,s,pipe,a,b,x\n")
+  expect problems.size == 1 and problems[0].starts_with("a.csv:2: {column} is \"x\"")
+}
+
+test "a link's kind may be in capitals, and its names keep theirs" {
+  link = tables_of(link_header + "Pp,Ss,PUMP,Aa,Bb,,,,\n").links[0]
+  expect link.kind == :pump and "{link.id}{link.survey}{link.from}{link.to}" == "PpSsAaBb"
+}
+
+test "a link's column isn't read in a table of junctions" {
+  expect tables_of("id,survey,kind,bottom_m,depth_mm\n").unread_columns.keys() == ["depth_mm"]
 }
