@@ -204,6 +204,11 @@ test "each climbing channel is reported once, and no pump, siphon or falling cha
         == if climbs and not is_reversed { [climb(town, way)] } else { [] }
       if is_reversed { expect not lifts(way) and climb(town, way) >= -allowed }
     }
+
+    for one in of_kind(found, :uphill) + of_kind(found, :reversed_link) {
+      way = ways_of(town, one)[0]
+      expect one.junctions.map(id => numbers([id])[0]) == [way.from, way.to]
+    }
   }
 }
 

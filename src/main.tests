@@ -167,6 +167,59 @@ test "with too few junctions for an offset, each is a mismatch" with scenarios {
   })
 }
 
+test "the evidence shows a neighbor's correction, and only unlinked junctions as independent"
+    with scenarios {
+  with_tool(() => {
+    var rows = "id,survey,kind,bottom_m\n"
+    for id in ["A", "B", "C"] { rows.add("{id},r,outlet,0\n{id},t,outlet,1\n") }
+    rows.add("D,s,outlet,2\nD,t,outlet,1\n")
+    for id in ["E", "F", "G", "H"] { rows.add("{id},r,outlet,0\n{id},s,outlet,2\n") }
+    write_file("j", rows)
+    write_file("l", "id,survey,kind,from,to\nU,r,pump,A,B\n")
+    printed = run_command("j l").stdout
+    expect printed.starts_with("reference error: survey s is probably 2.000 m too high\n")
+    expect printed.cut_text("\n\n").1 == """
+      reference error: survey t is probably 1.000 m too high
+        4 of its 4 boundary junctions show this, among them A, C, D, which no link joins
+        A: 1.000 m (t, j:3) against 0.000 m (r, j:2)
+        B: 1.000 m (t, j:5) against 0.000 m (r, j:4)
+        C: 1.000 m (t, j:7) against 0.000 m (r, j:6)
+        D: 1.000 m (t, j:9) against 2.000 m (s, j:8), or 0.000 m once corrected
+
+      Checked 8 junctions and 1 link in 3 surveys: 2 findings.
+
+      """
+  })
+}
+
+test "by default a millimeter's climb is flagged, and surveys may differ by just 50"
+    with scenarios {
+  with_tool(() => {
+    write_file("j", junctions.replace(",,1", ",,-1.001"))
+    expect run_command("j l").stdout.starts_with("uphill: pipe P climbs 0.001 m")
+    write_file("j", junctions + "A,t,,1.05\n")
+    expect run_command("j l").exit_code == 0
+  })
+}
+
+test "by default a bottleneck begins at four times the area" with scenarios {
+  diameter = each(599, 600)
+  with_tool(() => {
+    write_file("j", junctions + "B,s,,2\n")
+    write_file("l", links + "Q,s,pipe,B,A,{diameter}\n")
+    expect run_command("j l").exit_code == if diameter == 600 { 1 } else { 0 }
+  })
+}
+
+test "a closed loop names all of its junctions" with scenarios {
+  with_tool(() => {
+    write_file("j", junctions + "B,s,,2\nC,s,,1\n")
+    write_file("l", links + "Q,s,pipe,B,C,300\nU,s,pump,C,B,\n")
+    expect run_command("j l").stdout
+      .starts_with("dead end: no link leaves the loop of junctions B, C\n")
+  })
+}
+
 test "--json gives the same findings and exit code to a program" with scenarios {
   with_tool(() => {
     expect run_command("j l --json")
