@@ -141,7 +141,7 @@ fn least_joined_first(supporters: [Comparison], adjacent: [List<Size>]) -> List<
 // The two ends of a link were often leveled from one setup, and so share any slip that was made
 // there. They count as one piece of evidence.
 //
-// This picks each junction that it can, in order, and takes back its last pick when it runs out.
+// This picks each junction that it can, in order, and takes back a pick when too few are left.
 fn pick_independent(junctions: [Size], adjacent: [List<Size>], needed: Several) -> List<Size>? {
   claim if result is some(found) { found.size == needed and are_independent(found, adjacent) }
   claim if result is some(found) {
@@ -149,18 +149,22 @@ fn pick_independent(junctions: [Size], adjacent: [List<Size>], needed: Several) 
   }
 
   var picked = List<Size>(), after_picks = List<Size>(), next: Size = 0
+  var is_picked = Set<Size>()
   for _ in 0..(junctions.size + max_extra_tries) {
-    invariant are_independent(picked, adjacent)
+    invariant are_independent(picked, adjacent) and every one in picked { is_picked.has(one) }
 
-    while next == junctions.size {
+    while junctions.size - next < needed - picked.size {
+      invariant are_independent(picked, adjacent) and every one in picked { is_picked.has(one) }
+
       next = try after_picks.pop()
-      _ = picked.pop()
+      _ = is_picked.swap_remove(try picked.pop())
     }
 
     junction = junctions[next]
     next += 1
-    if picked.any(other => other == junction or adjacent[junction].has(other)) { continue }
+    if is_picked.has(junction) or adjacent[junction].any(other => is_picked.has(other)) { continue }
     picked.push(junction)
+    is_picked.add(junction)
     after_picks.push(next)
     if picked.size == needed { return picked }
   }

@@ -98,3 +98,9 @@ test "a hopeless search ends, and one long pass isn't cut short" {
   long = List.filled(2 * max_extra_tries, Size(0)) + [1, 2]
   expect pick_independent(long, [[], [], []], 3) == [0, 1, 2]
 }
+
+test "asking for thousands of junctions that aren't there takes little time" {
+  pairs = List.filled_by(10_000, pair => (Size(2 * pair), Size(2 * pair + 1)))
+  differences = List.filled_by(20_000, at => 2000 + at % 110)
+  expect offset_from(differences, joined: pairs, needed: each(10_001, 30_000)) is none
+}
