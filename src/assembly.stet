@@ -72,6 +72,8 @@ fn Assembly.add_junction(edit self, row: JunctionRow) {
     fail BadRow { message: "is already listed by survey {row.survey}, at {earlier.source}" }
   }
 
+  if earlier.survey > reading.survey { panic("a junction's rows come in order of their surveys") }
+
   // The reading is kept even if the kinds differ, so that its survey's links aren't refused too.
   first_source = junction.readings[0].source
   junction.readings.push(reading)
