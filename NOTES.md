@@ -10,6 +10,8 @@
 - **Should neighboring surveys that share one wrong reference be reported as a group?** Each
   survey is judged alone, so two that agree along much of their boundary may get no suggestion.
   The junctions where they disagree with the rest are still reported.
+- **Should the fewest possible links be called reversed?** They're chosen one at a time. Where
+  several backward links lie together among level channels, a sound one may be named with them.
 
 ## Rules that must always hold
 1. Every junction whose water can't reach an outlet is accounted for in the report, and one whose
@@ -27,7 +29,10 @@
 ## Other rules
 - The order of files and rows changes no finding.
 - Ids and survey names are case-sensitive. Column names and kinds aren't. Spaces around a cell and
-  blank rows are dropped, and columns that aren't read are named on standard error.
+  blank rows are dropped, and columns that aren't read are named on standard error. A blank row may
+  have any number of cells, and come before the header. A column with no name is ignored.
+- Each unreadable row is named, but a bad header or a misplaced quote hides the rest of its file. In
+  a file that isn't UTF-8, just the lines that aren't are named.
 - Refused: a link to an unlisted junction or to its own start, a link id that's used twice, a
   junction that one survey lists twice or that only some surveys call an outlet, and input with no
   junctions.
@@ -41,13 +46,13 @@
   links turned around.
 - Links are turned one at a time, upstream from what already drains. One that climbs is blamed
   before a level one, then one that ends downstream of another's end, and for the same end or loop,
-  the first by name. With several backward links, that isn't always the fewest that would do.
+  the first by name.
 - A stranded junction is named under just one finding. The text shows ten names from a long list.
 - An outlet is never a step or a bottleneck. Inflows are judged one at a time, and outflows together.
 - Differences are "similar" if they're within the tolerance of the offset, and each is itself over
   the tolerance. Those junctions have to be three times as many as the ones that already agree.
 - An offset comes from the largest group of similar differences that has enough independent
-  junctions, or the lowest of equal groups. It's their median, moved if that's needed to mend them all.
+  junctions, or the lowest of equal groups. It's their median, moved if need be to mend them all.
 - Where three or more surveys meet, each is compared with the closest of the others, or in a tie
   with the first by name.
 - The search for independent junctions is complete for any number out of 16, and for three out of

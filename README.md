@@ -57,19 +57,38 @@ A city of 250,000 junctions takes about half a second and 200 MB, and one of 4 m
 9 seconds and 3.3 GB.
 
 ## What's proved, and what's tested
-Proved, for every network that has been read:
-- The uphill check picks exactly the channels that climb by more than is allowed, wherever sea
-  level is, and never a pump or a siphon.
-- The search for outlets marks exactly the junctions that have a route to one. Explaining the rest
-  as dead ends and reversed links is only tested.
-- Given the sizes that meet at a junction, it's called a bottleneck exactly when the rule above
-  says so. Gathering those sizes is only tested.
-- Given a survey's differences from its neighbors, an offset is suggested only if it mends more
-  than half of them, at most a quarter agreed already, and the required number of those it mends
-  are at different junctions that aren't linked. Measuring the differences, finding an offset that
-  is there, and choosing which survey to blame are only tested.
+Proved of the faults that `check` in src/checks.stet returns, for every network that has been read
+and any options:
+- Each channel that climbs by more than is allowed is called uphill or reversed, and never both.
+  Nothing else is called uphill.
+- A link is only called reversed if it's a channel that wouldn't be uphill once turned. So a pump or
+  a siphon is called neither.
+- With those links turned, the junctions that have a step or a bottleneck are exactly those that the
+  rules above give, outlets aside. A circle's area takes pi as 355/113.
+- A survey gets at most one reference error, and only if the city's own readings and links support
+  it, once the errors before it are corrected:
+  - At each junction that it lists, the survey agrees with no other, and would with the offset
+    taken off.
+  - Those are more than half of its boundary junctions, and at least three for each that agrees.
+  - The required number of them, never fewer than three, have no link between any two.
+- The junctions with a height mismatch are exactly those whose surveys still disagree after all of
+  those corrections.
 
-Only tested: reading the files, rounding, steps, mismatches, and the report. The tests compare the
-findings for 1,500 made-up towns with plain readings of the rules, check that moving a whole town
-up or down changes none, and look for planted faults in a large city. Indexes and arithmetic that
-the compiler couldn't prove safe are checked at run time.
+Checked on every run:
+- The junctions under dead ends and reversed links are exactly those with no route to an outlet.
+  They're compared with a search that's proved to find those routes. If they ever differed, the
+  program would stop with exit code 101 and no report.
+- Indexes and arithmetic that the compiler couldn't prove safe. The proofs don't say that a run
+  ends, or that it passes these checks.
+
+Only tested:
+- That each offset and reversal that's due is reported, that the right survey or link is blamed, and
+  which finding a stranded junction goes under. 9,000 made-up towns of three kinds, with various
+  options, are compared with slow, plain readings of the rules. Faults are also planted in sound
+  towns and in a large city.
+- That raising or lowering a whole town changes no finding, that one survey's wrong level sets off
+  no finding about the flow, and that the order of rows doesn't matter.
+- All that comes before `check`: the options, reading the files, rounding, and refusing a row with
+  its file and line.
+- The links that a step or a bottleneck names, the size of a climb, a step or a mismatch, and all
+  that comes after `check`: the words, the JSON and the exit codes.
