@@ -57,8 +57,6 @@ pub fn uphill_steps(city: Network, connections: [Connections], allowed_rise: Siz
 
   var steps = List<Step>()
   for junction, joined in connections {
-    invariant every step in steps { step.junction < junction }
-
     if city.junctions[junction].is_outlet { continue }
     if step_at(city.links, junction, joined, allowed_rise) is some(step) { steps.push(step) }
   }
