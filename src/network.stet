@@ -106,6 +106,10 @@ pub fn Link.kind(self) -> Str {
 }
 
 pub fn Link.channel(self) -> Channel? {
+  // Claims call this as the code does, so a slip here would otherwise change both.
+  claim (result is none) == (@structure is :siphon(_) | :pump)
+  claim if @structure is :pipe(channel) | :canal(channel) | :gate(channel) { result == channel }
+
   match @structure {
     :pipe(channel) | :canal(channel) | :gate(channel) => channel
     :siphon(_) | :pump => none
