@@ -53,3 +53,7 @@ test "a neighbor isn't blamed because its part of the boundary is easier to sear
   errors = find_reference_errors(network_of(junctions, links), 50, 3).errors
   expect errors.map(found => (found.survey, found.offset.millimeters)) == [(1, 2000)]
 }
+
+test "a wrong survey isn't let off because its other neighbor is wrong too" {
+  expect errors_in("ac3 ab9 bd5", [("b", 2), ("d", 1)]) == ["b+2000", "d+1000"]
+}
