@@ -1,3 +1,4 @@
+import random
 import ./samples { network_of }
 
 // Each border is two surveys' names and how many junctions they share, as in "ab3". `wrong` gives
@@ -56,4 +57,30 @@ test "a neighbor isn't blamed because its part of the boundary is easier to sear
 
 test "a wrong survey isn't let off because its other neighbor is wrong too" {
   expect errors_in("ac3 ab9 bd5", [("b", 2), ("d", 1)]) == ["b+2000", "d+1000"]
+}
+
+// Where the right surveys confirm each other, and make up most of each wrong one's boundary, the
+// readings leave no doubt. This goes by what was planted, and knows nothing of how suspects rank.
+test "where several surveys are moved by different heights, just those are blamed" {
+  for seed in 0..1000 {
+    var rng = random.new(seed), names: List<Str> = ["a", "b", "c", "d", "e", "f"]
+    var heights = [1, -2, 5, 14]  // No two pairs of these, or of these and 0, are as far apart.
+    rng.shuffle(edit names)
+    rng.shuffle(edit heights)
+    wrong = List.filled_by(2 + rng.below(3), at => (names[at], heights[at]))
+    right = names[wrong.size..]
+
+    var borders = ""
+    for at in 1..right.size {
+      borders.add("{right[rng.below(at)]}{right[at]}{1 + rng.below(3)} ")
+    }
+
+    for at, (name, _) in wrong {
+      borders.add("{name}{right[rng.below(right.size)]}{9 + rng.below(6)} ")
+      if at > 0 { borders.add("{name}{wrong[at - 1].0}{rng.below(5)} ") }
+    }
+
+    planted = wrong.map(((name, meters)) => "{name}{if meters > 0 { "+" } else { "" }}{meters}000")
+    expect errors_in(borders, wrong).sorted() == planted.sorted()
+  }
 }
