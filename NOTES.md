@@ -59,7 +59,7 @@
   80. Past that it may give up on a set that exists, and the survey then gets no offset. Its
   junctions are reported as mismatches, or as a neighbor's error if they support that.
 - An offset is relative to the neighbors, after any corrections to them that are reported before
-  it. The survey with the strongest evidence is blamed first, and in a tie the one with fewer
-  junctions, and then the first by name. If all the evidence is against one neighbor, the report
-  says to check that one too.
+  it. The survey with the most junctions that show an offset, less those that already agree, is
+  blamed first. In a tie it's the one with fewer junctions, and then the first by name. If all the
+  evidence is against one neighbor, the report says to check that one too.
 - A survey that shares no junction has nothing to be compared with, and gets no such finding.

@@ -10,12 +10,14 @@ pub type Several = Int where it >= 3
 const max_extra_tries = 100_000
 
 // `supporters` are the junctions that show the offset, out of `boundary_size`. `witnesses` are
-// enough of them to meet the rule, no two of which are joined by a link.
+// enough of them to meet the rule, no two of which are joined by a link. `agreeing_count` of the
+// boundary's junctions agree with a neighbor without the offset.
 pub data Offset {
   millimeters: Int,
   supporters: List<Comparison>,
   witnesses: List<Size>,
   boundary_size: Size,
+  agreeing_count: Size,
 }
 
 pub spec fn lists_both_ends(adjacent: [List<Size>], links: [Link]) -> Bool {
@@ -102,7 +104,13 @@ pub fn supported_offset(
 
     candidates = least_joined_first(supporters, adjacent)
     witnesses = pick_independent(candidates, adjacent, needed) else continue
-    return Offset { millimeters, supporters, witnesses, boundary_size: boundary.size }
+    return Offset {
+      millimeters,
+      supporters,
+      witnesses,
+      boundary_size: boundary.size,
+      agreeing_count,
+    }
   }
 
   none

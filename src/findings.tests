@@ -373,11 +373,11 @@ fn due_blames(take town: Town) -> List<Blame> {
     due = surveys.filter_map(survey => due_blame(town, survey))
     worst = due.min_by(blame => {
       listed = places_where(town, at => town.places[at].bottoms[blame.survey] is not none)
-      unexplained = listed.count(at => {
-        gap_at(town, at, blame.survey) is not none and not blame.places.has(at)
+      agreeing = listed.count(at => {
+        gap_at(town, at, blame.survey) is some(gap) and gap.abs() <= town.thresholds.tolerance
       })
 
-      (unexplained - blame.places.size, listed.size)
+      (agreeing - blame.places.size, listed.size)
     }) else return blames
 
     town.raise(worst.survey, -worst.millimeters)

@@ -229,10 +229,9 @@ fn judge(
   offset
 }
 
-// The boundary junctions that an offset explains, less those that it doesn't.
-fn strength(offset: Offset) -> Int {
-  offset.supporters.size - (offset.boundary_size - offset.supporters.size)
-}
+// The boundary junctions that an offset mends, less those that already agree. One that disagrees
+// either way isn't counted, or a wrong survey would look better for having a wrong neighbor.
+fn strength(offset: Offset) -> Int { offset.supporters.size - offset.agreeing_count }
 
 // Counts each survey's junctions.
 fn survey_sizes(city: Network) -> List<Int> {
