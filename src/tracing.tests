@@ -94,3 +94,12 @@ test "a climbing link is suspected before a level one" {
 test "one backward link is preferred to two" {
   expect reversals_in("A=2 B=2 C=1 D=1 Z=0", "AB AZ BC DC DZ") == ["DC<BC"]
 }
+
+test "a sound link isn't blamed for junctions that the backward ones cut off" {
+  expect reversals_in("A=1 B=2 C=1 D=2 E=1 Z=0", "DB DZ BA EA CE CZ") == ["CE<E", "EA<AB"]
+  expect reversals_in("A=1 E=2 C=1 D=2 B=1 Z=0", "DE DZ EA BA CB CZ") == ["BA<AE", "CB<B"]
+}
+
+test "a climbing link isn't blamed if a link that has to be turned drains its end too" {
+  expect reversals_in("A=3 B=5 C=3 D=4 Z=0", "DB DZ BA CA CZ") == ["CA<AB"]
+}
