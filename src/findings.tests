@@ -171,6 +171,35 @@ test "each reversal that's due is reported, and the right link is blamed" {
   expect contested >= 100
 }
 
+fn stranded_once_turned(town: Town, turned: [Int]) -> List<Int> {
+  var is_drained = town.places.map(place => place.is_outlet)
+  for _ in town.places {
+    for number, way in town.ways {
+      (from, to) = if turned.has(number) { (way.to, way.from) } else { (way.from, way.to) }
+      if is_drained[to] { is_drained[from] = true }
+    }
+  }
+
+  places_where(town, place => not is_drained[place])
+}
+
+// How many places stay stranded, how many level links are blamed, and how many links in all.
+fn cost_of_turning(town: Town, turned: [Int]) -> (Int, Int, Int) {
+  level = turned.count(number => climb(town, town.ways[number]) <= town.thresholds.allowed_rise)
+  (stranded_once_turned(town, turned).size, level, turned.size)
+}
+
+test "no other choice of links to turn drains more, or as much with fewer blamed" {
+  is_maze = each(false, true)
+  for seed in 0..town_count {
+    town = if is_maze { maze_from(seed) } else { town_from(seed) }
+    var choices: List<List<Int>> = [[]]
+    for suspect in suspects_in(town) { choices += choices.map(choice => choice + [suspect]) }
+    expect cost_of_turning(town, links_named(findings_for(town), :reversed_link))
+      == choices.map(choice => cost_of_turning(town, choice)).min()
+  }
+}
+
 test "of channels that were entered backward, each is found and no other link is blamed" {
   has_branches = each(false, true)
   for seed in 0..500 {
