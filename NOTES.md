@@ -10,8 +10,6 @@
 - **Should neighboring surveys that share one wrong reference be reported as a group?** Each
   survey is judged alone, so two that agree along much of their boundary may get no suggestion.
   The junctions where they disagree with the rest are still reported.
-- **Should the fewest possible links be called reversed?** They're chosen one at a time. Where
-  several backward links lie together among level channels, a sound one may be named with them.
 
 ## Rules that must always hold
 1. Every junction whose water can't reach an outlet is accounted for in the report, and one whose
@@ -44,9 +42,8 @@
 - A backward channel is only called reversed if turning it lets something drain, and it doesn't
   lead on to a real dead end. Otherwise it's uphill. Steps and bottlenecks are judged with reversed
   links turned around.
-- Links are turned one at a time, upstream from what already drains. One that climbs is blamed
-  before a level one, then one that ends downstream of another's end, and for the same end or loop,
-  the first by name.
+- The reversed links are chosen together, with the fewest level ones, and then the fewest that
+  climb. Of two alike into the same junction or loop, the first by name is blamed.
 - A stranded junction is named under just one finding. The text shows ten names from a long list.
 - An outlet is never a step or a bottleneck. Inflows are judged one at a time, and outflows together.
 - Differences are "similar" if they're within the tolerance of the offset, and each is itself over

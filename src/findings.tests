@@ -124,15 +124,15 @@ fn suspects_in(town: Town) -> List<Int> {
   suspects
 }
 
-// A climbing link is blamed before a level one, then one that ends downstream of the other's end,
-// and then the first by name. If neither's end leads to the other's, either may go first.
+// Of two links into the same place or loop, one that climbs is blamed before a level one, and then
+// the first by name.
 fn is_blamed_before(town: Town, first: Int, second: Int) -> Bool {
   (a, b) = (town.ways[first], town.ways[second])
   a_climbs = climb(town, a) > town.thresholds.allowed_rise
   b_climbs = climb(town, b) > town.thresholds.allowed_rise
-  if a_climbs != b_climbs { return a_climbs }
   downstream_of(town, b.to).has(a.to)
-    and (first < second or not downstream_of(town, a.to).has(b.to))
+    and downstream_of(town, a.to).has(b.to)
+    and (not a_climbs, first) < (not b_climbs, second)
 }
 
 // Whether the reversals can be made in some order, so that each is the one to blame in its turn

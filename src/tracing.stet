@@ -2,6 +2,7 @@
 import graph { Graph }
 import ./network { Link, Network }
 import ./reach { Arc, positions_of, reaches_goal }
+import ./routes
 
 // A place that water can't leave: one junction, or several that only lead to each other. The water
 // of the junctions in `upstream` can get there, and not to an outlet.
@@ -93,8 +94,8 @@ fn unnamed_junctions(junction_count: Size, reversals: [Reversal], ends: [DeadEnd
   unnamed
 }
 
-// Works upstream from what already drains, turning one link at a time, so that a run of backward
-// links is found too.
+// Turns the links that are to blame, working upstream from what already drains, to see which
+// junctions each one frees.
 fn find_reversals(
   is_outlet: [Bool],
   take drains: List<Bool>,
@@ -103,45 +104,60 @@ fn find_reversals(
 ) -> List<Reversal> {
   claim every reversal in result { may_be_backward(links, reversal.link, allowed_rise) }
 
-  arcs = arcs_of(links)
-  exits = turnable_exits(is_outlet, links, allowed_rise)
-  upstream = graph_of(is_outlet.size, arcs).reversed()
-
-  // A link that climbs is a likelier culprit than a level one. After that, the one that ends
-  // furthest downstream goes first, since it may free the junctions that the others would.
-  depths = upstream.strongly_connected_components().labels
-  var ranks = List<(Bool, Int)>()
-  for link in links {
-    climbs = link.channel() is some(channel) and channel.rise() > allowed_rise
-    ranks.push((not climbs, -Int(depths[link.to])))
-  }
-
-  var suspects = Heap<Size>(), reversals = List<Reversal>()
-  var newly_drained = positions_of(drains)
-  loop {
-    invariant every suspect in suspects.items() { may_be_backward(links, suspect, allowed_rise) }
-
-    for junction in newly_drained {
-      for exit in exits[junction] { suspects.push(exit, (a, b) => (ranks[a], a) < (ranks[b], b)) }
+  suspects = suspect_links(is_outlet, links, allowed_rise)
+  var exits = List.filled(drains.size, List<Size>())
+  for link in links_to_turn(drains, links, suspects, allowed_rise) {
+    invariant every listed in exits {
+      every number in listed { may_be_backward(links, number, allowed_rise) }
     }
 
-    link = suspects.pop((a, b) => (ranks[a], a) < (ranks[b], b)) else break
+    exits[links[link].from].push(link)
+  }
 
-    // allow(slow-guard): it checks one start.
-    marked = upstream.mark_reached(edit drains, [links[link].to], (_, _) => true)
-    newly_drained = marked.map(junction => Size(junction)).sorted()
-    if not newly_drained.is_empty() { reversals.push(Reversal { link, freed: newly_drained }) }
+  upstream = graph_of(drains.size, arcs_of(links)).reversed()
+  var pending = positions_of(drains), reversals = List<Reversal>()
+  while pending.pop() is some(drained) {
+    for link in exits[drained] {
+      // allow(slow-guard): it checks one start.
+      marked = upstream.mark_reached(edit drains, [links[link].to], (_, _) => true)
+      freed: List<Size> = marked.map(junction => Size(junction)).sorted()
+      if freed.is_empty() { panic("each link that's turned is needed") }
+      pending.extend(freed)
+      reversals.push(Reversal { link, freed })
+    }
   }
 
   reversals.sorted_by(reversal => reversal.link)
 }
 
-// Lists for each junction the links out of it that may have been entered backward. One that leads
-// on to a dead end that no turning could drain is left out, since that dead end explains it better.
-fn turnable_exits(is_outlet: [Bool], links: [Link], allowed_rise: Size) -> List<List<Size>> {
-  claim every listed in result {
-    every number in listed { may_be_backward(links, number, allowed_rise) }
+// Picks the suspects that drain all that can be drained, with the fewest level links and then the
+// fewest that climb. They're chosen together, since one may make another needless.
+fn links_to_turn(
+  drains: [Bool],
+  links: [Link],
+  suspects: [Size],
+  allowed_rise: Size,
+) -> List<Size> {
+  claim every number in result { suspects.has(number) }
+
+  var arcs = arcs_of(links), costs = List.filled(links.size, 0)
+  for number in suspects {
+    link = links[number]
+    arcs.push(Arc { from: link.to, to: link.from })
+
+    // A link that climbs is at fault either way, so a level one costs more than all of those.
+    climbs = link.channel() is some(channel) and channel.rise() > allowed_rise
+    costs.push(if climbs { 1 } else { suspects.size + 1 })
   }
+
+  used = routes.cheapest_arcs(drains, arcs, costs)
+  used.filter(arc => arc >= links.size).map(arc => suspects[arc - links.size])
+}
+
+// Lists the links that may have been entered backward. One that leads on to a dead end that no
+// turning could drain is left out, since that dead end explains it better.
+fn suspect_links(is_outlet: [Bool], links: [Link], allowed_rise: Size) -> List<Size> {
+  claim every number in result { may_be_backward(links, number, allowed_rise) }
 
   arcs = arcs_of(links)
   backward = links.filter_map(link => {
@@ -150,14 +166,12 @@ fn turnable_exits(is_outlet: [Bool], links: [Link], allowed_rise: Size) -> List<
 
   is_hopeless = reaches_goal(is_outlet, arcs + backward).map(could_drain => not could_drain)
   leads_to_hopeless = reaches_goal(is_hopeless, arcs)
-  var exits = List.filled(is_outlet.size, List<Size>())
+  var suspects = List<Size>()
   for number, link in links {
-    if can_turn(link, allowed_rise) and not leads_to_hopeless[link.to] {
-      exits[link.from].push(number)
-    }
+    if can_turn(link, allowed_rise) and not leads_to_hopeless[link.to] { suspects.push(number) }
   }
 
-  exits
+  suspects
 }
 
 // Whether the link wouldn't be uphill the other way. Heights say nothing about which way a pump or
