@@ -107,6 +107,21 @@ test "a step shows the channels on both sides" with scenarios {
   })
 }
 
+test "a step shows the end of a reversed link that's at the junction" with scenarios {
+  with_tool(() => {
+    write_file("j", junctions + "B,s,,2\n")
+    write_file("c", "id,survey,kind,from,to,diameter_mm,from_bottom_m\nQ,s,pipe,A,B,300,0.1\n")
+    expect run_command("j l c").stdout.cut_text("\n\n").1 == """
+      uphill step: water has to climb 0.900 m to leave junction A
+        in: pipe Q at 0.100 m, with the junction's bottom at 1.000 m (s, c:2)
+        out: pipe P at 1.000 m, with the junction's bottom at 1.000 m (s, l:2)
+
+      Checked 3 junctions and 2 links in 1 survey: 2 findings.
+
+      """
+  })
+}
+
 test "a mismatch shows each survey's reading" with scenarios {
   with_tool(() => {
     write_file("j", junctions + "A,t,,1.051\n")
