@@ -271,6 +271,21 @@ test "steps are where the plain rule puts them, with their height and their two 
   }
 }
 
+// The millimeters of each height that a line quotes.
+fn heights_in(line: Str) -> List<Int> {
+  line.words().filter(word => word.has('.')).filter_map(word => word.replace(".", "").to_int())
+}
+
+test "a step's height can be worked out from the heights in its evidence" {
+  for seed in 0..town_count {
+    for step in of_kind(findings_for(town_from(seed)), :uphill_step) {
+      [entry, entry_floor, exit, exit_floor] =
+        step.evidence.flat_map(line => heights_in(line)) else panic("a step quotes four heights")
+      expect step.millimeters == (exit - exit_floor) - (entry - entry_floor)
+    }
+  }
+}
+
 // In billionths of a square millimeter, with another value of pi than the code's.
 fn area(way: Way) -> Int {
   match way.section {
