@@ -46,7 +46,7 @@ surveys meet, a junction has a row from each. Those are the *boundary junctions*
 | dead end | Water can't leave a junction or a loop, and it's no outlet | |
 | reversed link | A channel climbs or is level, and turning it lets stranded junctions drain | |
 | uphill | Any other channel that ends higher than it starts | `--allow-rise 0` |
-| uphill step | Every way out of a junction is a channel that starts above a channel coming in | `--allow-rise 0` |
+| uphill step | Every way out of a junction is a channel that starts above a channel coming in, each measured from its own survey's bottom of the junction | `--allow-rise 0` |
 | bottleneck | A link has at least 4 times the cross-section of all that it feeds, and feeds no pump | `--bottleneck-ratio 4` |
 
 `--json` prints the findings for a program. Each has a `kind`, a `summary`, its `evidence`, the ids

@@ -155,8 +155,8 @@ fn uphill_step(city: Network, found: Step) -> Finding {
     kind: :uphill_step,
     summary: "water has to climb {in_meters(found.rise)} to leave junction {junction.id}",
     evidence: [
-      "in: {name(inflow)} {slope_line(city, inflow)}",
-      "out: {name(outflow)} {slope_line(city, outflow)}",
+      "in: {end_line(city, inflow, found.junction)}",
+      "out: {end_line(city, outflow, found.junction)}",
     ],
     millimeters: found.rise,
     junctions: [junction.id],
@@ -187,6 +187,14 @@ fn slope_line(city: Network, link: Link) -> Text {
   channel = link.channel() else panic("only a channel has a slope")
   "starts at {in_meters(channel.start.bottom)} and ends at {in_meters(channel.end.bottom)}"
     + " ({city.surveys[link.survey]}, {link.source})"
+}
+
+// Quotes the end of a channel that's at the junction, whichever way the channel was entered.
+fn end_line(city: Network, link: Link, junction: Size) -> Text {
+  channel = link.channel() else panic("only channels make a step")
+  end = if link.from == junction { channel.start } else { channel.end }
+  "{name(link)} at {in_meters(end.bottom)}, with the junction's bottom at "
+    + "{in_meters(end.junction_bottom)} ({city.surveys[link.survey]}, {link.source})"
 }
 
 fn reading_line(city: Network, reading: Reading, offset: Int) -> Text {

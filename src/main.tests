@@ -98,8 +98,8 @@ test "a step shows the channels on both sides" with scenarios {
     write_file("c", "id,survey,kind,from,to,diameter_mm,to_bottom_m\nQ,s,pipe,B,A,300,0.1\n")
     expect run_command("j l c").stdout == """
       uphill step: water has to climb 0.900 m to leave junction A
-        in: pipe Q starts at 2.000 m and ends at 0.100 m (s, c:2)
-        out: pipe P starts at 1.000 m and ends at -1.000 m (s, l:2)
+        in: pipe Q at 0.100 m, with the junction's bottom at 1.000 m (s, c:2)
+        out: pipe P at 1.000 m, with the junction's bottom at 1.000 m (s, l:2)
 
       Checked 3 junctions and 2 links in 1 survey: 1 finding.
 
