@@ -15,6 +15,11 @@ test "a junction that two surveys list is one junction with two readings" {
   expect city.junctions[1].readings.map(reading => reading.bottom) == [1000, 3000]
 }
 
+test "a no-break space after an id doesn't split a boundary junction in two" {
+  city = network_of(["B\u{a0},west,,3", "B,east,,1"], [])
+  expect city.junctions.map(junction => junction.id) == ["B"]
+}
+
 test "a channel's end is at its own survey's bottom of the junction, unless it has a height" {
   city = network_of(["A,west,,4", "B,east,,1", "B,west,,3"], ["P,west,pipe,A,B,300,4.2"])
   start = End { bottom: 4200, junction_bottom: 4000 }
