@@ -78,6 +78,16 @@ test "a blank row is dropped wherever it is, and still counts as a line" {
   expect tables.junctions.map(row => "{row.id}:{row.source.line}") == ["J:4", "K:6"]
 }
 
+test "whatever counts as blank is dropped around every cell, in the header too" {
+  plain = each(junction_header + "J 1,s,,-1.5", link_header + "P,s,pipe,a,b,30,,,1")
+  for code in 0..0x110000 {
+    blank = "{Char.of(u32(code)) else continue}"
+    if not blank.is_blank() or blank is "\n" | "\r" { continue }
+    padded = plain.replace(",", "{blank} ,{blank}").replace("\n", " {blank}\n{blank}")
+    expect tables_of(blank + padded + blank) == tables_of(plain)
+  }
+}
+
 test "a bad header is refused at its own line" {
   expect problems_in("\n \nid,survey\n")
     == ["a.csv:3: the header of a table of junctions lacks kind, bottom_m"]
