@@ -26,9 +26,10 @@
 
 ## Other rules
 - The order of files and rows changes no finding.
-- Ids and survey names are case-sensitive. Column names and kinds aren't. Spaces around a cell and
-  blank rows are dropped, and columns that aren't read are named on standard error. A blank row may
-  have any number of cells, and come before the header. A column with no name is ignored.
+- Ids and survey names are case-sensitive. Column names and kinds aren't. Blank rows are dropped,
+  and so are spaces around a cell, even no-break and zero-width ones. Columns that aren't read are
+  named on standard error. A blank row may have any number of cells, and come before the header. A
+  column with no name is ignored.
 - Each unreadable row is named, but a bad header or a misplaced quote hides the rest of its file. In
   a file that isn't UTF-8, just the lines that aren't are named.
 - Refused: a link to an unlisted junction or to its own start, a link id that's used twice, a

@@ -1,6 +1,7 @@
 // Reads the surveys' CSV files into rows. Each row is checked alone here, and src/assembly.stet
 // checks how they fit together.
 import csv
+import unicode
 import ./heights { Height }
 import ./network { Length, Section, Source }
 
@@ -80,7 +81,7 @@ fn Tables.add_rows(edit self, file: Str, text: Str) {
   var reader = csv.reader(text, ',')
   has_header = next_filled_row(edit reader)
   names: List<Text> = if has_header {
-    reader.row.map(name => name.trim().lower_ascii())
+    reader.row.map(name => trimmed(name).lower_ascii())
   } else {
     []
   }
@@ -193,8 +194,15 @@ fn height(row: Row, column: Str) -> Height? {
 
 // Returns none if the cell is blank, or the file has no such column.
 fn cell(row: Row, column: Str) -> Str? {
-  text = row.cells[try row.names.find_where(name => name == column)].trim()
+  text = trimmed(row.cells[try row.names.find_where(name => name == column)])
   if text.is_empty() { none } else { text }
+}
+
+// Drops no-break and zero-width spaces too, or a pasted id could differ from one that looks alike.
+fn trimmed(text: Str) -> Str {
+  unicode.trim_where(text, char => {
+    char.is_space() or char is '\u{200b}'..='\u{200d}' | '\u{2060}' | '\u{feff}'
+  })
 }
 
 fn required_cell(row: Row, column: Str) -> Text {
