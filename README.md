@@ -78,6 +78,7 @@ Checked on every run:
 - The junctions under dead ends and reversed links are exactly those with no route to an outlet.
   They're compared with a search that's proved to find those routes. If they ever differed, the
   program would stop with exit code 101 and no report.
+- A link is only called reversed if the junction that it leads to has no route to an outlet.
 - Indexes and arithmetic that the compiler couldn't prove safe. The proofs don't say that a run
   ends, or that it passes these checks.
 

@@ -43,6 +43,11 @@ pub fn check(city: Network, thresholds: Thresholds) -> Faults {
     tracing.may_be_backward(city.links, reversal.link, thresholds.allowed_rise)
   }
 
+  // Nor to turn a link whose water already gets to an outlet.
+  claim every reversal in result.reversals {
+    not tracing.can_drain(city, city.links[reversal.link].to)
+  }
+
   // Steps and bottlenecks are exactly where the rules put them, once those links are turned.
   claim every number, junction in city.junctions {
     links = tracing.mended_links(city.links, result.reversals)

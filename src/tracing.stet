@@ -50,6 +50,7 @@ pub spec fn is_named(junction: Int, reversals: [Reversal], ends: [DeadEnd]) -> B
 pub fn trace_network(city: Network, allowed_rise: Size) -> Trace {
   claim every reversal in result.reversals {
     may_be_backward(city.links, reversal.link, allowed_rise)
+      and reversal.freed.has(city.links[reversal.link].to)
   }
 
   claim every junction in 0..city.junctions.size {
@@ -103,6 +104,7 @@ fn find_reversals(
   allowed_rise: Size,
 ) -> List<Reversal> {
   claim every reversal in result { may_be_backward(links, reversal.link, allowed_rise) }
+  claim every reversal in result { reversal.freed.has(links[reversal.link].to) }
 
   suspects = suspect_links(is_outlet, links, allowed_rise)
   var exits = List.filled(drains.size, List<Size>())
@@ -121,7 +123,7 @@ fn find_reversals(
       // allow(slow-guard): it checks one start.
       marked = upstream.mark_reached(edit drains, [links[link].to], (_, _) => true)
       freed: List<Size> = marked.map(junction => Size(junction)).sorted()
-      if freed.is_empty() { panic("each link that's turned is needed") }
+      if not freed.has(links[link].to) { panic("each link that's turned is needed") }
       pending.extend(freed)
       reversals.push(Reversal { link, freed })
     }
