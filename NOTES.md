@@ -9,7 +9,28 @@
   the cross-section. Both can be changed by options.
 - **Should neighboring surveys that share one wrong reference be reported as a group?** Each
   survey is judged alone, so two that agree along much of their boundary may get no suggestion.
-  The junctions where they disagree with the rest are still reported.
+  The junctions where they disagree with the rest are still reported, but a right survey that
+  mostly borders them is blamed in their place. Naming a survey that's known to be right would
+  help to tell which side has moved.
+- **Will anyone ask for many more than three junctions?** The search for independent ones is
+  complete for any number out of 16, and for three out of 80. Past that it may give up on a set
+  that exists, such as 16 out of a chain of 31, and the survey then gets no offset. Its junctions
+  are reported as mismatches, or as a neighbor's error if they support that. A complete search
+  could take exponential time.
+- **Is a level canal that leads nowhere a dead end, or backward?** If it branches from a junction
+  that drains, each of its links is called reversed, though its outlet may just be unmarked. The
+  other choice is one dead end, which would miss level links that really are backward.
+- **Should a way out that only leads back count as room?** Every link out of a junction counts. So a
+  3,000 mm canal that's entered once in each direction isn't a bottleneck, even if its only real
+  exit is a 30 mm pipe. The other choice is to count just the links that lead on to an outlet.
+- **Is a channel that lies below its junction's bottom a fault?** It's only reported if it makes a
+  step. So link heights that are all meters below their junctions' can pass with no finding.
+- **Should a step between two surveys be allowed the tolerance?** Each channel is measured from its
+  own survey's bottom of the junction, so a few millimeters' disagreement there can show as a step.
+  Allowing it would hide real steps of that size.
+- **May a cell span lines?** It may, as in standard CSV. So two lone quotes in one column, such as
+  ditto marks in a note, make the rows between them part of one cell, and those aren't checked.
+  Refusing that would refuse notes of several lines too.
 
 ## Rules that must always hold
 1. Every junction whose water can't reach an outlet is accounted for in the report, and one whose
@@ -53,11 +74,9 @@
   junctions, or the lowest of equal groups. It's their median, moved if need be to mend them all.
 - Where three or more surveys meet, each is compared with the closest of the others, or in a tie
   with the first by name.
-- The search for independent junctions is complete for any number out of 16, and for three out of
-  80. Past that it may give up on a set that exists, and the survey then gets no offset. Its
-  junctions are reported as mismatches, or as a neighbor's error if they support that.
 - An offset is relative to the neighbors, after any corrections to them that are reported before
   it. The survey with the most junctions that show an offset, less those that already agree, is
   blamed first. In a tie it's the one with fewer junctions, and then the first by name. If all the
   evidence is against one neighbor, the report says to check that one too.
 - A survey that shares no junction has nothing to be compared with, and gets no such finding.
+- If the report's reader closes the pipe, as `head` does, the program ends quietly with 141.

@@ -54,7 +54,8 @@ of its `junctions` and `links`, and all the junctions that it has `cut_off` from
 they apply, it has a `survey` and `millimeters` too. [NOTES.md](NOTES.md) has the finer rules.
 
 A city of 250,000 junctions takes about half a second and 200 MB, and one of 4 million takes
-9 seconds and 3.3 GB.
+10 seconds and 3.3 GB. It's slower if thousands of surveys list the same junction: with a tenth of
+them wrong, 1,000 take 0.3 seconds, and 4,000 take 17.
 
 ## What's proved, and what's tested
 Proved of the faults that `check` in src/checks.stet returns, for every network that has been read
@@ -85,8 +86,8 @@ Checked on every run:
 Only tested:
 - That each offset and reversal that's due is reported, that the right survey or link is blamed, and
   which finding a stranded junction goes under. 9,000 made-up towns of three kinds, with various
-  options, are compared with slow, plain readings of the rules. Faults are also planted in sound
-  towns and in a large city.
+  options, are compared with slow, plain readings of the rules, and their reversals with every other
+  choice of links. Faults are also planted in sound towns and in a large city.
 - That raising or lowering a whole town changes no finding, that one survey's wrong level sets off
   no finding about the flow, and that the order of rows doesn't matter.
 - All that comes before `check`: the options, reading the files, rounding, and refusing a row with
