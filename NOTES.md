@@ -1,33 +1,13 @@
 # Notes
 
 ## Open questions about the spec
-- **The spec gives no file format.** The checker reads CSV tables (see README.md). Each survey has
-  to list both junctions of each of its pipes, canals and gates, so that a boundary junction has a
-  height from each side. If contractors really deliver boundary junctions from one side only, a
-  reference error would have to be guessed from slopes, which the checker doesn't do.
-- **How many are "several", and how tiny is "tiny"?** Taken as three junctions, and a quarter of
-  the cross-section. Both can be changed by options.
-- **Should neighboring surveys that share one wrong reference be reported as a group?** Each
-  survey is judged alone, so two that agree along much of their boundary may get no suggestion.
-  The junctions where they disagree with the rest are still reported, but a right survey that
-  mostly borders them is blamed in their place. Naming a survey that's known to be right would
-  help to tell which side has moved.
-- **Will anyone ask for many more than three junctions?** The search for independent ones is
-  complete for any number out of 16, and for three out of 80. Past that it may give up on a set
-  that exists, such as 16 out of a chain of 31, and the survey then gets no offset. Its junctions
-  are reported as mismatches, or as a neighbor's error if they support that. A complete search
-  could take exponential time.
-- **Is a level canal that leads nowhere a dead end, or backward?** If it branches from a junction
-  that drains, each of its links is called reversed, though its outlet may just be unmarked. The
-  other choice is one dead end, which would miss level links that really are backward.
+- **Neighboring surveys that share one wrong level aren't yet reported as a group.** The owner
+  wants that, and will ask for it separately. Each survey is judged alone, so two that agree along
+  much of their boundary may get no suggestion. The junctions where they disagree with the rest are
+  still reported, but a right survey that mostly borders them is blamed in their place.
 - **Should a way out that only leads back count as room?** Every link out of a junction counts. So a
   3,000 mm canal that's entered once in each direction isn't a bottleneck, even if its only real
   exit is a 30 mm pipe. The other choice is to count just the links that lead on to an outlet.
-- **Is a channel that lies below its junction's bottom a fault?** It's only reported if it makes a
-  step. So link heights that are all meters below their junctions' can pass with no finding.
-- **Should a step between two surveys be allowed the tolerance?** Each channel is measured from its
-  own survey's bottom of the junction, so a few millimeters' disagreement there can show as a step.
-  Allowing it would hide real steps of that size.
 - **May a cell span lines?** It may, as in standard CSV. So two lone quotes in one column, such as
   ditto marks in a note, make the rows between them part of one cell, and those aren't checked.
   Refusing that would refuse notes of several lines too.
@@ -44,9 +24,13 @@
    channels with room enough between them.
 6. A row that can't be read is refused with its file and line, and then there's no report. It's
    never skipped or guessed at.
+7. Every channel that lies more than the tolerance below one of its junctions is reported, and
+   moving all of a survey's heights together never changes which do.
 
 ## Other rules
 - The order of files and rows changes no finding.
+- A survey lists both junctions of its channels. A reference error is never guessed from slopes.
+- By default, "several" junctions are three, and a "tiny" channel has a quarter of the cross-section.
 - Ids and survey names are case-sensitive. Column names and kinds aren't. Blank rows are dropped,
   and so are spaces around a cell, even no-break and zero-width ones. Columns that aren't read are
   named on standard error. A blank row may have any number of cells, and come before the header. A
@@ -66,8 +50,14 @@
   links turned around.
 - The reversed links are chosen together, with the fewest level ones, and then the fewest that
   climb. Of two alike into the same junction or loop, the first by name is blamed.
+- A level branch that leads nowhere is called reversed, though its outlet may just be unmarked.
 - A stranded junction is named under just one finding. The text shows ten names from a long list.
 - An outlet is never a step or a bottleneck. Inflows are judged one at a time, and outflows together.
+- A step between two surveys gets no allowance but `--allow-rise`.
+- A channel gets one `below bottom` at most, even at an outlet. It's for the end that's further
+  below, or in a tie its `from` end as entered. These come after the bottlenecks, in order of their
+  links' ids. Every other finding stands, including a step that the same end causes.
+- The search for independent junctions is bounded, as README.md says.
 - Differences are "similar" if they're within the tolerance of the offset, and each is itself over
   the tolerance. Those junctions have to be three times as many as the ones that already agree.
 - An offset comes from the largest group of similar differences that has enough independent

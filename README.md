@@ -53,6 +53,11 @@ surveys meet, a junction has a row from each. Those are the *boundary junctions*
 of its `junctions` and `links`, and all the junctions that it has `cut_off` from the outlets. Where
 they apply, it has a `survey` and `millimeters` too. [NOTES.md](NOTES.md) has the finer rules.
 
+The search for a reference error's independent junctions is bounded. It's complete for any number
+out of 16, and for three out of 80. Past that it may give up on a set that exists, such as 16 out of
+a chain of 31, and the survey then gets no offset. Its junctions are reported as mismatches, or as a
+neighbor's error if they support that.
+
 A city of 250,000 junctions takes about half a second and 200 MB, and one of 4 million takes
 10 seconds and 3.3 GB. It's slower if thousands of surveys list the same junction: with a tenth of
 them wrong, 1,000 take 0.3 seconds, and 4,000 take 17.
