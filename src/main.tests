@@ -92,6 +92,75 @@ test "a bottleneck shows the sizes on both sides" with scenarios {
   })
 }
 
+const two_way_canal = """
+  id,survey,kind,from,to,diameter_mm
+  K1,s,canal,A,B,3000
+  K2,s,canal,B,A,3000
+  P1,s,pipe,B,SEA,30
+
+  """
+
+test "a two-way canal has a bottleneck at its only exit" with scenarios {
+  with_tool(() => {
+    write_file("j", junctions + "B,s,,1\n")
+    write_file("l", two_way_canal)
+    stdout = """
+      bottleneck: canal K1 is far larger than all that leaves junction B
+        in: canal K1, 3000 mm round (s, l:2)
+        out: pipe P1, 30 mm round (s, l:4)
+
+      Checked 3 junctions and 3 links in 1 survey: 1 finding.
+
+      """
+
+    expect run_command("j l") == CommandResult { exit_code: 1, stdout }
+  })
+}
+
+test "a pump that only leads back isn't a way out" with scenarios {
+  with_tool(() => {
+    write_file("j", "id,survey,kind,bottom_m\nA,s,,1.1\nB,s,,1\nC,s,,1.2\nSEA,s,outlet,0\n")
+    write_file(
+      "l",
+      """
+        id,survey,kind,from,to,diameter_mm
+        K1,s,canal,A,B,2000
+        FLUSH,s,pump,B,C,
+        K2,s,canal,C,A,2000
+        P1,s,pipe,B,SEA,300
+        """,
+    )
+    stdout = `{"surveys":1,"junctions":4,"links":4,"findings":[{"kind":"bottleneck",`
+      + `"summary":"canal K1 is far larger than all that leaves junction B","evidence":`
+      + `["in: canal K1, 2000 mm round (s, l:2)","out: pipe P1, 300 mm round (s, l:5)"],`
+      + `"junctions":["B"],"links":["K1","P1"],"cut_off":[]}]}`
+      + "\n"
+    expect run_command("--json j l") == CommandResult { exit_code: 1, stdout }
+  })
+}
+
+test "a link that leads to another exit, or to no outlet at all, is a way out" with scenarios {
+  with_tool(() => {
+    write_file("j", junctions + "B,s,,1\nC,s,,2\nD,s,,1.5\nE,s,,1\n")
+    write_file(
+      "l",
+      two_way_canal + """
+        G1,s,gate,A,SEA,3000
+        K3,s,canal,C,D,3000
+        K4,s,canal,D,E,3000
+        P2,s,pipe,D,SEA,30
+        """,
+    )
+    expect run_command("j l").stdout == """
+      dead end: no link leaves junction E
+        E isn't marked as an outlet (s, j:7)
+
+      Checked 6 junctions and 7 links in 1 survey: 1 finding.
+
+      """
+  })
+}
+
 test "a step shows the channels on both sides" with scenarios {
   with_tool(() => {
     write_file("j", junctions + "B,s,,2\n")
