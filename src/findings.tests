@@ -2,7 +2,9 @@
 // of the checks' code.
 import random
 import ./checks
-import ./towns { Town, Way, maze_from, patchwork_from, sound_town_from, survey_count, town_from }
+import ./towns {
+  Town, Way, looped_town_from, maze_from, patchwork_from, sound_town_from, survey_count, town_from,
+}
 
 const town_count = 3000
 
@@ -298,12 +300,21 @@ fn largest_area_into(town: Town, at: Int) -> Int? {
   town.ways.filter(way => way.to == at and way.kind != "pump").map(way => area(way)).max()
 }
 
+// Leaves out each link whose water drains, but wouldn't if nothing left the place.
+fn ways_out(town: Town, at: Int) -> List<Way> {
+  blocked = Town { ..town, ways: town.ways.filter(way => way.from != at) }
+  town.ways.filter(way => way.from == at and drains(town, way.to) == drains(blocked, way.to))
+}
+
 test "bottlenecks are where the plain rule puts them, with the largest way in and each way out" {
+  has_loops = each(false, true)
+  var beside_loops = 0
   for seed in 0..town_count {
-    found = findings_for(town_from(seed))
-    town = with_reversals_turned(town_from(seed), found)
+    entered = if has_loops { looped_town_from(seed) } else { town_from(seed) }
+    found = findings_for(entered)
+    town = with_reversals_turned(entered, found)
     expect junctions_named(found, :bottleneck) == places_where(town, at => {
-      outs = town.ways.filter(way => way.from == at)
+      outs = ways_out(town, at)
       if town.places[at].is_outlet or outs.is_empty() { return false }
       outs.all(out => out.kind != "pump")
         and largest_area_into(town, at) is some(largest)
@@ -314,8 +325,25 @@ test "bottlenecks are where the plain rule puts them, with the largest way in an
       at = numbers(choke.junctions)[0]
       named = ways_of(town, choke)
       expect named[0].to == at and area(named[0]) == largest_area_into(town, at)
-      expect named[1..] == town.ways.filter(way => way.from == at)
+      expect named[1..] == ways_out(town, at)
+      if named[1..].size < town.ways.count(way => way.from == at) { beside_loops += 1 }
     }
+  }
+
+  expect beside_loops >= if has_loops { 300 } else { 1 }
+}
+
+test "no loop that leaves a bottleneck and comes back to it hides it, or is named as a way out" {
+  for seed in 0..town_count {
+    var town = town_from(seed), rng = random.new(-seed)
+    choke = of_kind(findings_for(town), :bottleneck).first() else continue
+    at = numbers(choke.junctions)[0]
+    if not drains(town, at) { continue }
+
+    town.add_loop(at, edit rng)
+    expect of_kind(findings_for(town), :bottleneck).any(one => {
+      one.junctions == choke.junctions and one.links[1..] == choke.links[1..]
+    })
   }
 }
 

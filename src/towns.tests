@@ -107,6 +107,45 @@ pub fn maze_from(seed: Int) -> Town {
   town
 }
 
+// A level town with one or two outlets, whose loops nest in each other and cross.
+pub fn looped_town_from(seed: Int) -> Town {
+  var rng = random.new(seed)
+  var town = Town { places: [], ways: [], thresholds: some_thresholds(edit rng) }
+  outlet_count = 1 + rng.below(2)
+  for at in 0..(outlet_count + 1 + rng.below(3)) {
+    town.places.push(Place { is_outlet: at < outlet_count, bottoms: [0] })
+    if at >= outlet_count { town.add_way(at, rng.below(at), 0, edit rng) }
+  }
+
+  for _ in 0..rng.below(4) { town.add_loop(rng.below(town.places.size), edit rng) }
+  for _ in 0..rng.below(5) {
+    (from, to) = (rng.below(town.places.size), rng.below(town.places.size))
+    if from != to { town.add_way(from, to, 0, edit rng) }
+  }
+
+  if rng.chance(0.3) { town.turn(rng.below(town.ways.size)) }
+  rng.shuffle(edit town.ways)
+  town
+}
+
+// Adds a level route that leaves the place and comes back, through one to three new ones.
+pub fn Town.add_loop(edit self, at: Int, edit rng: random.Rng) {
+  survey = @places[at].bottoms.find_where(bottom => bottom is not none) else panic("it's listed")
+  var last = at
+  for _ in 0..(1 + rng.below(3)) {
+    @places.push(Place { is_outlet: false, bottoms: @places[at].bottoms })
+    @add_way(last, @places.size - 1, survey, edit rng)
+    last = @places.size - 1
+  }
+
+  @add_way(last, at, survey, edit rng)
+}
+
+fn Town.add_way(edit self, from: Int, to: Int, survey: Int, edit rng: random.Rng) {
+  way = plain_way(kinds[rng.below(kinds.size)], from, to)
+  @ways.push(Way { ..way, survey, section: sections[rng.below(sections.size)] })
+}
+
 // A town of two to five surveys with long boundaries, whose slips are about the size of the
 // tolerance. With `has_faults` false, its surveys all agree exactly.
 pub fn patchwork_from(seed: Int, has_faults: Bool = true) -> Town {
