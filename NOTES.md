@@ -1,13 +1,14 @@
 # Notes
 
 ## Open questions about the spec
+- **Is a loop with several tiny exits a bottleneck?** Take a two-way 3,000 mm canal with a 30 mm pipe
+  to the sea at each end. Neither direction only leads back, since each leads on to the other pipe,
+  so both count as room and there's no finding. Catching it would mean judging all of a loop's exits
+  together, and choosing a junction to blame.
 - **Neighboring surveys that share one wrong level aren't yet reported as a group.** The owner
   wants that, and will ask for it separately. Each survey is judged alone, so two that agree along
   much of their boundary may get no suggestion. The junctions where they disagree with the rest are
   still reported, but a right survey that mostly borders them is blamed in their place.
-- **Should a way out that only leads back count as room?** Every link out of a junction counts. So a
-  3,000 mm canal that's entered once in each direction isn't a bottleneck, even if its only real
-  exit is a 30 mm pipe. The other choice is to count just the links that lead on to an outlet.
 - **May a cell span lines?** It may, as in standard CSV. So two lone quotes in one column, such as
   ditto marks in a note, make the rows between them part of one cell, and those aren't checked.
   Refusing that would refuse notes of several lines too.
@@ -20,8 +21,8 @@
 3. Lying below sea level is never itself a fault: lowering the whole city changes no finding.
 4. A survey-wide offset is suggested only when several independent junctions support it. It's
    reported once, with those junctions as evidence, and sets off no other findings.
-5. A large channel that feeds a tiny one is reported, but not one that splits among several
-   channels with room enough between them.
+5. A large channel that feeds a tiny one is reported, even if its water can also go around in a loop
+   that only leads back. One that splits among several ways out with room enough between them isn't.
 6. A row that can't be read is refused with its file and line, and then there's no report. It's
    never skipped or guessed at.
 7. Every channel that lies more than the tolerance below one of its junctions is reported, and
@@ -53,6 +54,8 @@
 - A level branch that leads nowhere is called reversed, though its outlet may just be unmarked.
 - A stranded junction is named under just one finding. The text shows ten names from a long list.
 - An outlet is never a step or a bottleneck. Inflows are judged one at a time, and outflows together.
+- A link that only leads back still counts for steps, and as an inflow where it ends. So a wide
+  two-way branch with no exit of its own is a bottleneck where it joins a narrow drain.
 - A step between two surveys gets no allowance but `--allow-rise`.
 - A channel gets one `below bottom` at most, even at an outlet. It's for the end that's further
   below, or in a tie its `from` end as entered. These come after the bottlenecks, in order of their

@@ -47,7 +47,11 @@ surveys meet, a junction has a row from each. Those are the *boundary junctions*
 | reversed link | A channel climbs or is level, and turning it lets stranded junctions drain | |
 | uphill | Any other channel that ends higher than it starts | `--allow-rise 0` |
 | uphill step | Every way out of a junction is a channel that starts above a channel coming in, each measured from its own survey's bottom of the junction | `--allow-rise 0` |
-| bottleneck | A link has at least 4 times the cross-section of all that it feeds, and feeds no pump | `--bottleneck-ratio 4` |
+| bottleneck | A link has at least 4 times the cross-section of all the ways out that it feeds, and none is a pump | `--bottleneck-ratio 4` |
+
+For bottlenecks, a link isn't a way out if it *only leads back*: its water can reach an outlet, but
+only by passing through the junction that it left. That goes for a pump too. A link that reaches no
+outlet at all still counts, since its dead end is reported.
 
 `--json` prints the findings for a program. Each has a `kind`, a `summary`, its `evidence`, the ids
 of its `junctions` and `links`, and all the junctions that it has `cut_off` from the outlets. Where
@@ -70,7 +74,8 @@ and any options:
 - A link is only called reversed if it's a channel that wouldn't be uphill once turned. So a pump or
   a siphon is called neither.
 - With those links turned, the junctions that have a step or a bottleneck are exactly those that the
-  rules above give, outlets aside. A circle's area takes pi as 355/113.
+  rules above give, outlets aside. That includes finding the links that only lead back, however long
+  the loop. A circle's area takes pi as 355/113.
 - A survey gets at most one reference error, and only if the city's own readings and links support
   it, once the errors before it are corrected:
   - At each junction that it lists, the survey agrees with no other, and would with the offset
@@ -90,7 +95,7 @@ Checked on every run:
 
 Only tested:
 - That each offset and reversal that's due is reported, that the right survey or link is blamed, and
-  which finding a stranded junction goes under. 9,000 made-up towns of three kinds, with various
+  which finding a stranded junction goes under. 12,000 made-up towns of four kinds, with various
   options, are compared with slow, plain readings of the rules, and their reversals with every other
   choice of links. Faults are also planted in sound towns and in a large city.
 - That raising or lowering a whole town changes no finding, that one survey's wrong level sets off

@@ -1,21 +1,26 @@
 // Finds junctions where a large channel feeds ones that are far smaller.
-import ./network { Connections, Link, Network, Section }
+import ./loops { only_leads_back }
+import ./network { Connections, Junction, Link, Network, Section }
 
 // How many times larger a channel has to be than all that it feeds.
 pub type Ratio = Int where it >= 2
 
-// `inflow` is the junction's largest link in, and `outflows` are all its links out.
+// `inflow` is the junction's largest link in, and `outflows` are its ways out, which are
+// all the links that leave it and don't only lead back.
 pub data Bottleneck { junction: Size, inflow: Size, outflows: List<Size> }
 
-// Whether some link into the junction overwhelms all the links out of it together.
-pub spec fn is_choked(links: [Link], junction: Int, ratio: Int) -> Bool {
+// Whether some link into the junction overwhelms all its ways out together.
+pub spec fn is_choked(junctions: [Junction], links: [Link], junction: Int, ratio: Int) -> Bool {
   any link in links {
-    link.to == junction and overwhelms(link.section(), sections_out(links, junction), ratio)
+    link.to == junction
+      and overwhelms(link.section(), sections_out(junctions, links, junction), ratio)
   }
 }
 
-spec fn sections_out(links: [Link], junction: Int) -> [Section?] {
-  links.filter(link => link.from == junction).map(link => link.section())
+spec fn sections_out(junctions: [Junction], links: [Link], junction: Int) -> [Section?] {
+  links
+    .filter(link => link.from == junction and not only_leads_back(junctions, links, link))
+    .map(link => link.section())
 }
 
 pub fn find_bottlenecks(
@@ -28,21 +33,30 @@ pub fn find_bottlenecks(
 
   claim every number, junction in city.junctions {
     (any bottleneck in result { bottleneck.junction == number })
-      == (not junction.is_outlet and is_choked(city.links, number, ratio))
+      == (not junction.is_outlet and is_choked(city.junctions, city.links, number, ratio))
   }
 
+  leads_back = loops.leading_back(city, connections)
   var found = List<Bottleneck>()
   for junction, joined in connections {
     invariant every bottleneck in found { bottleneck.junction < junction }
 
     if city.junctions[junction].is_outlet { continue }
+    ways_out = joined.outflows.filter(number => not leads_back[number])
     inflows = sections_of(city.links, joined.inflows)
-    outflows = sections_of(city.links, joined.outflows)
-    proof outflows_have_sections(city.links, junction, outflows)
+    outflows = sections_of(city.links, ways_out)
+    prove identical(city.links[..city.links.size], city.links)
+    prove identical(joined.outflows, network.outflows_of(city.links, junction))
+    prove identical(
+      ways_out,
+      network.outflows_of(city.links, junction).filter(number => not leads_back[number]),
+    )
+    proof ways_out_have_sections(city, junction, leads_back, city.links.size, outflows)
+    prove outflows == sections_out(city.junctions, city.links, junction)
     prove (any inflow in inflows { overwhelms(inflow, outflows, ratio) })
-      == is_choked(city.links, junction, ratio)
+      == is_choked(city.junctions, city.links, junction, ratio)
     if choked_inflow(inflows, outflows, ratio) is some(at) {
-      found.push(Bottleneck { junction, inflow: joined.inflows[at], outflows: joined.outflows })
+      found.push(Bottleneck { junction, inflow: joined.inflows[at], outflows: ways_out })
     }
   }
 
@@ -103,17 +117,36 @@ spec fn overwhelms(inflow: Section?, outflows: [Section?], ratio: Int) -> Bool {
     and exact_area(inflow) >= ratio * outflows.sum(outflow => exact_area(outflow))
 }
 
-proof fn outflows_have_sections(links: [Link], junction: Int, sections: [Section?]) {
-  require sections.size == network.outflows_of(links, junction).size
-  require every at, number in network.outflows_of(links, junction) {
-    sections[at] == links[number].section()
+proof fn ways_out_have_sections(
+  city: Network,
+  junction: Int,
+  leads_back: [Bool],
+  count: Int,
+  sections: [Section?],
+) {
+  require 0 <= count <= city.links.size and leads_back.size == city.links.size
+  require every number, link in city.links {
+    if link.from == junction {
+      leads_back[number] == only_leads_back(city.junctions, city.links, link)
+    }
   }
 
-  decreases links.size
-  claim sections == sections_out(links, junction)
+  require sections
+    == network.outflows_of(city.links[..count], junction)
+      .filter(number => not leads_back[number])
+      .map(number => city.links[number].section())
 
-  if links.last() is some(last) {
-    earlier = if last.from == junction { sections[..sections.size - 1] } else { sections }
-    outflows_have_sections(links[..links.size - 1], junction, earlier)
+  decreases count
+  claim sections
+    == city.links[..count]
+      .filter(
+        link => link.from == junction and not only_leads_back(city.junctions, city.links, link)
+      )
+      .map(link => link.section())
+
+  if count > 0 {
+    is_way_out = city.links[count - 1].from == junction and not leads_back[count - 1]
+    earlier = if is_way_out { sections[..sections.size - 1] } else { sections }
+    ways_out_have_sections(city, junction, leads_back, count - 1, earlier)
   }
 }

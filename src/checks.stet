@@ -59,7 +59,7 @@ pub fn check(city: Network, thresholds: Thresholds) -> Faults {
     links = tracing.mended_links(city.links, result.reversals)
     (any bottleneck in result.bottlenecks { bottleneck.junction == number })
       == (not junction.is_outlet
-        and bottlenecks.is_choked(links, number, thresholds.bottleneck_ratio))
+        and bottlenecks.is_choked(city.junctions, links, number, thresholds.bottleneck_ratio))
   }
 
   // An offset is suggested only if the city's own readings and links support it, and just once.

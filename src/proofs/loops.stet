@@ -1,0 +1,430 @@
+// Invariants and lemmas for the claims in src/loops.stet.
+part of loops
+
+spec fn Ranking.of(self, junction: Size) -> Int? {
+  if junction < @ranks.size { @ranks[junction] } else { none }
+}
+
+spec fn Ranking.is_of(self, city: Network) -> Bool {
+  @is_tree_in(city) and @is_depth_first(city, [])
+}
+
+// `ranks` and `order` agree, and each ranked junction has a link to its parent, which is lower.
+spec fn Ranking.is_tree_in(self, city: Network) -> Bool {
+  @ranks.size == city.junctions.size
+    and @parents.size == @order.size
+    and (every junction, rank in @ranks {
+      if city.junctions[junction].is_outlet {
+        rank == outlet_rank
+      } else {
+        if rank is some(at) { 0 <= at < @order.size and @order[at] == junction }
+      }
+    })
+    and (every rank, junction in @order { @of(junction) == rank })
+    and every rank, parent in @parents {
+      outlet_rank <= parent < rank and feeds(city, self, @order[rank], parent)
+    }
+}
+
+// Each link into a ranked junction is pending, or comes from a lower rank or from a descendant.
+spec fn Ranking.is_depth_first(self, city: Network, pending: [(Size, Int)]) -> Bool {
+  every link in city.links {
+    match (@of(link.from), @of(link.to)) {
+      (some(from), some(to)) => descends(@parents, from, to)
+      (none, some(to)) => pending.has((link.from, to))
+      (_, none) => true
+    }
+  }
+}
+
+spec fn feeds(city: Network, ranking: Ranking, junction: Size, rank: Int) -> Bool {
+  any link in city.links { link.from == junction and ranking.of(link.to) == rank }
+}
+
+// No chain of parents from `rank` or below skips over `ancestor`.
+spec fn descends(parents: [Int], rank: Int, ancestor: Int) -> Bool {
+  every at, parent in parents {
+    if ancestor < at <= rank { parent >= ancestor }
+  }
+}
+
+spec fn Ranking.between(self, first: Int, last: Int) -> [Size] {
+  opaque
+  if 0 <= first <= last < @order.size { @order[first..last + 1] } else { [] }
+}
+
+// Whether that rank still drains when those from `first` to `last` are closed.
+spec fn gets_past(city: Network, ranking: Ranking, rank: Int, first: Int, last: Int) -> Bool {
+  rank < 0
+    or (rank < ranking.order.size
+      and drains_without(
+        city.junctions,
+        city.links,
+        ranking.order[rank],
+        ranking.between(first, last),
+      ))
+}
+
+spec fn link_gets_past(city: Network, ranking: Ranking, link: Link, first: Int, last: Int) -> Bool {
+  ranking.of(link.to) is some(rank) and gets_past(city, ranking, rank, first, last)
+}
+
+// Whichever ranks up to `limit` are closed, the shortcut says whether `rank` gets past them.
+spec fn is_sound(
+  city: Network,
+  ranking: Ranking,
+  rank: Int,
+  to: Int,
+  lowest: Int,
+  limit: Int,
+) -> Bool {
+  outlet_rank <= lowest <= to < rank and every last in 0..=limit {
+    every first in 0..=last {
+      gets_past(city, ranking, rank, first, last)
+        == (lowest < first or gets_past(city, ranking, to, first, last))
+    }
+  }
+}
+
+spec fn are_sound(city: Network, ranking: Ranking, shortcuts: [Shortcut], limit: Int) -> Bool {
+  shortcuts.size == ranking.order.size and every rank, shortcut in shortcuts {
+    if rank > limit {
+      is_sound(city, ranking, rank, shortcut.to, shortcut.lowest, limit)
+    }
+  }
+}
+
+// `lowest` is the lowest of the rank's parent and all that those links out of it can get to.
+spec fn is_lowest(
+  city: Network,
+  ranking: Ranking,
+  rank: Int,
+  outflows: [Size],
+  lowest: Int,
+) -> Bool {
+  parent = ranking.parents.get(rank) else return false
+  outlet_rank <= lowest <= parent and every first in 0..=parent {
+    (lowest < first) == any_gets_past(city, ranking, outflows, first, rank)
+  }
+}
+
+spec fn any_gets_past(
+  city: Network,
+  ranking: Ranking,
+  outflows: [Size],
+  first: Int,
+  last: Int,
+) -> Bool {
+  any number in outflows {
+    number < city.links.size and link_gets_past(city, ranking, city.links[number], first, last)
+  }
+}
+
+proof fn closes_just_those_ranks(city: Network, ranking: Ranking, first: Int, last: Int) {
+  require ranking.is_tree_in(city) and 0 <= first <= last < ranking.order.size
+  claim every junction: Size {
+    ranking.between(first, last).has(junction)
+      == (ranking.of(junction) is some(rank) and first <= rank <= last)
+  }
+}
+
+proof fn outlet_drains(city: Network, outlet: Size, closed: [Size]) {
+  require outlet < city.junctions.size
+    and city.junctions[outlet].is_outlet
+    and not closed.has(outlet)
+  claim drains_without(city.junctions, city.links, outlet, closed)
+
+  prove drains_within(city.junctions, city.links, outlet, closed, Steps { count: 0 }.count)
+}
+
+proof fn drains_by_link(city: Network, link: Link, closed: [Size]) {
+  require city.links.has(link) and link.from < city.junctions.size and not closed.has(link.from)
+  require drains_without(city.junctions, city.links, link.to, closed)
+  claim drains_without(city.junctions, city.links, link.from, closed)
+
+  prove every steps: Steps {
+    if drains_within(city.junctions, city.links, link.to, closed, steps.count) {
+      drains_within(
+        city.junctions,
+        city.links,
+        link.from,
+        closed,
+        Steps { count: max(steps.count, 0) + 1 }.count,
+      )
+    }
+  }
+}
+
+proof fn opening_keeps_routes(
+  city: Network,
+  start: Size,
+  closed: [Size],
+  fewer: [Size],
+  steps: Int,
+) {
+  require every junction in fewer { closed.has(junction) }
+  require drains_within(city.junctions, city.links, start, closed, steps)
+  decreases steps
+  claim drains_within(city.junctions, city.links, start, fewer, steps)
+
+  if steps > 0
+      and city.links.first_where(
+        link => link.from == start
+          and drains_within(city.junctions, city.links, link.to, closed, steps - 1)
+      ) is some(exit) {
+    opening_keeps_routes(city, exit.to, closed, fewer, steps - 1)
+  }
+}
+
+proof fn still_drains(city: Network, start: Size, closed: [Size], fewer: [Size]) {
+  require every junction in fewer { closed.has(junction) }
+  require drains_without(city.junctions, city.links, start, closed)
+  claim drains_without(city.junctions, city.links, start, fewer)
+
+  prove every steps: Steps {
+    if drains_within(city.junctions, city.links, start, closed, steps.count) {
+      drains_within(city.junctions, city.links, start, fewer, steps.count)
+    }
+  } by {
+    opening_keeps_routes(city, start, closed, fewer, steps.count)
+  }
+}
+
+proof fn all_that_drain_are_ranked(
+  city: Network,
+  ranking: Ranking,
+  start: Size,
+  closed: [Size],
+  steps: Int,
+) {
+  require ranking.is_of(city) and drains_within(city.junctions, city.links, start, closed, steps)
+  decreases steps
+  claim ranking.of(start) is not none
+
+  if steps > 0
+      and city.links.first_where(
+        link => link.from == start
+          and drains_within(city.junctions, city.links, link.to, closed, steps - 1)
+      ) is some(exit) {
+    all_that_drain_are_ranked(city, ranking, exit.to, closed, steps - 1)
+  }
+}
+
+proof fn none_lead_back_to_stranded(city: Network, ranking: Ranking) {
+  require ranking.is_of(city)
+  claim every link in city.links {
+    if only_leads_back(city.junctions, city.links, link) {
+      ranking.of(link.to) is not none and ranking.of(link.from) is not none
+    }
+  }
+
+  prove every link in city.links {
+    every steps: Steps {
+      if drains_within(city.junctions, city.links, link.to, [], steps.count) {
+        ranking.of(link.to) is not none
+      }
+    }
+  } by {
+    all_that_drain_are_ranked(city, ranking, link.to, [], steps.count)
+  }
+}
+
+proof fn drains_by_parent(city: Network, ranking: Ranking, rank: Int, closed: [Size]) {
+  require ranking.is_tree_in(city) and 0 <= rank < ranking.order.size
+  require every junction in closed { ranking.of(junction) is some(at) and at >= 0 and at != rank }
+  require ranking.parents[rank] < 0
+    or drains_without(city.junctions, city.links, ranking.order[ranking.parents[rank]], closed)
+  claim drains_without(city.junctions, city.links, ranking.order[rank], closed)
+
+  parent = ranking.parents[rank]
+  if city.links.first_where(
+    link => link.from == ranking.order[rank] and ranking.of(link.to) == parent
+  ) is some(exit) {
+    if parent < 0 { outlet_drains(city, exit.to, closed) }
+    drains_by_link(city, exit, closed)
+  }
+}
+
+// Water can follow the chain of parents to an ancestor that drains, if none between is closed.
+proof fn drains_by_parents(
+  city: Network,
+  ranking: Ranking,
+  rank: Int,
+  ancestor: Int,
+  closed: [Size],
+) {
+  require ranking.is_tree_in(city) and outlet_rank <= ancestor <= rank < ranking.order.size
+  require descends(ranking.parents, rank, ancestor)
+  require every junction in closed {
+    ranking.of(junction) is some(at) and at >= 0 and not ancestor < at <= rank
+  }
+
+  require ancestor < 0
+    or drains_without(city.junctions, city.links, ranking.order[ancestor], closed)
+  decreases rank + 1
+  claim rank < 0 or drains_without(city.junctions, city.links, ranking.order[rank], closed)
+
+  if rank > ancestor {
+    drains_by_parents(city, ranking, ranking.parents[rank], ancestor, closed)
+    drains_by_parent(city, ranking, rank, closed)
+  }
+}
+
+proof fn only_lower_ranks_get_past(city: Network, ranking: Ranking, last: Int) {
+  require ranking.is_tree_in(city) and last < ranking.order.size
+  claim every first in 0..=last {
+    every rank in outlet_rank..=last {
+      gets_past(city, ranking, rank, first, last) == (rank < first)
+    }
+  } by {
+    closes_just_those_ranks(city, ranking, first, last)
+    if rank < first {
+      drains_by_parents(city, ranking, rank, outlet_rank, ranking.between(first, last))
+    }
+  }
+}
+
+proof fn leads_back_unless_past(city: Network, ranking: Ranking, link: Link, rank: Int) {
+  require ranking.is_tree_in(city) and rank >= 0 and ranking.of(link.from) == rank
+  claim if ranking.of(link.to) is not none {
+    only_leads_back(city.junctions, city.links, link)
+      != link_gets_past(city, ranking, link, rank, rank)
+  }
+
+  prove identical(ranking.between(rank, rank), [link.from])
+
+  if ranking.of(link.to) is some(next) {
+    drains_by_parents(city, ranking, next, outlet_rank, [])
+    if next < 0 { outlet_drains(city, link.to, [link.from]) }
+  }
+}
+
+// A route from `rank` or above first goes below it either under the closed ranks, or at an
+// ancestor.
+proof fn routes_turn_off_or_descend(
+  city: Network,
+  ranking: Ranking,
+  rank: Int,
+  first: Int,
+  last: Int,
+  start: Size,
+  steps: Int,
+) {
+  require ranking.is_of(city) and 0 <= first <= last < rank < ranking.order.size
+  require not gets_past(city, ranking, ranking.parents[rank], first, last)
+  require every link in city.links {
+    if link.from == ranking.order[rank] { not link_gets_past(city, ranking, link, first, rank) }
+  }
+
+  require ranking.of(start) is some(own) and own >= rank
+  require drains_within(city.junctions, city.links, start, ranking.between(first, last), steps)
+  decreases steps
+  claim drains_without(city.junctions, city.links, start, ranking.between(first, rank))
+
+  closed = ranking.between(first, last)
+  closes_just_those_ranks(city, ranking, first, last)
+  closes_just_those_ranks(city, ranking, first, rank)
+  if city.links.first_where(
+    link => link.from == start
+      and drains_within(city.junctions, city.links, link.to, closed, steps - 1)
+  ) is some(exit) {
+    all_that_drain_are_ranked(city, ranking, exit.to, closed, steps - 1)
+    if ranking.of(exit.to) is some(next) {
+      if next >= rank {
+        routes_turn_off_or_descend(city, ranking, rank, first, last, exit.to, steps - 1)
+      } else if next > last {
+        prove drains_within(
+          city.junctions,
+          city.links,
+          exit.to,
+          closed,
+          Steps { count: steps - 1 }.count,
+        )
+        drains_by_parents(city, ranking, ranking.parents[rank], next, closed)
+      } else if next < 0 {
+        outlet_drains(city, exit.to, ranking.between(first, rank))
+      } else {
+        drains_by_parents(city, ranking, next, outlet_rank, ranking.between(first, rank))
+      }
+
+      prove link_gets_past(city, ranking, exit, first, rank)
+      drains_by_link(city, exit, ranking.between(first, rank))
+    }
+  }
+}
+
+proof fn gets_past_by_link_or_parent(
+  city: Network,
+  ranking: Ranking,
+  rank: Int,
+  first: Int,
+  last: Int,
+) {
+  require ranking.is_of(city) and 0 <= first <= last < rank < ranking.order.size
+  claim gets_past(city, ranking, rank, first, last)
+    == (gets_past(city, ranking, ranking.parents[rank], first, last) or any link in city.links {
+      link.from == ranking.order[rank] and link_gets_past(city, ranking, link, first, rank)
+    })
+
+  closed = ranking.between(first, last)
+  closes_just_those_ranks(city, ranking, first, last)
+  closes_just_those_ranks(city, ranking, first, rank)
+  if gets_past(city, ranking, ranking.parents[rank], first, last) {
+    drains_by_parent(city, ranking, rank, closed)
+  } else if city.links.first_where(
+    link => link.from == ranking.order[rank] and link_gets_past(city, ranking, link, first, rank)
+  ) is some(exit) {
+    if ranking.of(exit.to) == outlet_rank {
+      outlet_drains(city, exit.to, closed)
+    } else {
+      still_drains(city, exit.to, ranking.between(first, rank), closed)
+    }
+
+    drains_by_link(city, exit, closed)
+  } else {
+    prove every steps: Steps {
+      not drains_within(city.junctions, city.links, ranking.order[rank], closed, steps.count)
+    } by {
+      if drains_within(city.junctions, city.links, ranking.order[rank], closed, steps.count) {
+        routes_turn_off_or_descend(
+          city,
+          ranking,
+          rank,
+          first,
+          last,
+          ranking.order[rank],
+          steps.count,
+        )
+      }
+    }
+  }
+}
+
+proof fn new_shortcut_is_sound(
+  city: Network,
+  ranking: Ranking,
+  rank: Int,
+  outflows: [Size],
+  lowest: Int,
+) {
+  require ranking.is_of(city) and is_lowest(city, ranking, rank, outflows, lowest)
+  require every number, link in city.links {
+    outflows.has(number) == (link.from == ranking.order[rank])
+  }
+
+  claim is_sound(city, ranking, rank, ranking.parents[rank], lowest, rank - 1)
+
+  parent = ranking.parents[rank]
+  prove every last in 0..rank {
+    every first in 0..=last {
+      gets_past(city, ranking, rank, first, last)
+        == (lowest < first or gets_past(city, ranking, parent, first, last))
+    }
+  } by {
+    gets_past_by_link_or_parent(city, ranking, rank, first, last)
+    only_lower_ranks_get_past(city, ranking, last)
+    prove any_gets_past(city, ranking, outflows, first, rank) == any link in city.links {
+      link.from == ranking.order[rank] and link_gets_past(city, ranking, link, first, rank)
+    }
+  }
+}
