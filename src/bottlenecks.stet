@@ -45,13 +45,9 @@ pub fn find_bottlenecks(
     ways_out = joined.outflows.filter(number => not leads_back[number])
     inflows = sections_of(city.links, joined.inflows)
     outflows = sections_of(city.links, ways_out)
-    prove identical(city.links[..city.links.size], city.links)
-    prove identical(joined.outflows, network.outflows_of(city.links, junction))
-    prove identical(
-      ways_out,
-      network.outflows_of(city.links, junction).filter(number => not leads_back[number]),
+    proof ways_out_have_sections(
+      city, junction, leads_back, city.links.size, joined.outflows, outflows,
     )
-    proof ways_out_have_sections(city, junction, leads_back, city.links.size, outflows)
     prove outflows == sections_out(city.junctions, city.links, junction)
     prove (any inflow in inflows { overwhelms(inflow, outflows, ratio) })
       == is_choked(city.junctions, city.links, junction, ratio)
@@ -117,11 +113,13 @@ spec fn overwhelms(inflow: Section?, outflows: [Section?], ratio: Int) -> Bool {
     and exact_area(inflow) >= ratio * outflows.sum(outflow => exact_area(outflow))
 }
 
+// Goes through the first `count` links, of which `outflows` leave the junction.
 proof fn ways_out_have_sections(
   city: Network,
   junction: Int,
   leads_back: [Bool],
   count: Int,
+  outflows: [Size],
   sections: [Section?],
 ) {
   require 0 <= count <= city.links.size and leads_back.size == city.links.size
@@ -131,10 +129,9 @@ proof fn ways_out_have_sections(
     }
   }
 
+  require outflows == network.outflows_of(city.links[..count], junction)
   require sections
-    == network.outflows_of(city.links[..count], junction)
-      .filter(number => not leads_back[number])
-      .map(number => city.links[number].section())
+    == outflows.filter(number => not leads_back[number]).map(number => city.links[number].section())
 
   decreases count
   claim sections
@@ -145,8 +142,14 @@ proof fn ways_out_have_sections(
       .map(link => link.section())
 
   if count > 0 {
+    earlier = if city.links[count - 1].from == junction {
+      outflows[..outflows.size - 1]
+    } else {
+      outflows
+    }
+
     is_way_out = city.links[count - 1].from == junction and not leads_back[count - 1]
-    earlier = if is_way_out { sections[..sections.size - 1] } else { sections }
-    ways_out_have_sections(city, junction, leads_back, count - 1, earlier)
+    earlier_sections = if is_way_out { sections[..sections.size - 1] } else { sections }
+    ways_out_have_sections(city, junction, leads_back, count - 1, earlier, earlier_sections)
   }
 }

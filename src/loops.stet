@@ -62,7 +62,7 @@ pub fn leading_back(city: Network, connections: [Connections]) -> List<Bool> {
   ranking = search_upstream(city, connections)
   var shortcuts = ranking.parents.map(parent => Shortcut { to: parent, lowest: parent })
   var leads_back = List.filled(city.links.size, false)
-  proof none_lead_back_to_stranded(city, ranking)
+  proof stranded_links_never_lead_back(city, ranking)
   for rank, junction in reverse ranking.order {
     invariant are_sound(city, ranking, shortcuts, rank - 1)
     invariant every number, link in city.links {
@@ -138,8 +138,6 @@ fn search_upstream(city: Network, connections: [Connections]) -> Ranking {
     ranking.parents.push(parent)
     for done, number in connections[junction].inflows {
       invariant pending.size == rest.size + done
-      invariant every at in 0..rest.size { pending[at] == rest[at] }
-      invariant every entry in rest { pending.has(entry) }
       invariant every at in rest.size..pending.size {
         pending[at].1 == rank and feeds(city, ranking, pending[at].0, rank)
       }
@@ -180,7 +178,6 @@ fn lowest_reached(
   var at = start, lowest = start
   while at > limit {
     invariant are_sound(city, ranking, shortcuts, limit)
-    invariant outlet_rank <= lowest <= at < ranking.order.size
     invariant every first in 0..=limit {
       gets_past(city, ranking, start, first, limit)
         == (lowest < first or gets_past(city, ranking, at, first, limit))

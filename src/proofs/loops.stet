@@ -120,23 +120,6 @@ spec fn any_gets_past(
   }
 }
 
-proof fn closes_just_those_ranks(city: Network, ranking: Ranking, first: Int, last: Int) {
-  require ranking.is_tree_in(city) and 0 <= first <= last < ranking.order.size
-  claim every junction: Size {
-    ranking.between(first, last).has(junction)
-      == (ranking.of(junction) is some(rank) and first <= rank <= last)
-  }
-}
-
-proof fn outlet_drains(city: Network, outlet: Size, closed: [Size]) {
-  require outlet < city.junctions.size
-    and city.junctions[outlet].is_outlet
-    and not closed.has(outlet)
-  claim drains_without(city.junctions, city.links, outlet, closed)
-
-  prove drains_within(city.junctions, city.links, outlet, closed, Steps { count: 0 }.count)
-}
-
 proof fn drains_by_link(city: Network, link: Link, closed: [Size]) {
   require city.links.has(link) and link.from < city.junctions.size and not closed.has(link.from)
   require drains_without(city.junctions, city.links, link.to, closed)
@@ -210,7 +193,7 @@ proof fn all_that_drain_are_ranked(
   }
 }
 
-proof fn none_lead_back_to_stranded(city: Network, ranking: Ranking) {
+proof fn stranded_links_never_lead_back(city: Network, ranking: Ranking) {
   require ranking.is_of(city)
   claim every link in city.links {
     if only_leads_back(city.junctions, city.links, link) {
@@ -240,7 +223,6 @@ proof fn drains_by_parent(city: Network, ranking: Ranking, rank: Int, closed: [S
   if city.links.first_where(
     link => link.from == ranking.order[rank] and ranking.of(link.to) == parent
   ) is some(exit) {
-    if parent < 0 { outlet_drains(city, exit.to, closed) }
     drains_by_link(city, exit, closed)
   }
 }
@@ -277,7 +259,6 @@ proof fn only_lower_ranks_get_past(city: Network, ranking: Ranking, last: Int) {
       gets_past(city, ranking, rank, first, last) == (rank < first)
     }
   } by {
-    closes_just_those_ranks(city, ranking, first, last)
     if rank < first {
       drains_by_parents(city, ranking, rank, outlet_rank, ranking.between(first, last))
     }
@@ -291,12 +272,7 @@ proof fn leads_back_unless_past(city: Network, ranking: Ranking, link: Link, ran
       != link_gets_past(city, ranking, link, rank, rank)
   }
 
-  prove identical(ranking.between(rank, rank), [link.from])
-
-  if ranking.of(link.to) is some(next) {
-    drains_by_parents(city, ranking, next, outlet_rank, [])
-    if next < 0 { outlet_drains(city, link.to, [link.from]) }
-  }
+  if ranking.of(link.to) is some(next) { drains_by_parents(city, ranking, next, outlet_rank, []) }
 }
 
 // A route from `rank` or above first goes below it either under the closed ranks, or at an
@@ -322,8 +298,6 @@ proof fn routes_turn_off_or_descend(
   claim drains_without(city.junctions, city.links, start, ranking.between(first, rank))
 
   closed = ranking.between(first, last)
-  closes_just_those_ranks(city, ranking, first, last)
-  closes_just_those_ranks(city, ranking, first, rank)
   if city.links.first_where(
     link => link.from == start
       and drains_within(city.junctions, city.links, link.to, closed, steps - 1)
@@ -333,26 +307,18 @@ proof fn routes_turn_off_or_descend(
       if next >= rank {
         routes_turn_off_or_descend(city, ranking, rank, first, last, exit.to, steps - 1)
       } else if next > last {
-        prove drains_within(
-          city.junctions,
-          city.links,
-          exit.to,
-          closed,
-          Steps { count: steps - 1 }.count,
-        )
         drains_by_parents(city, ranking, ranking.parents[rank], next, closed)
-      } else if next < 0 {
-        outlet_drains(city, exit.to, ranking.between(first, rank))
       } else {
         drains_by_parents(city, ranking, next, outlet_rank, ranking.between(first, rank))
       }
 
-      prove link_gets_past(city, ranking, exit, first, rank)
       drains_by_link(city, exit, ranking.between(first, rank))
     }
   }
 }
 
+// The heart of the proof. A route that comes down between `last` and `rank` lands on an ancestor,
+// since the search is depth-first, so the parent could have taken the water there too.
 proof fn gets_past_by_link_or_parent(
   city: Network,
   ranking: Ranking,
@@ -367,19 +333,12 @@ proof fn gets_past_by_link_or_parent(
     })
 
   closed = ranking.between(first, last)
-  closes_just_those_ranks(city, ranking, first, last)
-  closes_just_those_ranks(city, ranking, first, rank)
   if gets_past(city, ranking, ranking.parents[rank], first, last) {
     drains_by_parent(city, ranking, rank, closed)
   } else if city.links.first_where(
     link => link.from == ranking.order[rank] and link_gets_past(city, ranking, link, first, rank)
   ) is some(exit) {
-    if ranking.of(exit.to) == outlet_rank {
-      outlet_drains(city, exit.to, closed)
-    } else {
-      still_drains(city, exit.to, ranking.between(first, rank), closed)
-    }
-
+    still_drains(city, exit.to, ranking.between(first, rank), closed)
     drains_by_link(city, exit, closed)
   } else {
     prove every steps: Steps {
@@ -423,8 +382,5 @@ proof fn new_shortcut_is_sound(
   } by {
     gets_past_by_link_or_parent(city, ranking, rank, first, last)
     only_lower_ranks_get_past(city, ranking, last)
-    prove any_gets_past(city, ranking, outflows, first, rank) == any link in city.links {
-      link.from == ranking.order[rank] and link_gets_past(city, ranking, link, first, rank)
-    }
   }
 }
