@@ -337,6 +337,45 @@ test "input that can't be checked is refused with 2, and gets no report" with sc
   })
 }
 
+const noted_header = "id,survey,kind,from,to,diameter_mm,note\n"
+
+test "ditto marks are refused, since they'd hide a pipe that climbs" with scenarios {
+  with_tool(() => {
+    write_file("j", junctions + "DIKE,s,outlet,3\n")
+    write_file(
+      "l",
+      noted_header + """
+        P1,s,pipe,A,SEA,300,brick
+        P2,s,pipe,A,SEA,300,"
+        P3,s,pipe,A,DIKE,300,"
+
+        """,
+    )
+    run = run_command("j l")
+    expect run.exit_code == 2 and run.stdout == "" and run.stderr.contains("draincheck: l:3: ")
+  })
+}
+
+test "a spreadsheet's notes may span lines, or be a quote" with scenarios {
+  with_tool(() => {
+    write_file("j", junctions + "DIKE,s,outlet,3\n")
+    rows = [
+      `P1,s,pipe,A,SEA,300,"brick,`,
+      `relined"`,
+      `P2,s,pipe,A,SEA,300,""""`,
+      `P3,s,pipe,A,DIKE,300,""""`,
+    ]
+    write_file("l", noted_header + rows.join("\n"))
+    expect run_command("j l").stdout == """
+      uphill: pipe P3 climbs 2.000 m from A to DIKE
+        starts at 1.000 m and ends at 3.000 m (s, l:5)
+
+      Checked 3 junctions and 3 links in 1 survey: 1 finding.
+
+      """
+  })
+}
+
 test "a column that isn't read is named, in case it's a misspelling" with scenarios {
   with_tool(() => {
     write_file("l", "id,survey,kind,from,to,diameter_mm,to_bottom\nP,s,pipe,A,SEA,300,5\n")
