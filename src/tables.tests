@@ -1,3 +1,5 @@
+import random
+
 const junction_header = "id,survey,kind,bottom_m\n"
 const link_header = "id,survey,kind,from,to,diameter_mm,width_mm,depth_mm,from_bottom_m\n"
 
@@ -9,6 +11,10 @@ fn tables_of(contents: [u8]) -> Tables {
 
 fn problems_in(contents: [u8]) -> List<Text> {
   tables_of(contents).problems.map(problem => "{problem.source}: {problem.message}")
+}
+
+fn lines_read(tables: Tables) -> List<Int> {
+  tables.junctions.map(one => one.source.line) + tables.links.map(one => one.source.line)
 }
 
 test "a spreadsheet's export is read, whatever its order of columns" {
@@ -123,10 +129,8 @@ test "whatever byte of a row is changed, the row is read or is refused at its li
       if damaged.has('\n') { continue }  // That would make two rows.
 
       tables = tables_of(concat([header, "{row}\n", damaged, "\n{row}\n"]))
-      read_lines =
-        tables.junctions.map(one => one.source.line) + tables.links.map(one => one.source.line)
       refused_lines = tables.problems.map(problem => problem.source.line)
-      expect refused_lines == if read_lines == [2, 3, 4] { [] } else { [3] }
+      expect refused_lines == if lines_read(tables) == [2, 3, 4] { [] } else { [3] }
     }
   }
 }
@@ -141,6 +145,65 @@ test "spaces around a quoted cell are dropped too" {
 test "any other text beside a quote is still refused" {
   problems = tables_of(junction_header + each(`J,s "t",,1`, `J,"s" t,,1`, `J,"s" "t",,1`)).problems
   expect problems.map(problem => problem.source.line) == [2]
+}
+
+const ditto_marks: List<Text> = [`"`, ` " `, "\"\t", "\"\u{a0}", "\"\u{200b} "]
+
+const sound_notes: List<Text> = [
+  "",
+  "brick",
+  `""`,
+  `""""`,
+  `" "`,
+  `", old"`,
+  `"12"""`,
+  "\"a,\n\nb\"",
+  "\" a\n\"",
+  "\"\"\"\n,\"\"\"",
+]
+
+test "whatever the notes, every row is read, or the first with a ditto mark is refused" {
+  (header, cells) =
+    each(("id,survey,kind,bottom_m", "J,s,,1"), ("id,survey,kind,from,to", "U,s,pump,a,b"))
+  line_end = each("\n", "\r\n")
+  for seed in 0..2000 {
+    var rng = random.new(seed), text = "street,{header},note"
+    var row_lines = List<Int>(), ditto_lines = List<Int>()
+    for _ in 0..(1 + rng.below(5)) {
+      notes = List.filled_by(2, _ => {
+        if rng.chance(0.2) {
+          copy ditto_marks[rng.below(ditto_marks.size)]
+        } else {
+          copy sound_notes[rng.below(sound_notes.size)]
+        }
+      })
+
+      line = text.count("\n") + 2
+      row_lines.push(line)
+      if notes.any(note => ditto_marks.has(note)) { ditto_lines.push(line) }
+      text.add("\n{notes[0]},{cells},{notes[1]}")
+    }
+
+    tables = tables_of("{text}\n".replace("\n", line_end))
+    expect tables.problems.first()?.source.line == ditto_lines.first()
+    if ditto_lines.is_empty() { expect lines_read(tables) == row_lines }
+  }
+}
+
+test "a ditto mark is refused in the header, and in a row that's otherwise blank" {
+  (text, line) = each(
+    ("id,survey,kind,bottom_m,\"\nJ,s,,1,\"\nK,s,,1,\n", 1),
+    ("\u{feff}\"\n\"\n{junction_header}", 1),
+    (junction_header + "\n,,,\"\n\"\n", 3),
+  )
+
+  expect tables_of(text).problems.map(problem => problem.source.line) == [line]
+}
+
+test "a ditto mark hides no earlier problem" {
+  bad_row = each("J,s,,", `J,s,,1"`, `J,"s"t,,1`)
+  problems = problems_in(junction_header + "{bad_row}\nK,\",,1\nL,\",,1\n")
+  expect problems[0] == problems_in(junction_header + bad_row)[0]
 }
 
 test "only a diameter alone, or a width with a depth, is a size" {
