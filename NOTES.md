@@ -9,9 +9,6 @@
   wants that, and will ask for it separately. Each survey is judged alone, so two that agree along
   much of their boundary may get no suggestion. The junctions where they disagree with the rest are
   still reported, but a right survey that mostly borders them is blamed in their place.
-- **May a cell span lines?** It may, as in standard CSV. So two lone quotes in one column, such as
-  ditto marks in a note, make the rows between them part of one cell, and those aren't checked.
-  Refusing that would refuse notes of several lines too.
 
 ## Rules that must always hold
 1. Every junction whose water can't reach an outlet is accounted for in the report, and one whose
@@ -24,7 +21,7 @@
 5. A large channel that feeds a tiny one is reported, even if its water can also go around in a loop
    that only leads back. One that splits among several ways out with room enough between them isn't.
 6. A row that can't be read is refused with its file and line, and then there's no report. It's
-   never skipped or guessed at.
+   never skipped or guessed at, and ditto marks never make a row go unchecked.
 7. Every channel that lies more than the tolerance below one of its junctions is reported, and
    moving all of a survey's heights together never changes which do.
 
@@ -36,8 +33,11 @@
   and so are spaces around a cell, even no-break and zero-width ones. Columns that aren't read are
   named on standard error. A blank row may have any number of cells, and come before the header. A
   column with no name is ignored.
-- Each unreadable row is named, but a bad header or a misplaced quote hides the rest of its file. In
-  a file that isn't UTF-8, just the lines that aren't are named.
+- Each unreadable row is named, but a bad header, a misplaced quote or a ditto mark hides the rest
+  of its file. In a file that isn't UTF-8, just the lines that aren't are named.
+- A ditto mark is refused in the header too, and in a row that's otherwise blank. Any kind of space
+  may follow it. A real note of several lines that begins with a comma or a line break looks the
+  same, and is refused.
 - Refused: a link to an unlisted junction or to its own start, a link id that's used twice, a
   junction that one survey lists twice or that only some surveys call an outlet, and input with no
   junctions.

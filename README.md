@@ -38,6 +38,11 @@ any other holds junctions. Ids are shared by the whole city.
 A survey lists both junctions of each of its channels, with the heights that it measured. So where
 surveys meet, a junction has a row from each. Those are the *boundary junctions*.
 
+A quoted cell may span lines, as a spreadsheet's notes do. But such a cell is refused if its opening
+quote stands alone, like a ditto mark, with only spaces before the next comma or the line's end.
+A stray quote that begins some text, as in `"brick`, can still pair with a later one, and the rows
+that they enclose aren't checked.
+
 ## The findings
 | Finding | What it means | Option |
 |-|-|-|

@@ -351,8 +351,11 @@ test "ditto marks are refused, since they'd hide a pipe that climbs" with scenar
 
         """,
     )
-    run = run_command("j l")
-    expect run.exit_code == 2 and run.stdout == "" and run.stderr.contains("draincheck: l:3: ")
+    expect run_command("j l") == refusal("""
+      draincheck: these columns aren't read: note
+      draincheck: l:3: a quote stands alone, like a ditto mark, and would hide the lines after it
+
+      """)
   })
 }
 

@@ -45,6 +45,9 @@ pub data BadRow { message: Text }
 // A row's cells, and the names of their columns.
 type Row { names: [Text], cells: [Text] }
 
+// `end` is the offset just past the quote, and `row_line` is the line where its row starts.
+type OpeningQuote { end: Size, row_line: Int }
+
 // Adds a file's rows, or a problem for each one that can't be read. Its header says whether it
 // holds junctions or links.
 pub fn Tables.add_file(edit self, file: Str, contents: [u8]) {
@@ -53,17 +56,55 @@ pub fn Tables.add_file(edit self, file: Str, contents: [u8]) {
     return
   }
 
-  // Dropping the spaces around quoted cells copies the file, so one with no quotes is spared it.
+  // A file with no quotes is spared the search for a ditto mark, and the copy that drops the spaces
+  // around quoted cells.
+  has_quotes = text.has('"')
+  ditto = if has_quotes { first_ditto_mark(text) } else { none }
+
+  // Reading stops at a ditto mark, so that no later quote can close it.
+  readable = text[..ditto?.end else text.size]
   {
-    if text.has('"') {
-      @add_rows(file, csv.repair(text, ',', csv.Leniency { trim_around_quotes: true }))
+    if has_quotes {
+      @add_rows(file, csv.repair(readable, ',', csv.Leniency { trim_around_quotes: true }))
     } else {
-      @add_rows(file, text)
+      @add_rows(file, readable)
     }
   } catch e {
-    source = Source { file, line: e.line }
-    @problems.push(Problem { source, message: "{e.kind.message()}" })
+    if e.kind is :unclosed_quote and ditto is some(mark) {
+      message = "a quote stands alone, like a ditto mark, and would hide the lines after it"
+      @problems.push(Problem { source: Source { file, line: mark.row_line }, message })
+    } else {
+      source = Source { file, line: e.line }
+      @problems.push(Problem { source, message: "{e.kind.message()}" })
+    }
   }
+}
+
+// Finds the first cell that spans lines, and has only spaces between its opening quote and the next
+// comma or the line's end. The reader's cells won't do, since this one may never close properly.
+fn first_ditto_mark(text: Str) -> OpeningQuote? {
+  var line = 1, row_line = 1, is_quoted = false, opening: OpeningQuote? = none
+  for at, byte in text.bytes {
+    if byte == '"' {
+      // The second of a doubled quote goes on with the same cell.
+      if not is_quoted and text.get(at - 1) != '"' {
+        opening = OpeningQuote { end: at + 1, row_line }
+      }
+
+      is_quoted = not is_quoted
+    }
+
+    if byte is '\r' | '\n' and is_quoted and opening.take() is some(quote) {
+      if text[quote.end..at].cut(',').0.is_blank() { return quote }
+    }
+
+    if byte == '\n' {
+      line += 1
+      if not is_quoted { row_line = line }
+    }
+  }
+
+  none
 }
 
 fn Tables.refuse_undecodable_lines(edit self, file: Str, contents: [u8]) {
