@@ -2,7 +2,8 @@
 
 Checks the surveys of a city's drains, canals and pumps before a flood forecast relies on them. It
 follows the water toward the outlets, and reports dead ends, reversed links, uphill pipes,
-bottlenecks and surveys that were entered against the wrong reference level. It changes no file.
+bottlenecks, channels that lie below their junctions, and surveys that were entered against the
+wrong reference level. It changes no file.
 
     stet build -o tmp/draincheck
     tmp/draincheck example/junctions.csv example/links.csv
@@ -53,6 +54,7 @@ that they enclose aren't checked.
 | uphill | Any other channel that ends higher than it starts | `--allow-rise 0` |
 | uphill step | Every way out of a junction is a channel that starts above a channel coming in, each measured from its own survey's bottom of the junction | `--allow-rise 0` |
 | bottleneck | A link has at least 4 times the cross-section of all the ways out that it feeds, and none is a pump | `--bottleneck-ratio 4` |
+| below bottom | An end of a channel is over 50 mm below its own survey's bottom of that junction | `--tolerance 50` |
 
 For bottlenecks, a link isn't a way out if it *only leads back*: its water can reach an outlet, but
 only by passing through the junction that it left. That goes for a pump too. A link that reaches no
@@ -81,6 +83,9 @@ and any options:
 - With those links turned, the junctions that have a step or a bottleneck are exactly those that the
   rules above give, outlets aside. That includes finding the links that only lead back, however long
   the loop. A circle's area takes pi as 355/113.
+- The links that are called below bottom are exactly the channels with an end more than the
+  tolerance below its junction's bottom. Moving a channel and its junctions together never changes
+  that. Looking up its own survey's bottom is part of reading, and only tested.
 - A survey gets at most one reference error, and only if the city's own readings and links support
   it, once the errors before it are corrected:
   - At each junction that it lists, the survey agrees with no other, and would with the offset
@@ -104,8 +109,9 @@ Only tested:
   options, are compared with slow, plain readings of the rules, and their reversals with every other
   choice of links. Faults are also planted in sound towns and in a large city.
 - That raising or lowering a whole town changes no finding, that one survey's wrong level sets off
-  no finding about the flow, and that the order of rows doesn't matter.
-- All that comes before `check`: the options, reading the files, rounding, and refusing a row with
-  its file and line.
-- The links that a step or a bottleneck names, the size of a climb, a step or a mismatch, and all
-  that comes after `check`: the words, the JSON and the exit codes.
+  no finding about the flow or a channel's depth, and that the order of rows doesn't matter.
+- All that comes before `check`: the options, reading the files, rounding, and refusing a bad row
+  or a ditto mark with its file and line.
+- The links that a step or a bottleneck names, which end is called below bottom, the size of a
+  climb, a step, a depth or a mismatch, and all that comes after `check`: the words, the JSON and
+  the exit codes.

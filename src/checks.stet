@@ -1,6 +1,7 @@
 // Runs every check on a network.
 import ./bottlenecks { Bottleneck, Ratio }
 import ./boundaries { Mismatch }
+import ./depths { BelowBottom }
 import ./evidence { Several }
 import ./network { Network }
 import ./references { References }
@@ -22,6 +23,7 @@ pub data Faults {
   uphill_links: List<Size>,
   steps: List<Step>,
   bottlenecks: List<Bottleneck>,
+  below_bottom: List<BelowBottom>,
 }
 
 pub fn check(city: Network, thresholds: Thresholds) -> Faults {
@@ -62,6 +64,12 @@ pub fn check(city: Network, thresholds: Thresholds) -> Faults {
         and bottlenecks.is_choked(city.junctions, links, number, thresholds.bottleneck_ratio))
   }
 
+  // Every channel that lies too far below one of its junctions is reported, and no other link is.
+  claim every number, link in city.links {
+    (any found in result.below_bottom { found.link == number })
+      == depths.lies_below(link, thresholds.tolerance)
+  }
+
   // An offset is suggested only if the city's own readings and links support it, and just once.
   claim references.are_supported(
     city, result.references.errors, thresholds.tolerance, thresholds.min_junctions,
@@ -89,5 +97,7 @@ pub fn check(city: Network, thresholds: Thresholds) -> Faults {
     uphill_links: slopes.uphill_links(mended.links, thresholds.allowed_rise),
     steps: slopes.uphill_steps(mended, connections, thresholds.allowed_rise),
     bottlenecks: bottlenecks.find_bottlenecks(mended, connections, thresholds.bottleneck_ratio),
+    // These are the links as they were entered, since that settles a tie between the two ends.
+    below_bottom: depths.find_below_bottom(city.links, thresholds.tolerance),
   }
 }

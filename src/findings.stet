@@ -3,6 +3,7 @@ import json { Json }
 import ./bottlenecks { Bottleneck }
 import ./boundaries { Comparison, Mismatch }
 import ./checks { Faults }
+import ./depths { BelowBottom }
 import ./heights { in_meters }
 import ./network { Link, Network, Reading }
 import ./references { ReferenceError }
@@ -17,6 +18,7 @@ pub table Kind    | title: Str {
   uphill          | "uphill"
   uphill_step     | "uphill step"
   bottleneck      | "bottleneck"
+  below_bottom    | "below bottom"
 }
 
 // The summary and evidence are for people. The rest is for programs, such as one that marks the
@@ -43,6 +45,7 @@ pub fn describe(city: Network, faults: Faults) -> List<Finding> {
     + faults.uphill_links.map(number => uphill(city, city.links[number]))
     + faults.steps.map(found => uphill_step(city, found))
     + faults.bottlenecks.map(found => bottleneck(city, found))
+    + faults.below_bottom.map(found => below_bottom(city, found))
 }
 
 fn reference_error(city: Network, found: ReferenceError) -> Finding {
@@ -177,6 +180,20 @@ fn bottleneck(city: Network, found: Bottleneck) -> Finding {
   }
 }
 
+fn below_bottom(city: Network, found: BelowBottom) -> Finding {
+  junction = city.junctions[found.junction]
+  link = city.links[found.link]
+  Finding {
+    kind: :below_bottom,
+    summary: "{name(link)} lies {in_meters(found.depth)} below the bottom of "
+      + "junction {junction.id}",
+    evidence: [end_line(city, link, found.junction)],
+    millimeters: found.depth,
+    junctions: [junction.id],
+    links: [link.id],
+  }
+}
+
 fn name(link: Link) -> Text { "{link.kind()} {link.id}" }
 
 fn route(city: Network, link: Link) -> Text {
@@ -191,7 +208,7 @@ fn slope_line(city: Network, link: Link) -> Text {
 
 // Quotes the end of a channel that's at the junction, whichever way the channel was entered.
 fn end_line(city: Network, link: Link, junction: Size) -> Text {
-  channel = link.channel() else panic("only channels make a step")
+  channel = link.channel() else panic("only a channel's ends have heights")
   end = if link.from == junction { channel.start } else { channel.end }
   "{name(link)} at {in_meters(end.bottom)}, with the junction's bottom at "
     + "{in_meters(end.junction_bottom)} ({city.surveys[link.survey]}, {link.source})"

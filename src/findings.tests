@@ -347,6 +347,24 @@ test "no loop that leaves a bottleneck and comes back to it hides it, or is name
   }
 }
 
+test "each channel that's too far below a junction is reported once, in order, at its deeper end" {
+  for seed in 0..town_count {
+    town = town_from(seed)
+    var due = List<(List<Int>, List<Int>, Int?)>()
+    for number, way in town.ways {
+      (at, height) = if way.end < way.start { (way.to, way.end) } else { (way.from, way.start) }
+      if not lifts(way) and height < -town.thresholds.tolerance {
+        due.push(([number], [at], -height))
+      }
+    }
+
+    found = findings_for(town)
+    below = of_kind(found, :below_bottom)
+    expect below.map(one => (numbers(one.links), numbers(one.junctions), one.millimeters)) == due
+    expect found.last_items(below.size) == below
+  }
+}
+
 fn are_apart(town: Town, a: Int, b: Int) -> Bool {
   a != b and not town.ways.any(way => (way.from, way.to) == (a, b) or (way.to, way.from) == (a, b))
 }

@@ -19,7 +19,7 @@ data Options {
   json: Bool,                   // print JSON, which has long lists in full
   allow_rise: Size = 0,         // don't flag a climb of up to MM millimeters
   bottleneck_ratio: Ratio = 4,  // flag a channel with N times the area of all that it feeds
-  tolerance: Size = 50,         // let surveys of one junction differ by up to MM millimeters
+  tolerance: Size = 50,         // let surveys differ, or a channel lie below its junction, by MM
   min_junctions: Several = 3,   // suggest an offset only if N independent junctions show it
 }
 

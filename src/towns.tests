@@ -66,6 +66,8 @@ pub fn town_from(seed: Int) -> Town {
     town.places.push(Place { is_outlet: rng.chance(0.2), bottoms })
   }
 
+  tolerance = Int(town.thresholds.tolerance)
+  end_heights = [0, 0, 0, 0, 0, 0, 1, 1, 400, 400, -tolerance, -tolerance - 1, -400]
   for _ in 0..rng.below(20) {
     way = Way {
       survey: rng.below(survey_count),
@@ -73,8 +75,8 @@ pub fn town_from(seed: Int) -> Town {
       from: rng.below(town.places.size),
       to: rng.below(town.places.size),
       section: sections[rng.below(sections.size)],
-      start: [0, 0, 0, 1, 400][rng.below(5)],
-      end: [0, 0, 0, 1, 400][rng.below(5)],
+      start: end_heights[rng.below(end_heights.size)],
+      end: end_heights[rng.below(end_heights.size)],
     }
 
     is_listed = [way.from, way.to].all(at => town.places[at].bottoms[way.survey] is not none)
