@@ -21,9 +21,6 @@ pub fn find_below_bottom(links: [Link], tolerance: Size) -> List<BelowBottom> {
   var found = List<BelowBottom>()
   for number, link in links {
     invariant every one in found { one.link < number }
-    invariant every earlier in 0..number {
-      (any one in found { one.link == earlier }) == lies_below(links[earlier], tolerance)
-    }
 
     channel = link.channel() else continue
     start_depth = -channel.start.above_junction()

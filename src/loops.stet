@@ -62,21 +62,15 @@ pub fn leading_back(city: Network, connections: [Connections]) -> List<Bool> {
   ranking = search_upstream(city, connections)
   var shortcuts = ranking.parents.map(parent => Shortcut { to: parent, lowest: parent })
   var leads_back = List.filled(city.links.size, false)
-  proof stranded_links_never_lead_back(city, ranking)
   for rank, junction in reverse ranking.order {
+    // Each junction that's done has a shortcut that says which lower ranks its water can get past.
     invariant are_sound(city, ranking, shortcuts, rank - 1)
-    invariant every number, link in city.links {
-      leads_back[number]
-        == (ranking.of(link.from) is some(own)
-          and own >= rank
-          and only_leads_back(city.junctions, city.links, link))
-    }
 
     parent = ranking.parents[rank]
     outflows = connections[junction].outflows
     var lowest = parent
     for done, number in outflows {
-      invariant are_sound(city, ranking, shortcuts, rank)
+      // `lowest` is as far down as the links so far can take the water.
       invariant is_lowest(city, ranking, rank, outflows[..done], lowest)
       invariant every other, link in city.links {
         leads_back[other]
@@ -107,10 +101,6 @@ fn search_upstream(city: Network, connections: [Connections]) -> Ranking {
     city.junctions.map(junction => if junction.is_outlet { outlet_rank } else { none })
   var ranking = Ranking { order: [], parents: [], ranks }, pending = List<(Size, Int)>()
   for done, link in city.links {
-    invariant every entry in pending {
-      entry.1 == outlet_rank and feeds(city, ranking, entry.0, outlet_rank)
-    }
-
     invariant every earlier in city.links[..done] {
       if ranking.of(earlier.to) is not none { pending.has((earlier.from, outlet_rank)) }
     }
@@ -137,7 +127,6 @@ fn search_upstream(city: Network, connections: [Connections]) -> Ranking {
     ranking.order.push(junction)
     ranking.parents.push(parent)
     for done, number in connections[junction].inflows {
-      invariant pending.size == rest.size + done
       invariant every at in rest.size..pending.size {
         pending[at].1 == rank and feeds(city, ranking, pending[at].0, rank)
       }

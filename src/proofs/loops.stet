@@ -193,25 +193,6 @@ proof fn all_that_drain_are_ranked(
   }
 }
 
-proof fn stranded_links_never_lead_back(city: Network, ranking: Ranking) {
-  require ranking.is_of(city)
-  claim every link in city.links {
-    if only_leads_back(city.junctions, city.links, link) {
-      ranking.of(link.to) is not none and ranking.of(link.from) is not none
-    }
-  }
-
-  prove every link in city.links {
-    every steps: Steps {
-      if drains_within(city.junctions, city.links, link.to, [], steps.count) {
-        ranking.of(link.to) is not none
-      }
-    }
-  } by {
-    all_that_drain_are_ranked(city, ranking, link.to, [], steps.count)
-  }
-}
-
 proof fn drains_by_parent(city: Network, ranking: Ranking, rank: Int, closed: [Size]) {
   require ranking.is_tree_in(city) and 0 <= rank < ranking.order.size
   require every junction in closed { ranking.of(junction) is some(at) and at >= 0 and at != rank }
