@@ -70,7 +70,7 @@ a chain of 31, and the survey then gets no offset. Its junctions are reported as
 neighbor's error if they support that.
 
 A city of 250,000 junctions takes about half a second and 200 MB, and one of 4 million takes
-10 seconds and 3.3 GB. It's slower if thousands of surveys list the same junction: with a tenth of
+12 seconds and 3.4 GB. It's slower if thousands of surveys list the same junction: with a tenth of
 them wrong, 1,000 take 0.3 seconds, and 4,000 take 17.
 
 ## What's proved, and what's tested
