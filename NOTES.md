@@ -19,7 +19,8 @@
 4. A survey-wide offset is suggested only when several independent junctions support it. It's
    reported once, with those junctions as evidence, and sets off no other findings.
 5. A large channel that feeds a tiny one is reported, even if its water can also go around in a loop
-   that only leads back. One that splits among several ways out with room enough between them isn't.
+   (but see the first question above). One that splits among several ways out with room enough
+   between them isn't.
 6. A row that can't be read is refused with its file and line, and then there's no report. It's
    never skipped or guessed at, and ditto marks never make a row go unchecked.
 7. Every channel that lies more than the tolerance below one of its junctions is reported, and
