@@ -1,14 +1,12 @@
 # Notes
 
 ## Open questions about the spec
-- **Is a loop with several tiny exits a bottleneck?** Take a two-way 3,000 mm canal with a 30 mm pipe
-  to the sea at each end. Neither direction only leads back, since each leads on to the other pipe,
-  so both count as room and there's no finding. Catching it would mean judging all of a loop's exits
-  together, and choosing a junction to blame.
-- **Neighboring surveys that share one wrong level aren't yet reported as a group.** The owner
-  wants that, and will ask for it separately. Each survey is judged alone, so two that agree along
-  much of their boundary may get no suggestion. The junctions where they disagree with the rest are
-  still reported, but a right survey that mostly borders them is blamed in their place.
+- **Does a junction count twice in what several groups "have together"?** It's counted once, as it
+  is within a group. Counting it for each group would let a slightly larger group be blamed.
+- **Should a group that agrees with the settled surveys be settled too?** Only a trusted or a blamed
+  one is. So checking outward stops at a sound group that lies beyond a wrong one, and what's behind
+  it is left to the usual search. That can blame the sound group for a larger, wrong neighbor.
+  Trusting one of its surveys prevents it.
 
 ## Rules that must always hold
 1. Every junction whose water can't reach an outlet is accounted for in the report, and one whose
@@ -16,15 +14,19 @@
 2. Every pipe, canal or gate that climbs is reported, to the whole millimeter. A pump or a
    declared siphon is never flagged for carrying water uphill.
 3. Lying below sea level is never itself a fault: lowering the whole city changes no finding.
-4. A survey-wide offset is suggested only when several independent junctions support it. It's
-   reported once, with those junctions as evidence, and sets off no other findings.
+4. An offset, for a survey or a group, is suggested only when several independent junctions that it
+   shares with outsiders support it. It's reported once, with those junctions as evidence, and sets
+   off no other findings. No survey is blamed twice.
 5. A large channel that feeds a tiny one is reported, even if its water can also go around in a loop
-   (but see the first question above). One that splits among several ways out with room enough
-   between them isn't.
+   that has no other exit. One that splits among several ways out with room enough between them
+   isn't.
 6. A row that can't be read is refused with its file and line, and then there's no report. It's
    never skipped or guessed at, and ditto marks never make a row go unchecked.
 7. Every channel that lies more than the tolerance below one of its junctions is reported, and
    moving all of a survey's heights together never changes which do.
+8. A trusted survey is never blamed for a reference error, alone or in a group.
+9. Groups and `--trust` change no findings but reference errors and height mismatches, and every
+   disagreement that the corrections leave is reported.
 
 ## Other rules
 - The order of files and rows changes no finding.
@@ -57,6 +59,8 @@
 - An outlet is never a step or a bottleneck. Inflows are judged one at a time, and outflows together.
 - A link that only leads back still counts for steps, and as an inflow where it ends. So a wide
   two-way branch with no exit of its own is a bottleneck where it joins a narrow drain.
+- A loop with several tiny exits gets no bottleneck, since each of its links leads on to another
+  exit, and so counts as room.
 - A step between two surveys gets no allowance but `--allow-rise`.
 - A channel gets one `below bottom` at most, even at an outlet. It's for the end that's further
   below, or in a tie its `from` end as entered. These come after the bottlenecks, in order of their
@@ -66,11 +70,23 @@
   the tolerance. Those junctions have to be three times as many as the ones that already agree.
 - An offset comes from the largest group of similar differences that has enough independent
   junctions, or the lowest of equal groups. It's their median, moved if need be to mend them all.
-- Where three or more surveys meet, each is compared with the closest of the others, or in a tie
-  with the first by name.
+- Where three or more surveys meet, the closest member and outsider are compared. Ties go to the
+  first member by name, and then the first outsider. A survey that's judged alone is its own only
+  member, and the rest of its group are outsiders.
 - An offset is relative to the neighbors, after any corrections to them that are reported before
-  it. The survey with the most junctions that show an offset, less those that already agree, is
-  blamed first. In a tie it's the one with fewer junctions, and then the first by name. If all the
-  evidence is against one neighbor, the report says to check that one too.
+  it. The survey or group with the most junctions that show an offset, less those that already
+  agree, is blamed first. In a tie it's the one with fewer junctions, and then the first by name. A
+  group counts each junction once and goes by its first member's name, and if it ties with that
+  member too, the member is blamed alone. If all the evidence is against one survey that isn't
+  trusted, the report says to check that one too.
+- Groups come from the heights as entered, and no correction changes them. In the usual search, a
+  group of several is passed over if a member has been blamed already, or if it has more junctions
+  than the groups that its evidence is against have together. Those are the groups of the outsiders
+  that its lines of evidence name.
+- While checking outward from trusted surveys, only whole groups are judged, whatever their size,
+  and a finding counts just the boundary junctions that are shared with settled surveys. A survey
+  that's in a trusted one's group can still be blamed alone, by the usual search.
+- Each `--trust` name that's no survey is named on standard error. A survey that has only links may
+  be trusted, which changes nothing.
 - A survey that shares no junction has nothing to be compared with, and gets no such finding.
 - If the report's reader closes the pipe, as `head` does, the program ends quietly with 141.
