@@ -58,7 +58,8 @@ that they enclose aren't checked.
 
 For bottlenecks, a link isn't a way out if it *only leads back*: its water can reach an outlet, but
 only by passing through the junction that it left. That goes for a pump too. A link that reaches no
-outlet at all still counts, since its dead end is reported.
+outlet at all still counts, since its dead end is reported. A loop with several tiny exits gets no
+bottleneck, as with a two-way 3,000 mm canal that has a 30 mm pipe to the sea at each end.
 
 `--json` prints the findings for a program. Each has a `kind`, a `summary`, its `evidence`, the ids
 of its `junctions` and `links`, and all the junctions that it has `cut_off` from the outlets. Where

@@ -117,6 +117,15 @@ test "a two-way canal has a bottleneck at its only exit" with scenarios {
   })
 }
 
+test "a loop with several tiny exits has no bottleneck" with scenarios {
+  with_tool(() => {
+    write_file("j", junctions + "B,s,,1\n")
+    write_file("l", two_way_canal + "P2,s,pipe,A,SEA,30\n")
+    expect run_command("j l")
+      == CommandResult { stdout: "Checked 3 junctions and 4 links in 1 survey: no findings.\n" }
+  })
+}
+
 test "a pump that only leads back isn't a way out" with scenarios {
   with_tool(() => {
     write_file("j", "id,survey,kind,bottom_m\nA,s,,1.1\nB,s,,1\nC,s,,1.2\nSEA,s,outlet,0\n")
