@@ -14,13 +14,25 @@ test "an offset explains some mismatches, and reveals others" {
     == [Mismatch { junction: 1, spread: 1950 }]
 }
 
-test "a survey's boundary is the junctions that it shares" {
-  expect boundaries_of(three_surveys()) == [[1, 2], [1, 2], [2]]
+fn compared(city: Network, junction: Size, members: [Size], offsets: [Int]) -> Comparison? {
+  compare_at(city, junction, parties.parties_of(city, [copy members])[0], offsets)
 }
 
 test "where three surveys meet, each is compared with the closest" {
-  expect compare_at(three_surveys(), 2, 0, [0, 0, 0])
-    == Comparison { junction: 2, neighbor: 2, difference: -100 }
-  expect compare_at(three_surveys(), 2, 0, [0, 1990, 0])
-    == Comparison { junction: 2, neighbor: 1, difference: -10 }
+  expect compared(three_surveys(), 2, [0], [0, 0, 0])
+    == Comparison { junction: 2, member: 0, neighbor: 2, difference: -100 }
+  expect compared(three_surveys(), 2, [0], [0, 1990, 0])
+    == Comparison { junction: 2, member: 0, neighbor: 1, difference: -10 }
+}
+
+test "a party's closest member is compared with an outsider, and never with another member" {
+  expect compared(three_surveys(), 2, [0, 2], [0, 0, 0])
+    == Comparison { junction: 2, member: 2, neighbor: 1, difference: -1900 }
+  expect compared(three_surveys(), 1, [0, 1], [0, 0, 0]) is none
+}
+
+test "ties go to the first member, and then the first outsider" {
+  city = network_of(["A,a,,6", "A,b,,0", "A,c,,5", "A,d,,-1", "A,e,,1"], [])
+  expect compared(city, 0, [1, 2], [0, 0, 0, 0, 0])
+    == Comparison { junction: 0, member: 1, neighbor: 3, difference: 1000 }
 }

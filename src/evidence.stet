@@ -1,4 +1,4 @@
-// Decides whether a survey's boundary shows that all of its heights are off by the same amount.
+// Decides whether a party's boundary shows that all of its heights are off by the same amount.
 import ./boundaries { Comparison }
 import ./network { Link }
 
@@ -43,7 +43,7 @@ pub fn adjacent_junctions(junction_count: Size, links: [Link]) -> List<List<Size
   adjacent
 }
 
-// `boundary` has one comparison for each of a survey's boundary junctions.
+// `boundary` has one comparison for each of a party's boundary junctions.
 pub fn supported_offset(
   boundary: [Comparison],
   adjacent: [List<Size>],
@@ -71,7 +71,7 @@ pub fn supported_offset(
     }
   }
 
-  // A survey that mostly agrees with its neighbors is never told to move.
+  // A party that mostly agrees with its neighbors is never told to move.
   claim if result is not none {
     4 * boundary.count(comparison => comparison.difference.abs() <= tolerance) <= boundary.size
   }

@@ -4,7 +4,7 @@ import ./network
 fn offset_from(differences: [Int], joined: [(Size, Size)] = [], needed: Several = 3) -> Offset? {
   var boundary = List<Comparison>()
   for junction, difference in differences {
-    boundary.push(Comparison { junction, neighbor: 0, difference })
+    boundary.push(Comparison { junction, member: 0, neighbor: 1, difference })
   }
 
   source = network.Source { file: "", line: 1 }

@@ -55,9 +55,7 @@ fn reference_error(city: Network, found: ReferenceError) -> Finding {
       + "them {some_names(city, offset.witnesses.sorted())}, which no link joins",
   ]
 
-  evidence.append(
-    offset.supporters.map(supporter => comparison_line(city, found.survey, supporter))
-  )
+  evidence.append(offset.supporters.map(supporter => comparison_line(city, supporter)))
   neighbor = offset.supporters[0].neighbor
   if offset.supporters.all(supporter => supporter.neighbor == neighbor) {
     evidence.push("all are shared with {city.surveys[neighbor]}, so check its reference level too")
@@ -66,19 +64,21 @@ fn reference_error(city: Network, found: ReferenceError) -> Finding {
   direction = if offset.millimeters > 0 { "high" } else { "low" }
   Finding {
     kind: :reference_error,
-    summary: "survey {city.surveys[found.survey]} is probably "
+    summary: "survey {city.surveys[found.surveys[0]]} is probably "
       + "{in_meters(offset.millimeters.abs())} too {direction}",
     evidence,
-    survey: city.surveys[found.survey],
+    survey: city.surveys[found.surveys[0]],
     millimeters: offset.millimeters,
     junctions: ids(city, offset.supporters.map(supporter => supporter.junction)),
   }
 }
 
-fn comparison_line(city: Network, survey: Size, comparison: Comparison) -> Text {
+fn comparison_line(city: Network, comparison: Comparison) -> Text {
   junction = city.junctions[comparison.junction]
-  (some(own), some(other)) = (junction.reading_by(survey), junction.reading_by(comparison.neighbor))
-    else panic("a comparison is of two readings")
+  (some(own), some(other)) = (
+    junction.reading_by(comparison.member),
+    junction.reading_by(comparison.neighbor),
+  ) else panic("a comparison is of two readings")
 
   // This is the neighbor's offset when they were compared, which is 0 if it was only found later.
   neighbor_offset = other.bottom - (own.bottom - comparison.difference)

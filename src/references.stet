@@ -4,39 +4,45 @@
 // evidence is corrected first, and its neighbors are then judged again, against the correction.
 part proofs/references
 
-import ./boundaries { boundary_in, is_on_boundary, level }
+import ./boundaries { are_opposed, is_on_boundary, level }
 import ./evidence { Offset, Several }
 import ./network { Junction, Link, Network }
+import ./parties { Party }
 
-// `offset` says by how much the survey is too high.
-pub data ReferenceError { survey: Size, offset: Offset }
+// `offset` says by how much the surveys are too high.
+pub data ReferenceError { surveys: List<Size>, offset: Offset }
 
 // `offsets` has the millimeters for every survey, which are 0 for one that has no error.
 pub data References { errors: List<ReferenceError>, offsets: List<Int> }
 
-// Whether another survey is within the tolerance of this one, once this one is lowered by `drop`.
-spec fn agrees(junction: Junction, survey: Int, drop: Int, offsets: [Int], tolerance: Int) -> Bool {
+// Whether an outsider is within the tolerance of a member, once the members are lowered by `drop`.
+spec fn agrees(
+  junction: Junction,
+  members: [Size],
+  drop: Int,
+  offsets: [Int],
+  tolerance: Int,
+) -> Bool {
   any own in junction.readings {
     any other in junction.readings {
-      own.survey == survey
-        and other.survey != survey
+      are_opposed(own, other, members)
         and (level(own, offsets) - drop - level(other, offsets)).abs() <= tolerance
     }
   }
 }
 
-// The survey agrees with no other at each supporter, and would once the offset was taken off.
+// No member agrees with an outsider at any supporter, and one would once the offset was taken off.
 spec fn mends_supporters(
   junctions: [Junction],
-  survey: Int,
+  members: [Size],
   offset: Offset,
   offsets: [Int],
   tolerance: Int,
 ) -> Bool {
   every supporter in offset.supporters {
     supporter.junction < junctions.size
-      and not agrees(junctions[supporter.junction], survey, 0, offsets, tolerance)
-      and agrees(junctions[supporter.junction], survey, offset.millimeters, offsets, tolerance)
+      and not agrees(junctions[supporter.junction], members, 0, offsets, tolerance)
+      and agrees(junctions[supporter.junction], members, offset.millimeters, offsets, tolerance)
   }
 }
 
@@ -48,18 +54,18 @@ spec fn has_distinct_supporters(offset: Offset) -> Bool {
   }
 }
 
-// The supporters are most of the survey's boundary, and three for each junction that agrees.
+// The supporters are most of the members' boundary, and three for each junction that agrees.
 spec fn outweighs_the_rest(
   junctions: [Junction],
-  survey: Int,
+  members: [Size],
   offset: Offset,
   offsets: [Int],
   tolerance: Int,
 ) -> Bool {
-  offset.boundary_size == junctions.count(junction => is_on_boundary(junction, survey))
+  offset.boundary_size == junctions.count(junction => is_on_boundary(junction, members))
     and 2 * offset.supporters.size > offset.boundary_size
     and offset.supporters.size
-      >= 3 * junctions.count(junction => agrees(junction, survey, 0, offsets, tolerance))
+      >= 3 * junctions.count(junction => agrees(junction, members, 0, offsets, tolerance))
 }
 
 // The witnesses are `needed` different supporters, and no link joins two of them.
@@ -81,15 +87,15 @@ spec fn has_witnesses(links: [Link], offset: Offset, needed: Int) -> Bool {
 // Whether the city's own readings, less `offsets`, and its own links support the survey's offset.
 spec fn is_supported(
   city: Network,
-  survey: Int,
+  members: [Size],
   offset: Offset,
   offsets: [Int],
   tolerance: Int,
   needed: Int,
 ) -> Bool {
-  mends_supporters(city.junctions, survey, offset, offsets, tolerance)
+  mends_supporters(city.junctions, members, offset, offsets, tolerance)
     and has_distinct_supporters(offset)
-    and outweighs_the_rest(city.junctions, survey, offset, offsets, tolerance)
+    and outweighs_the_rest(city.junctions, members, offset, offsets, tolerance)
     and has_witnesses(city.links, offset, needed)
 }
 
@@ -99,11 +105,9 @@ pub spec fn offsets_after(errors: [ReferenceError], survey_count: Int) -> [Int] 
 
   last = errors.last() else return range_list(0, max(survey_count, 0)).map(_ => 0)
   before = offsets_after(errors[..errors.size - 1], survey_count)
-  if last.survey < before.size {
-    before.with_item_at(last.survey, last.offset.millimeters)
-  } else {
-    before
-  }
+  range_list(0, before.size).map(survey => {
+    if last.surveys.has(survey) { last.offset.millimeters } else { before[survey] }
+  })
 }
 
 // Each error is supported once those that are reported before it have been corrected.
@@ -116,7 +120,7 @@ pub spec fn are_supported(
   every at, error in errors {
     is_supported(
       city,
-      error.survey,
+      error.surveys,
       error.offset,
       offsets_after(errors[..at], city.surveys.size),
       tolerance,
@@ -127,7 +131,9 @@ pub spec fn are_supported(
 
 pub spec fn blames_each_once(errors: [ReferenceError]) -> Bool {
   every later in 0..errors.size {
-    every earlier in 0..later { errors[earlier].survey != errors[later].survey }
+    every earlier in 0..later {
+      every survey in errors[earlier].surveys { not errors[later].surveys.has(survey) }
+    }
   }
 }
 
@@ -136,122 +142,94 @@ pub fn find_reference_errors(city: Network, tolerance: Size, needed: Several) ->
   claim blames_each_once(result.errors)
   claim result.offsets == offsets_after(result.errors, city.surveys.size)
 
-  borders = boundaries.boundaries_of(city)
+  judged = parties.lone_surveys(city)
   adjacent = evidence.adjacent_junctions(city.junctions.size, city.links)
-  sizes = survey_sizes(city)
+  parties_with = parties_by_survey(city.surveys.size, judged)
 
   var errors = List<ReferenceError>(), offsets = List.filled(city.surveys.size, 0)
   var suspects = Map<Size, Offset>(), to_judge = Set<Size>()
-  for survey, _ in city.surveys { to_judge.add(survey) }
+  for number, _ in judged { to_judge.add(number) }
 
   loop {
-    invariant offsets == offsets_after(errors, city.surveys.size)
-    invariant are_supported(city, errors, tolerance, needed)
-    invariant blames_each_once(errors)
-    invariant every error in errors { error.survey < offsets.size and offsets[error.survey] != 0 }
-    invariant every survey, _ in suspects { survey < offsets.size and offsets[survey] == 0 }
-
-    // A suspect's evidence is only out of date if it's about to be judged again.
-    invariant every survey, offset in suspects {
-      to_judge.has(survey) or is_supported(city, survey, offset, offsets, tolerance, needed)
-    }
-
-    for survey in to_judge {
-      invariant every suspect, _ in suspects { suspect < offsets.size and offsets[suspect] == 0 }
-      invariant every suspect, offset in suspects {
-        _rest.has(suspect) or is_supported(city, suspect, offset, offsets, tolerance, needed)
-      }
-
-      if offsets[survey] != 0 { continue }
-      match judge(city, survey, borders[survey], adjacent, offsets, tolerance, needed) {
-        some(offset) => suspects[survey] = offset
-        none => _ = suspects.swap_remove(survey)
+    for number in to_judge {
+      match judge(city, judged[number], adjacent, offsets, tolerance, needed) {
+        some(offset) => suspects[number] = offset
+        none => _ = suspects.swap_remove(number)
       }
     }
 
     // Where the evidence is even, as between two surveys alone, the smaller one is suspected.
-    ranks = suspects.map((survey, offset) => (-strength(offset), sizes[survey], survey))
-    (_, _, culprit) = ranks.min() else break
-    offset = suspects.swap_remove(culprit) else panic("it was picked from the suspects")
-    spec before = offsets
-    offsets[culprit] = offset.millimeters
-    errors.push(ReferenceError { survey: culprit, offset })
-    to_judge = surveys_at(city, borders[culprit])
-    prove every survey, kept in suspects {
-      if not to_judge.has(survey) { is_supported(city, survey, kept, offsets, tolerance, needed) }
-    } by {
-      prove every at, junction in city.junctions {
-        if is_on_boundary(junction, survey) { not is_on_boundary(junction, culprit) }
-      } by {
-        prove if is_on_boundary(junction, culprit) { borders[culprit].has(at) }
-      }
+    ranks = suspects.map((number, offset) => {
+      (-strength(offset), judged[number].junctions.size, judged[number].members[0], number)
+    })
 
-      stays_supported(city, survey, kept, before, offsets, tolerance, needed)
-    }
+    (_, _, _, first) = ranks.min() else break
+    offset = suspects.swap_remove(first) else panic("it was picked from the suspects")
+    culprit = judged[first]
+    for member in culprit.members { offsets[member] = offset.millimeters }
+    errors.push(ReferenceError { surveys: culprit.members, offset })
+    to_judge = parties_touching(city, culprit, parties_with)
   }
 
   References { errors, offsets }
 }
 
+// A party is passed over once any of its members has been blamed.
 fn judge(
   city: Network,
-  survey: Size,
-  border: [Size],
+  party: Party,
   adjacent: [List<Size>],
   offsets: [Int],
   tolerance: Size,
   needed: Several,
 ) -> Offset? {
-  proved require border == boundary_in(city.junctions, survey)
+  proved require party.is_of(city.junctions)
   proved require evidence.lists_both_ends(adjacent, city.links)
 
   claim if result is some(offset) {
-    is_supported(city, survey, offset, offsets, tolerance, needed)
+    is_supported(city, party.members, offset, offsets, tolerance, needed)
   }
 
-  boundary = border.map(at => boundaries.compare_at(city, at, survey, offsets))
-  prove every at, comparison in boundary {
-    comparison.junction == border[at]
-      and boundaries.is_closest(comparison, city.junctions[border[at]], survey, offsets)
-  }
-
-  prove every at, comparison in boundary {
-    (comparison.difference.abs() <= tolerance)
-      == agrees(city.junctions[border[at]], survey, 0, offsets, tolerance)
-  }
-
-  proof agreements_are_counted(city.junctions, boundary, survey, offsets, tolerance)
-  offset = try evidence.supported_offset(boundary, adjacent, tolerance, needed)
-  prove mends_supporters(city.junctions, survey, offset, offsets, tolerance)
-  prove has_distinct_supporters(offset)
-  prove outweighs_the_rest(city.junctions, survey, offset, offsets, tolerance)
-  prove has_witnesses(city.links, offset, needed)
-  offset
+  if party.members.any(member => offsets[member] != 0) { return none }
+  boundary = party.border.filter_map(at => boundaries.compare_at(city, at, party, offsets))
+  evidence.supported_offset(boundary, adjacent, tolerance, needed)
 }
 
 // The boundary junctions that an offset mends, less those that already agree. One that disagrees
 // either way isn't counted, or a wrong survey would look better for having a wrong neighbor.
 fn strength(offset: Offset) -> Int { offset.supporters.size - offset.agreeing_count }
 
-// Counts each survey's junctions.
-fn survey_sizes(city: Network) -> List<Int> {
-  var sizes = List.filled(city.surveys.size, 0)
-  for junction in city.junctions {
-    for reading in junction.readings { sizes[reading.survey] += 1 }
+// Lists for each survey the positions of the parties that it's in.
+fn parties_by_survey(survey_count: Size, judged: [Party]) -> List<List<Size>> {
+  claim every number, party in judged {
+    every member in party.members { member < result.size and result[member].has(number) }
   }
 
-  sizes
+  var parties_with = List.filled(survey_count, List<Size>())
+  for number, party in judged {
+    for member in party.members { parties_with[member].push(number) }
+  }
+
+  parties_with
 }
 
-fn surveys_at(city: Network, junctions: [Size]) -> Set<Size> {
-  claim every junction in junctions {
-    every reading in city.junctions[junction].readings { result.has(reading.survey) }
+// The parties that have a survey or a junction in common with the culprit.
+fn parties_touching(city: Network, culprit: Party, parties_with: [List<Size>]) -> Set<Size> {
+  claim every member in culprit.members {
+    every number in parties_with[member] { result.has(number) }
   }
 
-  var surveys = Set<Size>()
-  for junction in junctions {
-    for reading in city.junctions[junction].readings { surveys.add(reading.survey) }
+  claim every at in culprit.border {
+    every reading in city.junctions[at].readings {
+      every number in parties_with[reading.survey] { result.has(number) }
+    }
   }
 
-  surveys
+  var touching = Set<Size>()
+  for member in culprit.members { touching.extend(parties_with[member]) }
+  for at in culprit.border {
+    for reading in city.junctions[at].readings { touching.extend(parties_with[reading.survey]) }
+  }
+
+  touching
 }

@@ -17,7 +17,8 @@ fn errors_in(borders: Str, wrong: [(Str, Int)], more_junctions: [Text] = []) -> 
   city = network_of(junctions, [])
   find_reference_errors(city, 50, 3).errors.map(found => {
     millimeters = found.offset.millimeters
-    "{city.surveys[found.survey]}{if millimeters > 0 { "+" } else { "" }}{millimeters}"
+    names = found.surveys.map(survey => copy city.surveys[survey]).join("")
+    "{names}{if millimeters > 0 { "+" } else { "" }}{millimeters}"
   })
 }
 
@@ -52,7 +53,7 @@ test "a neighbor isn't blamed because its part of the boundary is easier to sear
 
   links = ["A,D", "A,E", "B,D", "B,E", "B,C"].map(ends => "{ends.replace(",", "")},b,pump,{ends}")
   errors = find_reference_errors(network_of(junctions, links), 50, 3).errors
-  expect errors.map(found => (found.survey, found.offset.millimeters)) == [(1, 2000)]
+  expect errors.map(found => (copy found.surveys, found.offset.millimeters)) == [([1], 2000)]
 }
 
 test "a wrong survey isn't let off because its other neighbor is wrong too" {

@@ -1,52 +1,60 @@
 // Lemmas for the claims in src/references.stet.
 part of references
 
-// A survey only agrees with another on its boundary, so counting there counts the whole city.
-proof fn agreements_are_counted(
+// If a test only passes at junctions that were compared, counting there counts the whole city.
+proof fn boundary_is_counted(
   junctions: [Junction],
   boundary: [boundaries.Comparison],
-  survey: Int,
-  offsets: [Int],
-  tolerance: Int,
+  of_junction: fn(Junction) -> Bool,
+  of_comparison: fn(boundaries.Comparison) -> Bool,
 ) {
-  require boundary.size == boundary_in(junctions, survey).size
-  require every at, comparison in boundary {
-    (comparison.difference.abs() <= tolerance)
-      == agrees(junctions[boundary_in(junctions, survey)[at]], survey, 0, offsets, tolerance)
+  require every later in 0..boundary.size {
+    every earlier in 0..later { boundary[earlier].junction < boundary[later].junction }
+  }
+
+  require every comparison in boundary {
+    comparison.junction < junctions.size
+      and of_comparison(comparison) == of_junction(junctions[comparison.junction])
+  }
+
+  require every at, junction in junctions {
+    if of_junction(junction) {
+      any comparison in boundary { comparison.junction == at }
+    }
   }
 
   decreases junctions.size
-  claim boundary.count(comparison => comparison.difference.abs() <= tolerance)
-    == junctions.count(junction => agrees(junction, survey, 0, offsets, tolerance))
+  claim boundary.count(of_comparison) == junctions.count(of_junction)
 
-  if junctions.last() is some(last) {
-    earlier = if is_on_boundary(last, survey) { boundary[..boundary.size - 1] } else { boundary }
-    agreements_are_counted(junctions[..junctions.size - 1], earlier, survey, offsets, tolerance)
+  if junctions.size > 0 {
+    is_compared = boundary.last() is some(last) and last.junction == junctions.size - 1
+    earlier = if is_compared { boundary[..boundary.size - 1] } else { boundary }
+    boundary_is_counted(junctions[..junctions.size - 1], earlier, of_junction, of_comparison)
   }
 }
 
-// Correcting a survey leaves the evidence alone for those that share no junction with it.
+// Correcting a party leaves the evidence alone for those that share no junction with it.
 proof fn stays_supported(
   city: Network,
-  survey: Int,
+  members: [Size],
   offset: Offset,
   before: [Int],
   after: [Int],
   tolerance: Int,
   needed: Int,
 ) {
-  require is_supported(city, survey, offset, before, tolerance, needed)
+  require is_supported(city, members, offset, before, tolerance, needed)
   require every junction in city.junctions {
-    if is_on_boundary(junction, survey) {
+    if is_on_boundary(junction, members) {
       every reading in junction.readings { level(reading, before) == level(reading, after) }
     }
   }
 
-  claim is_supported(city, survey, offset, after, tolerance, needed)
+  claim is_supported(city, members, offset, after, tolerance, needed)
 
   count_same(
     city.junctions,
-    junction => agrees(junction, survey, 0, before, tolerance),
-    junction => agrees(junction, survey, 0, after, tolerance),
+    junction => agrees(junction, members, 0, before, tolerance),
+    junction => agrees(junction, members, 0, after, tolerance),
   )
 }
