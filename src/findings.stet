@@ -28,6 +28,7 @@ pub data Finding {
   summary: Text,
   evidence: List<Text>,
   survey: Text? = none,
+  surveys: List<Text>? = none,
   millimeters: Int? = none,
   junctions: List<Text>,
   links: List<Text> = [],
@@ -50,9 +51,17 @@ pub fn describe(city: Network, faults: Faults) -> List<Finding> {
 
 fn reference_error(city: Network, found: ReferenceError) -> Finding {
   offset = found.offset
+  names = found.surveys.map(survey => copy city.surveys[survey])
+  is_group = names.size > 1
+  (subject, possessive) = if is_group {
+    ("surveys {cut_short(names)} are", "their")
+  } else {
+    ("survey {names[0]} is", "its")
+  }
+
   var evidence: List<Text> = [
-    "{offset.supporters.size} of its {offset.boundary_size} boundary junctions show this, among "
-      + "them {some_names(city, offset.witnesses.sorted())}, which no link joins",
+    "{offset.supporters.size} of {possessive} {offset.boundary_size} boundary junctions show this, "
+      + "among them {some_names(city, offset.witnesses.sorted())}, which no link joins",
   ]
 
   evidence.append(offset.supporters.map(supporter => comparison_line(city, supporter)))
@@ -64,10 +73,10 @@ fn reference_error(city: Network, found: ReferenceError) -> Finding {
   direction = if offset.millimeters > 0 { "high" } else { "low" }
   Finding {
     kind: :reference_error,
-    summary: "survey {city.surveys[found.surveys[0]]} is probably "
-      + "{in_meters(offset.millimeters.abs())} too {direction}",
+    summary: "{subject} probably {in_meters(offset.millimeters.abs())} too {direction}",
     evidence,
-    survey: city.surveys[found.surveys[0]],
+    survey: if is_group { none } else { names[0] },
+    surveys: if is_group { names } else { none },
     millimeters: offset.millimeters,
     junctions: ids(city, offset.supporters.map(supporter => supporter.junction)),
   }
@@ -232,9 +241,11 @@ fn ids(city: Network, junctions: [Size]) -> List<Text> {
   junctions.map(junction => copy city.junctions[junction].id)
 }
 
+fn some_names(city: Network, junctions: [Size]) -> Text { cut_short(ids(city, junctions)) }
+
 // One missing link can strand a whole district, so a long list is cut short.
-fn some_names(city: Network, junctions: [Size]) -> Text {
-  shown = ids(city, junctions.first_items(10))
-  more = junctions.size - shown.size
+fn cut_short(names: [Text]) -> Text {
+  shown = names.first_items(10)
+  more = names.size - shown.size
   if more == 0 { shown.join(", ") } else { "{shown.join(", ")} and {more.with_commas()} more" }
 }

@@ -3,7 +3,8 @@
 import random
 import ./checks
 import ./towns {
-  Town, Way, looped_town_from, maze_from, patchwork_from, sound_town_from, survey_count, town_from,
+  Town, Way, districts_from, looped_town_from, maze_from, patchwork_from, sound_town_from,
+  survey_count, town_from,
 }
 
 const town_count = 3000
@@ -382,24 +383,27 @@ fn spread_at(town: Town, at: Int) -> Int {
   bottoms[bottoms.size - 1] - bottoms[0]
 }
 
+type Layout = tangle | patchwork | districts
+
+fn Layout.town(self, seed: Int) -> Town {
+  match self {
+    :tangle => town_from(seed)
+    :patchwork => patchwork_from(seed)
+    :districts => districts_from(seed)
+  }
+}
+
 test "each offset has enough junctions apart that it mends, and what's left is a mismatch" {
-  is_patchwork = each(false, true)
+  layout = each(Layout.all)
   for seed in 0..town_count {
-    var town = if is_patchwork { patchwork_from(seed) } else { town_from(seed) }
+    var town = layout.town(seed)
     found = findings_for(town)
     tolerance = town.thresholds.tolerance
-    for error in of_kind(found, :reference_error) {
-      (some(survey_name), some(offset)) =
-        (error.survey, error.millimeters) else panic("it has both")
-      survey = numbers([survey_name])[0]
-      town.raise(survey, -offset)
-      shown = numbers(error.junctions)
-      expect has_apart(town, shown, town.thresholds.min_junctions)
-      for at in shown {
-        own = town.bottom(at, survey)
-        expect town.places[at].bottoms.count(
-          other => other is some(h) and (h - own).abs() <= tolerance
-        ) >= 2
+    for blame in blames_in(found) {
+      for survey in blame.surveys { town.raise(survey, -blame.millimeters) }
+      expect has_apart(town, blame.places, town.thresholds.min_junctions)
+      for at in blame.places {
+        expect gap_at(town, at, blame.surveys) is some(gap) and gap.abs() <= tolerance
       }
     }
 
@@ -411,85 +415,144 @@ test "each offset has enough junctions apart that it mends, and what's left is a
   }
 }
 
-data Blame { survey: Int, millimeters: Int, places: List<Int> }
+data Blame { surveys: List<Int>, millimeters: Int, places: List<Int> }
 
 fn blames_in(found: [Finding]) -> List<Blame> {
   of_kind(found, :reference_error).map(error => {
-    (some(survey), some(millimeters)) = (error.survey, error.millimeters) else panic("it has both")
-    Blame { survey: numbers([survey])[0], millimeters, places: numbers(error.junctions) }
+    surveys = match (error.survey, error.surveys) {
+      (some(one), none) => numbers([one])
+      (none, some(several)) if several.size > 1 => numbers(several)
+      else => panic("it names either one survey or several")
+    }
+
+    millimeters = error.millimeters else panic("it has an offset")
+    Blame { surveys, millimeters, places: numbers(error.junctions) }
   })
 }
 
-// How far the survey is above the closest other one, if it shares the place.
-fn gap_at(town: Town, at: Int, survey: Int) -> Int? {
-  var others = copy town.places[at].bottoms
-  own = try others.remove(survey)
-  others.filter_map(other => own - (try other)).min_by(gap => gap.abs())
+fn surveys_of(town: Town) -> List<Int> {
+  List.filled_by(town.places[0].bottoms.size, survey => Int(survey))
 }
 
-// Tries each group of similar differences that's not part of a larger one, largest first.
-fn due_blame(town: Town, survey: Int) -> Blame? {
+fn listed_by(town: Town, surveys: [Int]) -> List<Int> {
+  places_where(town, at => surveys.any(survey => town.places[at].bottoms[survey] is not none))
+}
+
+fn is_match(town: Town, a: Int, b: Int) -> Bool {
+  gaps = town.places.filter_map(place => (try place.bottoms[a]) - (try place.bottoms[b]))
+  2 * gaps.count(gap => gap.abs() <= town.thresholds.tolerance) > gaps.size
+}
+
+fn groups_in(town: Town) -> List<List<Int>> {
+  var groups = List<List<Int>>()
+  for survey in surveys_of(town) {
+    joined = groups.filter(group => group.any(member => is_match(town, member, survey)))
+    groups.retain(group => not joined.has(group))
+    groups.push(joined.flat_map(group => copy group).sorted() + [survey])
+  }
+
+  groups
+}
+
+// These surveys, and all that are in a group with one of them.
+fn with_their_groups(surveys: [Int], groups: [List<Int>]) -> List<Int> {
+  groups.filter(group => surveys.any(survey => group.has(survey))).flat_map(group => copy group)
+}
+
+// How far a member is above an outsider, for the closest two at the place, and which outsider.
+fn closest_at(town: Town, at: Int, members: [Int]) -> (Int, Int)? {
+  bottoms = town.places[at].bottoms
+  var pairs = List<(Int, Int)>()
+  for member in members {
+    own = bottoms[member] else continue
+    for outsider, bottom in bottoms {
+      if bottom is some(other) and not members.has(outsider) { pairs.push((own - other, outsider)) }
+    }
+  }
+
+  pairs.min_by(((gap, _)) => gap.abs())
+}
+
+fn gap_at(town: Town, at: Int, members: [Int]) -> Int? { (try closest_at(town, at, members)).0 }
+
+// Tries each cluster of similar differences that's not part of a larger one, largest first.
+fn due_blame(town: Town, surveys: [Int]) -> Blame? {
   tolerance = town.thresholds.tolerance
-  boundary = places_where(town, _ => true).filter_map(at => (try gap_at(town, at, survey), at))
+  boundary = places_where(town, _ => true).filter_map(at => (try gap_at(town, at, surveys), at))
   agreeing = boundary.count(((gap, _)) => gap.abs() <= tolerance)
-  groups = boundary.sorted().map(((lowest, _)) => {
+  clusters = boundary.sorted().map(((lowest, _)) => {
     boundary.filter(((gap, _)) => gap.abs() > tolerance and lowest <= gap <= lowest + 2 * tolerance)
   })
 
-  for group in groups.sorted_by(group => -group.size) {
-    if groups.any(other => other.size > group.size and group.all(one => other.has(one))) {
+  for cluster in clusters.sorted_by(cluster => -cluster.size) {
+    if clusters.any(other => other.size > cluster.size and cluster.all(one => other.has(one))) {
       continue
     }
 
-    if 2 * group.size <= boundary.size or group.size < 3 * agreeing { continue }
-    places = group.map(((_, at)) => at)
+    if 2 * cluster.size <= boundary.size or cluster.size < 3 * agreeing { continue }
+    places = cluster.map(((_, at)) => at)
     if not has_apart(town, places, town.thresholds.min_junctions) { continue }
 
-    gaps = group.map(((gap, _)) => gap).sorted()
+    gaps = cluster.map(((gap, _)) => gap).sorted()
     var millimeters = gaps[(gaps.size - 1) / 2]
     while gaps.any(gap => gap > millimeters + tolerance) { millimeters += 1 }
     while gaps.any(gap => gap < millimeters - tolerance) { millimeters -= 1 }
-    return Blame { survey, millimeters, places }
+    return Blame { surveys, millimeters, places }
   }
 
   none
 }
 
-// Judges every survey afresh after each correction.
+fn first_to_blame(town: Town, due: [Blame]) -> Blame? {
+  due.min_by(blame => {
+    listed = listed_by(town, blame.surveys)
+    agreeing = listed.count(at => {
+      gap_at(town, at, blame.surveys) is some(gap) and gap.abs() <= town.thresholds.tolerance
+    })
+
+    (agreeing - blame.places.size, listed.size, blame.surveys[0], blame.surveys.size)
+  })
+}
+
+fn is_too_large(town: Town, blame: Blame, groups: [List<Int>]) -> Bool {
+  against = blame.places.filter_map(at => (try closest_at(town, at, blame.surveys)).1)
+  blame.surveys.size > 1
+    and listed_by(town, blame.surveys).size
+      > listed_by(town, with_their_groups(against, groups)).size
+}
+
+// Judges every survey and group afresh after each correction.
 fn due_blames(take town: Town) -> List<Blame> {
+  groups = groups_in(town)
   var blames = List<Blame>()
-  var surveys = List.filled_by(town.places[0].bottoms.size, survey => Int(survey))
+  var left = groups + surveys_of(town).map(survey => List.filled(1, survey))
   loop {
-    due = surveys.filter_map(survey => due_blame(town, survey))
-    worst = due.min_by(blame => {
-      listed = places_where(town, at => town.places[at].bottoms[blame.survey] is not none)
-      agreeing = listed.count(at => {
-        gap_at(town, at, blame.survey) is some(gap) and gap.abs() <= town.thresholds.tolerance
-      })
+    due = left.filter_map(surveys => due_blame(town, surveys))
+    worst = first_to_blame(town, due.filter(blame => not is_too_large(town, blame, groups)))
+      else return blames
 
-      (agreeing - blame.places.size, listed.size)
-    }) else return blames
-
-    town.raise(worst.survey, -worst.millimeters)
-    surveys.retain(survey => survey != worst.survey)
+    for survey in worst.surveys { town.raise(survey, -worst.millimeters) }
+    left.retain(surveys => not surveys.any(survey => worst.surveys.has(survey)))
     blames.push(worst)
   }
 }
 
-test "each offset that's due is reported, and the right survey is blamed" {
-  var with_several = 0
+test "each offset that's due is reported, and the right survey or group is blamed" {
+  var with_several = 0, with_group = 0
   for seed in 0..town_count {
-    for town in [town_from(seed), patchwork_from(seed)] {
+    for layout in Layout.all {
+      town = layout.town(seed)
       blames = blames_in(findings_for(town))
       expect blames == due_blames(town)
       if blames.size > 1 { with_several += 1 }
+      if blames.any(blame => blame.surveys.size > 1) { with_group += 1 }
     }
   }
 
-  expect with_several >= 100
+  expect with_several >= 100 and with_group >= 300
 }
 
-test "where one survey is moved, it's the only one blamed, and for just how far it was moved" {
+test "where one survey is moved, only it or a smaller group is blamed, for just that height" {
   var found_count = 0
   for seed in 0..town_count {
     var town = patchwork_from(seed, has_faults: false)
@@ -498,16 +561,28 @@ test "where one survey is moved, it's the only one blamed, and for just how far 
     town.raise(survey, millimeters)
 
     // If one neighbor lists the whole boundary, nothing shows which of the two has moved.
-    places = places_where(town, at => gap_at(town, at, survey) is not none)
+    places = places_where(town, at => gap_at(town, at, [survey]) is not none)
     surveys = List.filled_by(town.places[0].bottoms.size, other => other)
     if surveys.count(other => places.all(at => town.places[at].bottoms[other] is not none)) > 1 {
       continue
     }
 
+    // The same goes for a group, and then the larger side is taken to be right.
+    rival = groups_in(town).first_where(group => {
+      listed = listed_by(town, group)
+      places.all(at => listed.has(at))
+        and (listed.size, group[0]) < (listed_by(town, [survey]).size, survey)
+    })
+
     found = findings_for(town)
     if has_apart(town, places, town.thresholds.min_junctions) {
-      expect blames_in(found) == [Blame { survey, millimeters, places }] and found.size == 1
-      found_count += 1
+      due = match rival {
+        some(group) => Blame { surveys: group, millimeters: -millimeters, places }
+        none => Blame { surveys: [survey], millimeters, places }
+      }
+
+      expect blames_in(found) == [due] and found.size == 1
+      if rival is none { found_count += 1 }
     } else {
       expect junctions_named(found, :height_mismatch) == places and found.size == places.size
     }

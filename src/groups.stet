@@ -54,3 +54,14 @@ fn later_matches(
 
   matches
 }
+
+// Whether the party has more junctions than the groups of these surveys have together.
+pub fn Groups.are_smaller_than(self, party: Party, surveys: [Size]) -> Bool {
+  var together = Set<Size>()
+  for number in Set.of(surveys.map(survey => @numbers[survey])) {
+    // This many of a group's junctions settle it, and the group may be most of the city.
+    together.extend(@all[number].junctions.first_items(party.junctions.size))
+  }
+
+  together.size < party.junctions.size
+}

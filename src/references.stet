@@ -1,11 +1,13 @@
 // Works out which surveys were entered against the wrong reference level.
 //
-// One wrong survey also makes its neighbors disagree with it. So the survey with the strongest
-// evidence is corrected first, and its neighbors are then judged again, against the correction.
+// One wrong survey also makes its neighbors disagree with it. So the survey or group with the
+// strongest evidence is corrected first, and its neighbors are then judged again, against the
+// correction.
 part proofs/references
 
 import ./boundaries { are_opposed, is_on_boundary, level }
 import ./evidence { Offset, Several }
+import ./groups { Groups }
 import ./network { Junction, Link, Network }
 import ./parties { Party }
 
@@ -142,7 +144,9 @@ pub fn find_reference_errors(city: Network, tolerance: Size, needed: Several) ->
   claim blames_each_once(result.errors)
   claim result.offsets == offsets_after(result.errors, city.surveys.size)
 
-  judged = parties.lone_surveys(city)
+  alone = parties.lone_surveys(city)
+  grouped = groups.groups_of(city, alone, tolerance)
+  judged = alone + grouped.all.filter(group => group.members.size > 1)
   adjacent = evidence.adjacent_junctions(city.junctions.size, city.links)
   parties_with = parties_by_survey(city.surveys.size, judged)
 
@@ -153,12 +157,14 @@ pub fn find_reference_errors(city: Network, tolerance: Size, needed: Several) ->
   loop {
     for number in to_judge {
       match judge(city, judged[number], adjacent, offsets, tolerance, needed) {
-        some(offset) => suspects[number] = offset
-        none => _ = suspects.swap_remove(number)
+        some(offset) if not is_larger_side(judged[number], offset, grouped) =>
+          suspects[number] = offset
+        else => _ = suspects.swap_remove(number)
       }
     }
 
-    // Where the evidence is even, as between two surveys alone, the smaller one is suspected.
+    // Where the evidence is even, as between two surveys alone, the smaller one is suspected. A
+    // survey is listed before its group, and so wins a tie with it.
     ranks = suspects.map((number, offset) => {
       (-strength(offset), judged[number].junctions.size, judged[number].members[0], number)
     })
@@ -193,6 +199,12 @@ fn judge(
   if party.members.any(member => offsets[member] != 0) { return none }
   boundary = party.border.filter_map(at => boundaries.compare_at(city, at, party, offsets))
   evidence.supported_offset(boundary, adjacent, tolerance, needed)
+}
+
+// Whether it's a group of several that's larger than the groups that its evidence is against.
+fn is_larger_side(party: Party, offset: Offset, grouped: Groups) -> Bool {
+  party.members.size > 1
+    and grouped.are_smaller_than(party, offset.supporters.map(supporter => supporter.neighbor))
 }
 
 // The boundary junctions that an offset mends, less those that already agree. One that disagrees

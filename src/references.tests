@@ -2,7 +2,8 @@ import random
 import ./samples { network_of }
 
 // Each border is two surveys' names and how many junctions they share, as in "ab3". `wrong` gives
-// the meters that are added to some surveys' heights. Errors are written as "b+2000".
+// the meters that are added to some surveys' heights. Errors are written as "b+2000", or for a
+// group as "bc+2000".
 fn errors_in(borders: Str, wrong: [(Str, Int)], more_junctions: [Text] = []) -> List<Text> {
   var junctions = copy more_junctions
   for border in borders.words() {
@@ -57,7 +58,41 @@ test "a neighbor isn't blamed because its part of the boundary is easier to sear
 }
 
 test "a wrong survey isn't let off because its other neighbor is wrong too" {
-  expect errors_in("ac3 ab9 bd5", [("b", 2), ("d", 1)]) == ["b+2000", "d+1000"]
+  expect errors_in("ac3 ab9 bd5 ce3", [("b", 2), ("d", 1)]) == ["b+2000", "d+1000"]
+}
+
+test "where the evidence is even, a sound group is blamed if it's the smaller side" {
+  expect errors_in("ac3 ab9 bd5", [("b", 2), ("d", 1)]) == ["ac-2000", "d-1000"]
+}
+
+test "a group's evidence may be one junction from each member" {
+  expect errors_in("ae9 ab1 ac1 ad1 bc1 cd1", [("b", 2), ("c", 2), ("d", 2)]) == ["bcd+2000"]
+}
+
+test "a group is passed over if it has more junctions than the groups that it's against" {
+  wrong: List<(Str, Int)> = [("b", 2), ("c", 2)]
+  expect errors_in("ab2 bc1 cd2", wrong) == []
+  expect errors_in("ab2 bc1 cd2 de1", wrong) == ["bc+2000"]
+
+  // Survey f is a neighbor, but no evidence for that offset is against it.
+  expect errors_in("ab2 bc1 cd2 cf1 fg9", wrong + [("f", 7), ("g", 7)]) == []
+}
+
+test "a junction counts once in what groups have together" {
+  wrong: List<(Str, Int)> = [("b", 2), ("c", 2)]
+  expect errors_in("ab2 bc1 cd2", wrong, more_junctions: ["X,a,,0", "X,d,,9"]) == ["bc+2000"]
+  expect errors_in("ab2 bc2 cd2", wrong, more_junctions: ["X,a,,0", "X,d,,9"]) == []
+}
+
+test "a survey that ties with its own group is blamed alone" {
+  junctions: List<Text> = ["X,a,,0", "X,b,,0.05", "X,c,,-0.05", "Y,c,,0"]
+  expect errors_in("ac3", [("a", 2)], more_junctions: junctions) == ["a+2000"]
+}
+
+test "one copied height can hide a group" {
+  wrong: List<(Str, Int)> = [("b", 2), ("c", 2)]
+  expect errors_in("ab2 bc3 cd2 ae9 de9", wrong) == ["bc+2000"]
+  expect errors_in("ab2 bc3 cd2 ae9 de9", wrong, more_junctions: ["X,b,,0", "X,e,,0"]) == []
 }
 
 // Where the right surveys confirm each other, and make up most of each wrong one's boundary, the

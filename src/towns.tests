@@ -175,6 +175,40 @@ pub fn patchwork_from(seed: Int, has_faults: Bool = true) -> Town {
   town
 }
 
+// A town of three to eight surveys in a rough row, where neighbors often share a level.
+pub fn districts_from(seed: Int) -> Town {
+  var rng = random.new(seed)
+  var town = Town { places: [], ways: [], thresholds: some_thresholds(edit rng) }
+  tolerance = Int(town.thresholds.tolerance)
+  var errors = List<Int>(), error = 0
+  for _ in 0..(3 + rng.below(6)) {
+    if rng.chance(0.6) { error = [0, 0, tolerance + 1, 2000, -2000][rng.below(5)] }
+    errors.push(error)
+  }
+
+  var positions = List.filled_by(errors.size, position => position)
+  rng.shuffle(edit positions)
+  for _ in 0..(6 + rng.below(30)) {
+    level = rng.below(1000) - 500
+    first = rng.below(errors.size)
+    listers = [first, first + [0, 1, 1, 1, 2][rng.below(5)]]
+    bottoms = positions.map(position => {
+      slip = if rng.chance(0.2) { [1, tolerance, -tolerance, -2000][rng.below(4)] } else { 0 }
+      is_listed = listers.has(position) or rng.chance(0.05)
+      if is_listed { some(level + errors[position] + slip) } else { none }
+    })
+
+    town.places.push(Place { is_outlet: true, bottoms })
+  }
+
+  for _ in 0..rng.below(town.places.size) {
+    (from, to) = (rng.below(town.places.size), rng.below(town.places.size))
+    if from != to { town.ways.push(plain_way("pump", from, to)) }
+  }
+
+  town
+}
+
 // A town with no faults. Each place falls to a lower one, or with `has_branches` perhaps to two.
 pub fn sound_town_from(seed: Int, has_branches: Bool) -> Town {
   var rng = random.new(seed)
