@@ -7,14 +7,46 @@ pub spec fn level(reading: Reading, offsets: [Int]) -> Int {
   reading.bottom - (offsets.get(reading.survey) else 0)
 }
 
-// Whether one reading is a member's, and the other an outsider's.
-pub spec fn are_opposed(own: Reading, other: Reading, members: [Size]) -> Bool {
-  members.has(own.survey) and not members.has(other.survey)
+// The surveys that a party is compared with, apart from its own members. The settled ones are those
+// in the trusted surveys' groups, and any that has been corrected.
+pub type Outsiders = everyone | settled(trusted_groups: Set<Size>)
+
+pub spec fn is_among(survey: Size, outsiders: Outsiders, offsets: [Int]) -> Bool {
+  if outsiders is :settled(trusted_groups) {
+    trusted_groups.has(survey) or (offsets.get(survey) else 0) != 0
+  } else {
+    true
+  }
 }
 
-pub spec fn is_on_boundary(junction: Junction, members: [Size]) -> Bool {
+fn Outsiders.has(self, survey: Size, offsets: [Int]) -> Bool {
+  match self {
+    :everyone => true
+    :settled(trusted_groups) => offsets[survey] != 0 or trusted_groups.has(survey)
+  }
+}
+
+// Whether one reading is a member's, and the other an outsider's.
+pub spec fn are_opposed(
+  own: Reading,
+  other: Reading,
+  members: [Size],
+  outsiders: Outsiders,
+  offsets: [Int],
+) -> Bool {
+  members.has(own.survey)
+    and not members.has(other.survey)
+    and is_among(other.survey, outsiders, offsets)
+}
+
+pub spec fn is_on_boundary(
+  junction: Junction,
+  members: [Size],
+  outsiders: Outsiders,
+  offsets: [Int],
+) -> Bool {
   any own in junction.readings {
-    any other in junction.readings { are_opposed(own, other, members) }
+    any other in junction.readings { are_opposed(own, other, members, outsiders, offsets) }
   }
 }
 
@@ -60,11 +92,12 @@ pub spec fn is_closest(
   comparison: Comparison,
   junction: Junction,
   members: [Size],
+  outsiders: Outsiders,
   offsets: [Int],
 ) -> Bool {
   (any own in junction.readings {
     any other in junction.readings {
-      are_opposed(own, other, members)
+      are_opposed(own, other, members, outsiders, offsets)
         and own.survey == comparison.member
         and other.survey == comparison.neighbor
         and comparison.difference == level(own, offsets) - level(other, offsets)
@@ -72,7 +105,7 @@ pub spec fn is_closest(
   })
     and every own in junction.readings {
       every other in junction.readings {
-        if are_opposed(own, other, members) {
+        if are_opposed(own, other, members, outsiders, offsets) {
           comparison.difference.abs() <= (level(own, offsets) - level(other, offsets)).abs()
         }
       }
@@ -82,12 +115,19 @@ pub spec fn is_closest(
 // Compares the closest member and outsider, if the junction has both. So a junction is one piece of
 // evidence however many surveys meet there, and isn't against a party that any outsider agrees
 // with. Ties go to the first member, and then the first outsider.
-pub fn compare_at(city: Network, junction: Size, party: Party, offsets: [Int]) -> Comparison? {
+pub fn compare_at(
+  city: Network,
+  junction: Size,
+  party: Party,
+  outsiders: Outsiders,
+  offsets: [Int],
+) -> Comparison? {
   claim junction < city.junctions.size
-  claim (result is not none) == is_on_boundary(city.junctions[junction], party.members)
+  claim (result is not none)
+    == is_on_boundary(city.junctions[junction], party.members, outsiders, offsets)
   claim if result is some(found) {
     found.junction == junction
-      and is_closest(found, city.junctions[junction], party.members, offsets)
+      and is_closest(found, city.junctions[junction], party.members, outsiders, offsets)
   }
 
   readings = city.junctions[junction].readings
@@ -98,7 +138,7 @@ pub fn compare_at(city: Network, junction: Size, party: Party, offsets: [Int]) -
     for other in readings {
       difference = bottom - corrected(other, offsets)
       if closest is some(best) and best.difference.abs() <= difference.abs() { continue }
-      if party.has(other.survey) { continue }
+      if party.has(other.survey) or not outsiders.has(other.survey, offsets) { continue }
       closest = Comparison { junction, member: own.survey, neighbor: other.survey, difference }
     }
   }

@@ -15,7 +15,7 @@ test "an offset explains some mismatches, and reveals others" {
 }
 
 fn compared(city: Network, junction: Size, members: [Size], offsets: [Int]) -> Comparison? {
-  compare_at(city, junction, parties.parties_of(city, [copy members])[0], offsets)
+  compare_at(city, junction, parties.parties_of(city, [copy members])[0], :everyone, offsets)
 }
 
 test "where three surveys meet, each is compared with the closest" {
@@ -35,4 +35,13 @@ test "ties go to the first member, and then the first outsider" {
   city = network_of(["A,a,,6", "A,b,,0", "A,c,,5", "A,d,,-1", "A,e,,1"], [])
   expect compared(city, 0, [1, 2], [0, 0, 0, 0, 0])
     == Comparison { junction: 0, member: 1, neighbor: 3, difference: 1000 }
+}
+
+test "the settled outsiders are the trusted groups, and the surveys that have been corrected" {
+  party = parties.lone_surveys(three_surveys())[0]
+  expect compare_at(three_surveys(), 2, party, :settled(Set()), [0, 0, 0]) is none
+
+  settled = Outsiders.settled(Set.of([Size(1)]))
+  expect compare_at(three_surveys(), 2, party, settled, [0, 0, 0])?.neighbor == 1
+  expect compare_at(three_surveys(), 2, party, settled, [0, 0, 7])?.neighbor == 2
 }

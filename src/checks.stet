@@ -26,7 +26,8 @@ pub data Faults {
   below_bottom: List<BelowBottom>,
 }
 
-pub fn check(city: Network, thresholds: Thresholds) -> Faults {
+// `trusted` has the surveys whose reference level is known to be right.
+pub fn check(city: Network, thresholds: Thresholds, trusted: Set<Size>) -> Faults {
   // The junctions under dead ends and reversed links are exactly those that can't reach an outlet.
   claim every junction in 0..city.junctions.size {
     tracing.is_named(junction, result.reversals, result.dead_ends)
@@ -72,9 +73,18 @@ pub fn check(city: Network, thresholds: Thresholds) -> Faults {
 
   // An offset is suggested only if the city's own readings and links support it, and just once.
   claim references.are_supported(
-    city, result.references.errors, thresholds.tolerance, thresholds.min_junctions,
+    city, result.references.errors, result.references.trusted_groups, thresholds.tolerance,
+    thresholds.min_junctions,
   )
   claim references.blames_each_once(result.references.errors)
+
+  // Unless a survey is trusted, that evidence takes in all of the outsiders.
+  claim every error in result.references.errors { not (error.is_outward and trusted.is_empty()) }
+
+  // A trusted survey is never blamed, alone or in a group.
+  claim every error in result.references.errors {
+    every survey in error.surveys { not trusted.has(survey) }
+  }
 
   // The mismatches are exactly the disagreements that those offsets leave.
   claim result.references.offsets
@@ -88,7 +98,8 @@ pub fn check(city: Network, thresholds: Thresholds) -> Faults {
   traced = tracing.trace_network(city, thresholds.allowed_rise)
   mended = traced.mended
   connections = mended.connections()
-  levels = references.find_reference_errors(city, thresholds.tolerance, thresholds.min_junctions)
+  levels =
+    references.find_reference_errors(city, trusted, thresholds.tolerance, thresholds.min_junctions)
   Faults {
     references: levels,
     mismatches: boundaries.find_mismatches(city, levels.offsets, thresholds.tolerance),

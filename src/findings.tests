@@ -11,7 +11,8 @@ const town_count = 3000
 
 fn findings_for(town: Town, row_order: Int = 0) -> List<Finding> {
   city = town.network(row_order)
-  describe(city, checks.check(city, town.thresholds))
+  trusted = Set.of(town.trusted.filter_map(survey => city.survey_named("s{survey}")))
+  describe(city, checks.check(city, town.thresholds, trusted))
 }
 
 fn of_kind(found: [Finding], kind: Kind) -> List<Finding> { found.filter(one => one.kind == kind) }
@@ -395,8 +396,10 @@ fn Layout.town(self, seed: Int) -> Town {
 
 test "each offset has enough junctions apart that it mends, and what's left is a mismatch" {
   layout = each(Layout.all)
+  has_trust = each(false, true)
   for seed in 0..town_count {
     var town = layout.town(seed)
+    if has_trust { town.trust_some(seed) }
     found = findings_for(town)
     tolerance = town.thresholds.tolerance
     for blame in blames_in(found) {
@@ -503,15 +506,14 @@ fn due_blame(town: Town, surveys: [Int]) -> Blame? {
   none
 }
 
-fn first_to_blame(town: Town, due: [Blame]) -> Blame? {
-  due.min_by(blame => {
-    listed = listed_by(town, blame.surveys)
-    agreeing = listed.count(at => {
-      gap_at(town, at, blame.surveys) is some(gap) and gap.abs() <= town.thresholds.tolerance
-    })
-
-    (agreeing - blame.places.size, listed.size, blame.surveys[0], blame.surveys.size)
+// The lowest is blamed first.
+fn rank(town: Town, blame: Blame) -> (Int, Int, Int, Int) {
+  listed = listed_by(town, blame.surveys)
+  agreeing = listed.count(at => {
+    gap_at(town, at, blame.surveys) is some(gap) and gap.abs() <= town.thresholds.tolerance
   })
+
+  (agreeing - blame.places.size, listed.size, blame.surveys[0], blame.surveys.size)
 }
 
 fn is_too_large(town: Town, blame: Blame, groups: [List<Int>]) -> Bool {
@@ -521,18 +523,48 @@ fn is_too_large(town: Town, blame: Blame, groups: [List<Int>]) -> Bool {
       > listed_by(town, with_their_groups(against, groups)).size
 }
 
+// The town as it would be if only these surveys listed its places.
+fn as_seen_by(town: Town, surveys: [Int]) -> Town {
+  var seen = copy town
+  for edit place in seen.places {
+    for survey in 0..place.bottoms.size {
+      if not surveys.has(survey) { place.bottoms[survey] = none }
+    }
+  }
+
+  seen
+}
+
+// Judges each group that isn't settled, in a town of just itself and those that are.
+fn due_outward(edit town: Town, groups: [List<Int>]) -> List<Blame> {
+  var blames = List<Blame>(), settled = with_their_groups(town.trusted, groups)
+  loop {
+    due = groups
+      .filter(group => not settled.has(group[0]))
+      .filter_map(group => due_blame(as_seen_by(town, settled + group), group))
+    worst =
+      due.min_by(blame => rank(as_seen_by(town, settled + blame.surveys), blame)) else return blames
+
+    for survey in worst.surveys { town.raise(survey, -worst.millimeters) }
+    settled.extend(worst.surveys)
+    blames.push(worst)
+  }
+}
+
 // Judges every survey and group afresh after each correction.
 fn due_blames(take town: Town) -> List<Blame> {
   groups = groups_in(town)
-  var blames = List<Blame>()
+  var blames = due_outward(edit town, groups)
   var left = groups + surveys_of(town).map(survey => List.filled(1, survey))
   loop {
-    due = left.filter_map(surveys => due_blame(town, surveys))
-    worst = first_to_blame(town, due.filter(blame => not is_too_large(town, blame, groups)))
-      else return blames
+    spared = town.trusted + blames.flat_map(blame => copy blame.surveys)
+    left.retain(surveys => not surveys.any(survey => spared.has(survey)))
+    due = left
+      .filter_map(surveys => due_blame(town, surveys))
+      .filter(blame => not is_too_large(town, blame, groups))
+    worst = due.min_by(blame => rank(town, blame)) else return blames
 
     for survey in worst.surveys { town.raise(survey, -worst.millimeters) }
-    left.retain(surveys => not surveys.any(survey => worst.surveys.has(survey)))
     blames.push(worst)
   }
 }
@@ -550,6 +582,22 @@ test "each offset that's due is reported, and the right survey or group is blame
   }
 
   expect with_several >= 100 and with_group >= 300
+}
+
+test "with trusted surveys, each offset that's due is reported, outward from them first" {
+  var changed = 0
+  for seed in 0..town_count {
+    for layout in Layout.all {
+      var town = layout.town(seed)
+      untrusting = blames_in(findings_for(town))
+      town.trust_some(seed)
+      blames = blames_in(findings_for(town))
+      expect blames == due_blames(town)
+      if blames != untrusting { changed += 1 }
+    }
+  }
+
+  expect changed >= 1000
 }
 
 test "where one survey is moved, only it or a smaller group is blamed, for just that height" {
@@ -576,13 +624,19 @@ test "where one survey is moved, only it or a smaller group is blamed, for just 
 
     found = findings_for(town)
     if has_apart(town, places, town.thresholds.min_junctions) {
+      planted = Blame { surveys: [survey], millimeters, places }
       due = match rival {
         some(group) => Blame { surveys: group, millimeters: -millimeters, places }
-        none => Blame { surveys: [survey], millimeters, places }
+        none => planted
       }
 
       expect blames_in(found) == [due] and found.size == 1
       if rival is none { found_count += 1 }
+
+      // Trusting any survey of that group puts the blame where it belongs.
+      group = rival else continue
+      town.trusted = [group[seed % group.size]]
+      expect blames_in(findings_for(town)) == [planted] and findings_for(town).size == 1
     } else {
       expect junctions_named(found, :height_mismatch) == places and found.size == places.size
     }
@@ -606,6 +660,12 @@ test "a wrong reference level sets off no finding about the flow" (seed: Int, sh
   var moved = town_from(seed)
   moved.raise(each(0..survey_count), shift)
   expect flow_findings(moved) == flow_findings(town_from(seed))
+}
+
+test "trusting a survey changes no finding about the flow" (seed: Int) {
+  var trusting = town_from(seed)
+  trusting.trust_some(seed)
+  expect flow_findings(trusting) == flow_findings(town_from(seed))
 }
 
 test "the order of the rows changes no finding" (seed: Int, row_order: Int) {

@@ -78,7 +78,7 @@ fn main() -> u8 {
     min_junctions: options.min_junctions,
   }
 
-  found = findings.describe(city, checks.check(city, thresholds))
+  found = findings.describe(city, checks.check(city, thresholds, Set()))
   output = if options.json { report.as_json(city, found) } else { report.as_text(city, found) }
   io.with_stdout(add => add(output)) catch e {
     warn("the report is incomplete: {e.text()}")

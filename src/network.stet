@@ -57,6 +57,8 @@ pub data Link { id: Text, survey: Size, from: Size, to: Size, structure: Structu
 
 pub data Network { surveys: List<Text>, junctions: List<Junction>, links: List<Link> }
 
+pub fn Network.survey_named(self, name: Str) -> Size? { Size(try @surveys.find(name)) }
+
 // The links that end at a junction, and those that start there.
 pub data Connections { inflows: List<Size> = [], outflows: List<Size> = [] }
 

@@ -12,6 +12,10 @@ pub fn Party.has(self, survey: Size) -> Bool {
   @members.get(@members.partition_point(member => member < survey)) == survey
 }
 
+pub fn Party.has_any(self, surveys: Set<Size>) -> Bool {
+  @members.any(member => surveys.has(member))
+}
+
 pub spec fn is_on_border(junction: Junction, members: [Size]) -> Bool {
   (any reading in junction.readings { members.has(reading.survey) })
     and any reading in junction.readings { not members.has(reading.survey) }

@@ -5,29 +5,32 @@
 // correction.
 part proofs/references
 
-import ./boundaries { are_opposed, is_on_boundary, level }
+import ./boundaries { Outsiders, are_opposed, is_on_boundary, level }
 import ./evidence { Offset, Several }
 import ./groups { Groups }
 import ./network { Junction, Link, Network }
 import ./parties { Party }
 
-// `offset` says by how much the surveys are too high.
-pub data ReferenceError { surveys: List<Size>, offset: Offset }
+// `offset` says by how much the surveys are too high. `is_outward` says that it was found while
+// checking outward from the trusted surveys, with only the settled ones as outsiders.
+pub data ReferenceError { surveys: List<Size>, offset: Offset, is_outward: Bool }
 
 // `offsets` has the millimeters for every survey, which are 0 for one that has no error.
-pub data References { errors: List<ReferenceError>, offsets: List<Int> }
+// `trusted_groups` has each survey that's in a group with a trusted one.
+pub data References { errors: List<ReferenceError>, offsets: List<Int>, trusted_groups: Set<Size> }
 
 // Whether an outsider is within the tolerance of a member, once the members are lowered by `drop`.
 spec fn agrees(
   junction: Junction,
   members: [Size],
   drop: Int,
+  outsiders: Outsiders,
   offsets: [Int],
   tolerance: Int,
 ) -> Bool {
   any own in junction.readings {
     any other in junction.readings {
-      are_opposed(own, other, members)
+      are_opposed(own, other, members, outsiders, offsets)
         and (level(own, offsets) - drop - level(other, offsets)).abs() <= tolerance
     }
   }
@@ -38,13 +41,21 @@ spec fn mends_supporters(
   junctions: [Junction],
   members: [Size],
   offset: Offset,
+  outsiders: Outsiders,
   offsets: [Int],
   tolerance: Int,
 ) -> Bool {
   every supporter in offset.supporters {
     supporter.junction < junctions.size
-      and not agrees(junctions[supporter.junction], members, 0, offsets, tolerance)
-      and agrees(junctions[supporter.junction], members, offset.millimeters, offsets, tolerance)
+      and not agrees(junctions[supporter.junction], members, 0, outsiders, offsets, tolerance)
+      and agrees(
+        junctions[supporter.junction],
+        members,
+        offset.millimeters,
+        outsiders,
+        offsets,
+        tolerance,
+      )
   }
 }
 
@@ -61,13 +72,16 @@ spec fn outweighs_the_rest(
   junctions: [Junction],
   members: [Size],
   offset: Offset,
+  outsiders: Outsiders,
   offsets: [Int],
   tolerance: Int,
 ) -> Bool {
-  offset.boundary_size == junctions.count(junction => is_on_boundary(junction, members))
+  offset.boundary_size
+      == junctions.count(junction => is_on_boundary(junction, members, outsiders, offsets))
     and 2 * offset.supporters.size > offset.boundary_size
     and offset.supporters.size
-      >= 3 * junctions.count(junction => agrees(junction, members, 0, offsets, tolerance))
+      >= 3
+        * junctions.count(junction => agrees(junction, members, 0, outsiders, offsets, tolerance))
 }
 
 // The witnesses are `needed` different supporters, and no link joins two of them.
@@ -91,13 +105,14 @@ spec fn is_supported(
   city: Network,
   members: [Size],
   offset: Offset,
+  outsiders: Outsiders,
   offsets: [Int],
   tolerance: Int,
   needed: Int,
 ) -> Bool {
-  mends_supporters(city.junctions, members, offset, offsets, tolerance)
+  mends_supporters(city.junctions, members, offset, outsiders, offsets, tolerance)
     and has_distinct_supporters(offset)
-    and outweighs_the_rest(city.junctions, members, offset, offsets, tolerance)
+    and outweighs_the_rest(city.junctions, members, offset, outsiders, offsets, tolerance)
     and has_witnesses(city.links, offset, needed)
 }
 
@@ -116,6 +131,7 @@ pub spec fn offsets_after(errors: [ReferenceError], survey_count: Int) -> [Int] 
 pub spec fn are_supported(
   city: Network,
   errors: [ReferenceError],
+  trusted_groups: Set<Size>,
   tolerance: Int,
   needed: Int,
 ) -> Bool {
@@ -124,6 +140,7 @@ pub spec fn are_supported(
       city,
       error.surveys,
       error.offset,
+      if error.is_outward { :settled(trusted_groups) } else { :everyone },
       offsets_after(errors[..at], city.surveys.size),
       tolerance,
       needed,
@@ -139,25 +156,69 @@ pub spec fn blames_each_once(errors: [ReferenceError]) -> Bool {
   }
 }
 
-pub fn find_reference_errors(city: Network, tolerance: Size, needed: Several) -> References {
-  claim are_supported(city, result.errors, tolerance, needed)
+pub fn find_reference_errors(
+  city: Network,
+  trusted: Set<Size>,
+  tolerance: Size,
+  needed: Several,
+) -> References {
+  claim are_supported(city, result.errors, result.trusted_groups, tolerance, needed)
   claim blames_each_once(result.errors)
   claim result.offsets == offsets_after(result.errors, city.surveys.size)
+  claim every error in result.errors {
+    every survey in error.surveys { not trusted.has(survey) }
+  }
+
+  claim every error in result.errors { not (error.is_outward and trusted.is_empty()) }
 
   alone = parties.lone_surveys(city)
   grouped = groups.groups_of(city, alone, tolerance)
-  judged = alone + grouped.all.filter(group => group.members.size > 1)
   adjacent = evidence.adjacent_junctions(city.junctions.size, city.links)
-  parties_with = parties_by_survey(city.surveys.size, judged)
+  trusted_groups = Set.of(
+    grouped.all.filter(group => group.has_any(trusted)).flat_map(group => copy group.members)
+  )
+  var found = References { errors: [], offsets: List.filled(city.surveys.size, 0), trusted_groups }
 
-  var errors = List<ReferenceError>(), offsets = List.filled(city.surveys.size, 0)
+  other_groups = grouped.all.filter(group => not group.has_any(trusted))
+  if not trusted.is_empty() {
+    found.blame_in_turn(
+      city,
+      other_groups,
+      :settled(trusted_groups),
+      grouped,
+      adjacent,
+      tolerance,
+      needed,
+    )
+  }
+
+  judged = alone.filter(survey => not survey.has_any(trusted))
+    + other_groups.filter(group => group.members.size > 1)
+  found.blame_in_turn(city, judged, :everyone, grouped, adjacent, tolerance, needed)
+  found
+}
+
+// Blames and corrects the party with the strongest evidence, and so on until none has enough.
+fn References.blame_in_turn(
+  edit self,
+  city: Network,
+  judged: [Party],
+  outsiders: Outsiders,
+  grouped: Groups,
+  adjacent: [List<Size>],
+  tolerance: Size,
+  needed: Several,
+) {
+  is_outward = outsiders is :settled(_)
+  parties_with = parties_by_survey(city.surveys.size, judged)
   var suspects = Map<Size, Offset>(), to_judge = Set<Size>()
   for number, _ in judged { to_judge.add(number) }
 
   loop {
     for number in to_judge {
-      match judge(city, judged[number], adjacent, offsets, tolerance, needed) {
-        some(offset) if not is_larger_side(judged[number], offset, grouped) =>
+      party = judged[number]
+      match judge(city, party, adjacent, outsiders, @offsets, tolerance, needed) {
+        some(offset) if is_outward or not is_larger_side(party, offset, grouped) =>
           suspects[number] = offset
         else => _ = suspects.swap_remove(number)
       }
@@ -172,12 +233,10 @@ pub fn find_reference_errors(city: Network, tolerance: Size, needed: Several) ->
     (_, _, _, first) = ranks.min() else break
     offset = suspects.swap_remove(first) else panic("it was picked from the suspects")
     culprit = judged[first]
-    for member in culprit.members { offsets[member] = offset.millimeters }
-    errors.push(ReferenceError { surveys: culprit.members, offset })
+    for member in culprit.members { @offsets[member] = offset.millimeters }
+    @errors.push(ReferenceError { surveys: culprit.members, offset, is_outward })
     to_judge = parties_touching(city, culprit, parties_with)
   }
-
-  References { errors, offsets }
 }
 
 // A party is passed over once any of its members has been blamed.
@@ -185,6 +244,7 @@ fn judge(
   city: Network,
   party: Party,
   adjacent: [List<Size>],
+  outsiders: Outsiders,
   offsets: [Int],
   tolerance: Size,
   needed: Several,
@@ -193,11 +253,12 @@ fn judge(
   proved require evidence.lists_both_ends(adjacent, city.links)
 
   claim if result is some(offset) {
-    is_supported(city, party.members, offset, offsets, tolerance, needed)
+    is_supported(city, party.members, offset, outsiders, offsets, tolerance, needed)
   }
 
   if party.members.any(member => offsets[member] != 0) { return none }
-  boundary = party.border.filter_map(at => boundaries.compare_at(city, at, party, offsets))
+  boundary =
+    party.border.filter_map(at => boundaries.compare_at(city, at, party, outsiders, offsets))
   evidence.supported_offset(boundary, adjacent, tolerance, needed)
 }
 

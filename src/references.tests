@@ -4,7 +4,12 @@ import ./samples { network_of }
 // Each border is two surveys' names and how many junctions they share, as in "ab3". `wrong` gives
 // the meters that are added to some surveys' heights. Errors are written as "b+2000", or for a
 // group as "bc+2000".
-fn errors_in(borders: Str, wrong: [(Str, Int)], more_junctions: [Text] = []) -> List<Text> {
+fn errors_in(
+  borders: Str,
+  wrong: [(Str, Int)],
+  more_junctions: [Text] = [],
+  trust: Str = "",
+) -> List<Text> {
   var junctions = copy more_junctions
   for border in borders.words() {
     for number in 0..(border[2..].to_int() else panic("a border ends with a count")) {
@@ -16,7 +21,8 @@ fn errors_in(borders: Str, wrong: [(Str, Int)], more_junctions: [Text] = []) -> 
   }
 
   city = network_of(junctions, [])
-  find_reference_errors(city, 50, 3).errors.map(found => {
+  trusted = Set.of(trust.words().filter_map(name => city.survey_named(name)))
+  find_reference_errors(city, trusted, 50, 3).errors.map(found => {
     millimeters = found.offset.millimeters
     names = found.surveys.map(survey => copy city.surveys[survey]).join("")
     "{names}{if millimeters > 0 { "+" } else { "" }}{millimeters}"
@@ -53,7 +59,7 @@ test "a neighbor isn't blamed because its part of the boundary is easier to sear
   ]
 
   links = ["A,D", "A,E", "B,D", "B,E", "B,C"].map(ends => "{ends.replace(",", "")},b,pump,{ends}")
-  errors = find_reference_errors(network_of(junctions, links), 50, 3).errors
+  errors = find_reference_errors(network_of(junctions, links), Set(), 50, 3).errors
   expect errors.map(found => (copy found.surveys, found.offset.millimeters)) == [([1], 2000)]
 }
 
@@ -93,6 +99,31 @@ test "one copied height can hide a group" {
   wrong: List<(Str, Int)> = [("b", 2), ("c", 2)]
   expect errors_in("ab2 bc3 cd2 ae9 de9", wrong) == ["bc+2000"]
   expect errors_in("ab2 bc3 cd2 ae9 de9", wrong, more_junctions: ["X,b,,0", "X,e,,0"]) == []
+}
+
+test "the larger side is blamed if the smaller is trusted" {
+  wrong: List<(Str, Int)> = [("b", 2), ("c", 2)]
+  expect errors_in("ab3 bc9", wrong) == ["a-2000"]
+  expect errors_in("ab3 bc9", wrong, trust: "a") == ["bc+2000"]
+}
+
+test "a trusted survey settles its whole group, and a blamed group is settled in its turn" {
+  wrong: List<(Str, Int)> = [("c", 2), ("d", 1), ("e", 1)]
+  expect errors_in("ab1 bc3 cd4 de9", wrong, trust: "a") == ["c+2000", "de+1000"]
+}
+
+test "the usual search finds what checking outward doesn't reach" {
+  expect errors_in("ab1 cd3 de1", [("c", 2)], trust: "a") == ["c+2000"]
+}
+
+test "a survey that matches a trusted one by chance is still judged alone" {
+  expect errors_in("ac1 bc3", [("b", 2)], ["X,a,,0", "X,b,,0"], trust: "a c") == ["b+2000"]
+}
+
+test "a sound group beyond a wrong one is only settled if it's trusted too" {
+  wrong: List<(Str, Int)> = [("b", 2), ("d", 1), ("e", 1)]
+  expect errors_in("ab3 bc1 cd3 de9", wrong, trust: "a") == ["b+2000", "c-1000"]
+  expect errors_in("ab3 bc1 cd3 de9", wrong, trust: "a c") == ["b+2000", "de+1000"]
 }
 
 // Where the right surveys confirm each other, and make up most of each wrong one's boundary, the

@@ -15,8 +15,13 @@ pub data Place { is_outlet: Bool, bottoms: List<Int?> }
 pub data Way { survey: Int, kind: Text, from: Int, to: Int, section: Section, start: Int, end: Int }
 
 // Junction 7 is called J07 and link 7 is called L07, so that names sort as their numbers do.
-// `thresholds` are the options that the town is checked with.
-pub data Town { places: List<Place>, ways: List<Way>, thresholds: Thresholds }
+// `thresholds` and the `trusted` surveys are the options that the town is checked with.
+pub data Town {
+  places: List<Place>,
+  ways: List<Way>,
+  thresholds: Thresholds,
+  trusted: List<Int> = [],
+}
 
 const kinds: List<Text> = ["pipe", "pipe", "pipe", "canal", "gate", "siphon", "pump"]
 
@@ -225,6 +230,17 @@ pub fn sound_town_from(seed: Int, has_branches: Bool) -> Town {
   }
 
   town
+}
+
+// Trusts one or two of the surveys that list a junction.
+pub fn Town.trust_some(edit self, seed: Int) {
+  var rng = random.new(~seed)
+  count = 1 + rng.below(2)
+  while @trusted.size < count {
+    bottoms = @places[rng.below(@places.size)].bottoms
+    survey = rng.below(bottoms.size)
+    if bottoms[survey] is not none { @trusted.push(survey) }
+  }
 }
 
 pub fn Town.turn(edit self, number: Int) {

@@ -38,23 +38,24 @@ proof fn stays_supported(
   city: Network,
   members: [Size],
   offset: Offset,
+  outsiders: Outsiders,
   before: [Int],
   after: [Int],
   tolerance: Int,
   needed: Int,
 ) {
-  require is_supported(city, members, offset, before, tolerance, needed)
+  require is_supported(city, members, offset, outsiders, before, tolerance, needed)
   require every junction in city.junctions {
-    if is_on_boundary(junction, members) {
+    if parties.is_on_border(junction, members) {
       every reading in junction.readings { level(reading, before) == level(reading, after) }
     }
   }
 
-  claim is_supported(city, members, offset, after, tolerance, needed)
+  claim is_supported(city, members, offset, outsiders, after, tolerance, needed)
 
   count_same(
     city.junctions,
-    junction => agrees(junction, members, 0, before, tolerance),
-    junction => agrees(junction, members, 0, after, tolerance),
+    junction => agrees(junction, members, 0, outsiders, before, tolerance),
+    junction => agrees(junction, members, 0, outsiders, after, tolerance),
   )
 }
