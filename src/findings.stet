@@ -37,9 +37,9 @@ pub data Finding {
 
 pub Finding is Json
 
-pub fn describe(city: Network, faults: Faults) -> List<Finding> {
+pub fn describe(city: Network, faults: Faults, trusted: Set<Size>) -> List<Finding> {
   offsets = faults.references.offsets
-  faults.references.errors.map(found => reference_error(city, found))
+  faults.references.errors.map(found => reference_error(city, found, trusted))
     + faults.mismatches.map(found => height_mismatch(city, found, offsets))
     + faults.dead_ends.map(found => dead_end(city, found))
     + faults.reversals.map(found => reversed_link(city, found))
@@ -49,7 +49,7 @@ pub fn describe(city: Network, faults: Faults) -> List<Finding> {
     + faults.below_bottom.map(found => below_bottom(city, found))
 }
 
-fn reference_error(city: Network, found: ReferenceError) -> Finding {
+fn reference_error(city: Network, found: ReferenceError, trusted: Set<Size>) -> Finding {
   offset = found.offset
   names = found.surveys.map(survey => copy city.surveys[survey])
   is_group = names.size > 1
@@ -66,7 +66,8 @@ fn reference_error(city: Network, found: ReferenceError) -> Finding {
 
   evidence.append(offset.supporters.map(supporter => comparison_line(city, supporter)))
   neighbor = offset.supporters[0].neighbor
-  if offset.supporters.all(supporter => supporter.neighbor == neighbor) {
+  if offset.supporters.all(supporter => supporter.neighbor == neighbor)
+      and not trusted.has(neighbor) {
     evidence.push("all are shared with {city.surveys[neighbor]}, so check its reference level too")
   }
 

@@ -12,7 +12,7 @@ const town_count = 3000
 fn findings_for(town: Town, row_order: Int = 0) -> List<Finding> {
   city = town.network(row_order)
   trusted = Set.of(town.trusted.filter_map(survey => city.survey_named("s{survey}")))
-  describe(city, checks.check(city, town.thresholds, trusted))
+  describe(city, checks.check(city, town.thresholds, trusted), trusted)
 }
 
 fn of_kind(found: [Finding], kind: Kind) -> List<Finding> { found.filter(one => one.kind == kind) }

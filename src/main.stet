@@ -21,6 +21,7 @@ data Options {
   bottleneck_ratio: Ratio = 4,  // flag a channel with N times the area of all that it feeds
   tolerance: Size = 50,         // let surveys differ, or a channel lie below its junction, by MM
   min_junctions: Several = 3,   // suggest an offset only if N independent junctions show it
+  trust: List<Text>,            // take SURVEY's reference level to be right
 }
 
 type Files = List<cli.File> where it.size > 0
@@ -31,6 +32,7 @@ Options is cli.Cli {
   bottleneck_ratio as "--bottleneck-ratio N"
   tolerance as "--tolerance MM"
   min_junctions as "--min-junctions N"
+  trust as "--trust SURVEY"
 }
 
 const exit_clean: u8 = 0
@@ -71,6 +73,11 @@ fn main() -> u8 {
     return exit_unchecked
   }
 
+  unknown = Set.of(options.trust.filter(name => city.survey_named(name) is none))
+  for name in unknown { warn("--trust: the files have no survey named {name}") }
+  if not unknown.is_empty() { return exit_unchecked }
+
+  trusted = Set.of(options.trust.filter_map(name => city.survey_named(name)))
   thresholds = Thresholds {
     allowed_rise: options.allow_rise,
     bottleneck_ratio: options.bottleneck_ratio,
@@ -78,7 +85,7 @@ fn main() -> u8 {
     min_junctions: options.min_junctions,
   }
 
-  found = findings.describe(city, checks.check(city, thresholds, Set()))
+  found = findings.describe(city, checks.check(city, thresholds, trusted), trusted)
   output = if options.json { report.as_json(city, found) } else { report.as_text(city, found) }
   io.with_stdout(add => add(output)) catch e {
     warn("the report is incomplete: {e.text()}")
