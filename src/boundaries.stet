@@ -140,6 +140,7 @@ pub fn compare_at(
       if closest is some(best) and best.difference.abs() <= difference.abs() { continue }
       if party.has(other.survey) or not outsiders.has(other.survey, offsets) { continue }
       closest = Comparison { junction, member: own.survey, neighbor: other.survey, difference }
+      if difference == 0 { return closest }
     }
   }
 

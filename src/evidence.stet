@@ -116,6 +116,15 @@ pub fn supported_offset(
   none
 }
 
+// How many junctions the largest cluster lacks to be most of the boundary. Until that many have
+// changed or been added, no offset can be supported.
+pub fn shortfall(boundary: [Comparison], tolerance: Size) -> Int {
+  apart = boundary.map(comparison => comparison.difference).filter(one => one.abs() > tolerance)
+  majority = boundary.size / 2 + 1
+  center = cluster_centers(apart, tolerance).first() else return majority
+  majority - apart.count(one => (one - center).abs() <= tolerance)
+}
+
 // A cluster is values that are all within `tolerance` of one center, and that no other could join.
 // The largest comes first. Values outside a cluster, such as the differences from a neighbor that's
 // wrong too, have no pull on its center.

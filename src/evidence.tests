@@ -1,12 +1,18 @@
+import random
 import ./network
 
 // Junction n of the boundary has the nth difference.
-fn offset_from(differences: [Int], joined: [(Size, Size)] = [], needed: Several = 3) -> Offset? {
+fn boundary_of(differences: [Int]) -> List<Comparison> {
   var boundary = List<Comparison>()
   for junction, difference in differences {
     boundary.push(Comparison { junction, member: 0, neighbor: 1, difference })
   }
 
+  boundary
+}
+
+fn offset_from(differences: [Int], joined: [(Size, Size)] = [], needed: Several = 3) -> Offset? {
+  boundary = boundary_of(differences)
   source = network.Source { file: "", line: 1 }
   links = joined.map(((from, to)) => Link { id: "", survey: 0, from, to, structure: :pump, source })
   supported_offset(boundary, adjacent_junctions(differences.size, links), 50, needed)
@@ -53,6 +59,34 @@ test "more than half of the boundary has to show it" {
 test "supporters have to be three for each junction that agrees" {
   expect offset_from([2000, 2000, 2000, 0]) is not none
   expect offset_from([2000, 2000, 2000, 2000, 2000, 0, 0]) is none
+}
+
+test "the shortfall is what the largest cluster lacks to be most of the boundary" {
+  expect shortfall(boundary_of([]), 50) == 1
+  expect shortfall(boundary_of([0, 0, 50, -50]), 50) == 3
+  expect shortfall(boundary_of([300, 900, 1950, 2050, 7000, 9000]), 50) == 2
+  expect shortfall(boundary_of([300, 1950, 2000, 2050, 7000]), 50) == 0
+}
+
+test "no offset appears until as many junctions have changed as were lacking" {
+  var just_enough = 0
+  for seed in 0..20_000 {
+    var rng = random.new(seed)
+    heights = [0, 51, 1900, 1950, 2000, 2050, 2051, 7000]
+    var differences = List.filled_by(rng.below(12), _ => heights[rng.below(heights.size)])
+    lacking = shortfall(boundary_of(differences), 50)
+    changes = rng.below(4)
+    for _ in 0..changes {
+      at = rng.below(differences.size + 1)
+      if at == differences.size { differences.push(2000) } else { differences[at] = 2000 }
+    }
+
+    if offset_from(differences) is none { continue }
+    expect changes >= lacking
+    if changes > 0 and changes == lacking { just_enough += 1 }
+  }
+
+  expect just_enough >= 100
 }
 
 test "the two ends of a link count once" {

@@ -9,11 +9,20 @@ pub data Party { members: List<Size>, junctions: List<Size>, border: List<Size> 
 pub fn Party.has(self, survey: Size) -> Bool {
   claim result == @members.has(survey)
 
+  // Most parties are one survey, and this is asked of every reading on their borders.
+  if @members is [only] { return only == survey }
   @members.get(@members.partition_point(member => member < survey)) == survey
 }
 
 pub fn Party.has_any(self, surveys: Set<Size>) -> Bool {
   @members.any(member => surveys.has(member))
+}
+
+// The other surveys that list a junction of its border, with repeats.
+pub fn Party.neighbors(self, city: Network) -> List<Size> {
+  @border
+    .flat_map(at => city.junctions[at].readings.map(reading => reading.survey))
+    .filter(survey => not @has(survey))
 }
 
 pub spec fn is_on_border(junction: Junction, members: [Size]) -> Bool {

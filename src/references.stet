@@ -192,8 +192,12 @@ pub fn find_reference_errors(
     )
   }
 
-  judged = alone.filter(survey => not survey.has_any(trusted))
-    + other_groups.filter(group => group.members.size > 1)
+  // A group that's larger than all of its neighbors would be passed over whatever its evidence.
+  // That's usually most of the city, which would be slow to judge after each correction.
+  judged = alone.filter(survey => not survey.has_any(trusted)) + other_groups.filter(group => {
+    group.members.size > 1 and not grouped.are_smaller_than(group, group.neighbors(city))
+  })
+
   found.blame_in_turn(city, judged, :everyone, grouped, adjacent, tolerance, needed)
   found
 }
@@ -214,10 +218,22 @@ fn References.blame_in_turn(
   var suspects = Map<Size, Offset>(), to_judge = Set<Size>()
   for number, _ in judged { to_judge.add(number) }
 
+  // A large group has many neighbors, so it waits until their corrections could make a difference.
+  var shortfalls = List.filled(judged.size, 0)
+
   loop {
     for number in to_judge {
       party = judged[number]
-      match judge(city, party, adjacent, outsiders, @offsets, tolerance, needed) {
+      match judge(
+        city,
+        party,
+        adjacent,
+        outsiders,
+        @offsets,
+        tolerance,
+        needed,
+        edit shortfalls[number],
+      ) {
         some(offset) if is_outward or not is_larger_side(party, offset, grouped) =>
           suspects[number] = offset
         else => _ = suspects.swap_remove(number)
@@ -236,10 +252,12 @@ fn References.blame_in_turn(
     for member in culprit.members { @offsets[member] = offset.millimeters }
     @errors.push(ReferenceError { surveys: culprit.members, offset, is_outward })
     to_judge = parties_touching(city, culprit, parties_with)
+    for number in to_judge { shortfalls[number] -= culprit.border.size }
   }
 }
 
-// A party is passed over once any of its members has been blamed.
+// A party is passed over once any of its members has been blamed. `shortfall` is how many more of
+// its junctions have to change before it's worth judging again.
 fn judge(
   city: Network,
   party: Party,
@@ -248,6 +266,7 @@ fn judge(
   offsets: [Int],
   tolerance: Size,
   needed: Several,
+  edit shortfall: Int,
 ) -> Offset? {
   proved require party.is_of(city.junctions)
   proved require evidence.lists_both_ends(adjacent, city.links)
@@ -256,9 +275,10 @@ fn judge(
     is_supported(city, party.members, offset, outsiders, offsets, tolerance, needed)
   }
 
-  if party.members.any(member => offsets[member] != 0) { return none }
+  if shortfall > 0 or party.members.any(member => offsets[member] != 0) { return none }
   boundary =
     party.border.filter_map(at => boundaries.compare_at(city, at, party, outsiders, offsets))
+  shortfall = evidence.shortfall(boundary, tolerance)
   evidence.supported_offset(boundary, adjacent, tolerance, needed)
 }
 
