@@ -87,7 +87,25 @@ pub fn find_mismatches(city: Network, offsets: [Int], tolerance: Size) -> List<M
 // How far a member's bottom of a junction is above a neighboring survey's, in millimeters.
 pub data Comparison { junction: Size, member: Size, neighbor: Size, difference: Int }
 
-// Whether the comparison is of the closest member and outsider at the junction.
+// Whether the comparison is of a member and an outsider at the junction.
+pub spec fn is_made_at(
+  comparison: Comparison,
+  junction: Junction,
+  members: [Size],
+  outsiders: Outsiders,
+  offsets: [Int],
+) -> Bool {
+  any own in junction.readings {
+    any other in junction.readings {
+      are_opposed(own, other, members, outsiders, offsets)
+        and own.survey == comparison.member
+        and other.survey == comparison.neighbor
+        and comparison.difference == level(own, offsets) - level(other, offsets)
+    }
+  }
+}
+
+// Whether it's of the closest two.
 pub spec fn is_closest(
   comparison: Comparison,
   junction: Junction,
@@ -95,27 +113,24 @@ pub spec fn is_closest(
   outsiders: Outsiders,
   offsets: [Int],
 ) -> Bool {
-  (any own in junction.readings {
-    any other in junction.readings {
-      are_opposed(own, other, members, outsiders, offsets)
-        and own.survey == comparison.member
-        and other.survey == comparison.neighbor
-        and comparison.difference == level(own, offsets) - level(other, offsets)
-    }
-  })
-    and every own in junction.readings {
-      every other in junction.readings {
-        if are_opposed(own, other, members, outsiders, offsets) {
-          comparison.difference.abs() <= (level(own, offsets) - level(other, offsets)).abs()
-        }
+  is_made_at(comparison, junction, members, outsiders, offsets) and every own in junction.readings {
+    every other in junction.readings {
+      if are_opposed(own, other, members, outsiders, offsets) {
+        comparison.difference.abs() <= (level(own, offsets) - level(other, offsets)).abs()
       }
     }
+  }
+}
+
+spec fn is_as_close(closest: Comparison?, own: Reading, other: Reading, offsets: [Int]) -> Bool {
+  closest is some(best)
+    and best.difference.abs() <= (level(own, offsets) - level(other, offsets)).abs()
 }
 
 // Compares the closest member and outsider, if the junction has both. So a junction is one piece of
 // evidence however many surveys meet there, and isn't against a party that any outsider agrees
 // with. Ties go to the first member, and then the first outsider.
-pub fn compare_at(
+fn compare_at(
   city: Network,
   junction: Size,
   party: Party,
@@ -132,10 +147,42 @@ pub fn compare_at(
 
   readings = city.junctions[junction].readings
   var closest: Comparison? = none
-  for own in readings {
+  for owns_done, own in readings {
+    invariant if closest is some(best) {
+      best.junction == junction
+        and is_made_at(best, city.junctions[junction], party.members, outsiders, offsets)
+    }
+
+    invariant every earlier in readings[..owns_done] {
+      every reading in readings {
+        if are_opposed(earlier, reading, party.members, outsiders, offsets) {
+          is_as_close(closest, earlier, reading, offsets)
+        }
+      }
+    }
+
     if not party.has(own.survey) { continue }
     bottom = corrected(own, offsets)
-    for other in readings {
+    for others_done, other in readings {
+      invariant if closest is some(best) {
+        best.junction == junction
+          and is_made_at(best, city.junctions[junction], party.members, outsiders, offsets)
+      }
+
+      invariant every earlier in readings[..owns_done] {
+        every reading in readings {
+          if are_opposed(earlier, reading, party.members, outsiders, offsets) {
+            is_as_close(closest, earlier, reading, offsets)
+          }
+        }
+      }
+
+      invariant every reading in readings[..others_done] {
+        if are_opposed(own, reading, party.members, outsiders, offsets) {
+          is_as_close(closest, own, reading, offsets)
+        }
+      }
+
       difference = bottom - corrected(other, offsets)
       if closest is some(best) and best.difference.abs() <= difference.abs() { continue }
       if party.has(other.survey) or not outsiders.has(other.survey, offsets) { continue }
@@ -145,4 +192,37 @@ pub fn compare_at(
   }
 
   closest
+}
+
+// Makes one comparison at each of the party's boundary junctions, in order.
+pub fn compare(
+  city: Network,
+  party: Party,
+  outsiders: Outsiders,
+  offsets: [Int],
+) -> List<Comparison> {
+  proved require party.is_of(city.junctions)
+
+  claim every comparison in result {
+    comparison.junction < city.junctions.size
+      and is_closest(
+        comparison,
+        city.junctions[comparison.junction],
+        party.members,
+        outsiders,
+        offsets,
+      )
+  }
+
+  claim every at, junction in city.junctions {
+    if is_on_boundary(junction, party.members, outsiders, offsets) {
+      any comparison in result { comparison.junction == at }
+    }
+  }
+
+  claim every later in 0..result.size {
+    every earlier in 0..later { result[earlier].junction < result[later].junction }
+  }
+
+  party.border.filter_map(at => compare_at(city, at, party, outsiders, offsets))
 }

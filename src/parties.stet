@@ -80,13 +80,36 @@ fn party_of(city: Network, members: [Size], listed: [List<Size>]) -> Party {
   claim result.is_of(city.junctions)
 
   var junctions = members.flat_map(member => copy listed[member])
+  prove every member in members {
+    member < listed.size and every at in listed[member] { junctions.has(at) }
+  }
+
   junctions.sort()
   junctions.dedup()
+  prove every member in members {
+    every at in listed[member] { junctions.has(at) }
+  }
+
+  prove every later in 0..junctions.size {
+    every earlier in 0..later { junctions[earlier] < junctions[later] }
+  }
 
   party = Party { members, junctions, border: [] }
   border = party.junctions.filter(at => {
     city.junctions[at].readings.any(reading => not party.has(reading.survey))
   })
+
+  prove every later in 0..border.size {
+    every earlier in 0..later { border[earlier] < border[later] }
+  }
+
+  prove every at, junction in city.junctions {
+    if is_on_border(junction, members) { party.junctions.has(at) }
+  }
+
+  prove every at, junction in city.junctions {
+    if is_on_border(junction, members) { border.has(at) }
+  }
 
   Party { ..party, border }
 }

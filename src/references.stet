@@ -123,7 +123,8 @@ pub spec fn offsets_after(errors: [ReferenceError], survey_count: Int) -> [Int] 
   last = errors.last() else return range_list(0, max(survey_count, 0)).map(_ => 0)
   before = offsets_after(errors[..errors.size - 1], survey_count)
   range_list(0, before.size).map(survey => {
-    if last.surveys.has(survey) { last.offset.millimeters } else { before[survey] }
+    is_blamed = any member in last.surveys { member == survey }
+    if is_blamed { last.offset.millimeters } else { before[survey] }
   })
 }
 
@@ -213,6 +214,14 @@ fn References.blame_in_turn(
   tolerance: Size,
   needed: Several,
 ) {
+  proved require every party in judged { party.is_of(city.junctions) }
+  proved require evidence.lists_both_ends(adjacent, city.links)
+  proved require if outsiders is :settled(surveys) { identical(surveys, @trusted_groups) }
+  proved require @are_sound(city, tolerance, needed)
+
+  claim @are_sound(city, tolerance, needed)
+  claim are_added(old @errors, @errors, judged, outsiders)
+
   is_outward = outsiders is :settled(_)
   parties_with = parties_by_survey(city.surveys.size, judged)
   var suspects = Map<Size, Offset>(), to_judge = Set<Size>()
@@ -222,7 +231,39 @@ fn References.blame_in_turn(
   var shortfalls = List.filled(judged.size, 0)
 
   loop {
+    invariant @are_sound(city, tolerance, needed)
+    invariant are_added(old @errors, @errors, judged, outsiders)
+
+    // A suspect's evidence is only out of date if it's about to be judged again.
+    invariant every number, offset in suspects {
+      number < judged.size
+        and (to_judge.has(number)
+          or may_blame(
+            city,
+            judged[number].members,
+            offset,
+            outsiders,
+            @offsets,
+            tolerance,
+            needed,
+          ))
+    }
+
     for number in to_judge {
+      invariant every other, offset in suspects {
+        other < judged.size
+          and (_rest.has(other)
+            or may_blame(
+              city,
+              judged[other].members,
+              offset,
+              outsiders,
+              @offsets,
+              tolerance,
+              needed,
+            ))
+      }
+
       party = judged[number]
       match judge(
         city,
@@ -249,11 +290,42 @@ fn References.blame_in_turn(
     (_, _, _, first) = ranks.min() else break
     offset = suspects.swap_remove(first) else panic("it was picked from the suspects")
     culprit = judged[first]
-    for member in culprit.members { @offsets[member] = offset.millimeters }
-    @errors.push(ReferenceError { surveys: culprit.members, offset, is_outward })
+    spec before = self
+    error = ReferenceError { surveys: culprit.members, offset, is_outward }
+    @add(error)
+    proof stays_sound(city, before, self, error, tolerance, needed)
+
     to_judge = parties_touching(city, culprit, parties_with)
+    prove every number, kept in suspects {
+      if not to_judge.has(number) {
+        may_blame(city, judged[number].members, kept, outsiders, @offsets, tolerance, needed)
+      }
+    } by {
+      prove are_apart(city.junctions, judged[number].members, culprit.members) by {
+        untouched_is_apart(city.junctions, judged[number].members, culprit)
+      }
+
+      stays_supported(
+        city,
+        judged[number].members,
+        kept,
+        outsiders,
+        before.offsets,
+        @offsets,
+        tolerance,
+        needed,
+      )
+    }
+
     for number in to_judge { shortfalls[number] -= culprit.border.size }
   }
+}
+
+fn References.add(edit self, error: ReferenceError) {
+  claim is_corrected(old self, self, error)
+
+  for survey in error.surveys { @offsets[survey] = error.offset.millimeters }
+  @errors.push(error)
 }
 
 // A party is passed over once any of its members has been blamed. `shortfall` is how many more of
@@ -272,14 +344,43 @@ fn judge(
   proved require evidence.lists_both_ends(adjacent, city.links)
 
   claim if result is some(offset) {
-    is_supported(city, party.members, offset, outsiders, offsets, tolerance, needed)
+    may_blame(city, party.members, offset, outsiders, offsets, tolerance, needed)
   }
 
   if shortfall > 0 or party.members.any(member => offsets[member] != 0) { return none }
-  boundary =
-    party.border.filter_map(at => boundaries.compare_at(city, at, party, outsiders, offsets))
+  boundary = boundaries.compare(city, party, outsiders, offsets)
   shortfall = evidence.shortfall(boundary, tolerance)
-  evidence.supported_offset(boundary, adjacent, tolerance, needed)
+  offset = try evidence.supported_offset(boundary, adjacent, tolerance, needed)
+  proof boundary_is_counted(
+    city.junctions,
+    boundary,
+    junction => is_on_boundary(junction, party.members, outsiders, offsets),
+    _ => true,
+  )
+
+  prove every comparison in boundary {
+    (comparison.difference.abs() <= tolerance) == agrees(
+      city.junctions[comparison.junction],
+      party.members,
+      0,
+      outsiders,
+      offsets,
+      tolerance,
+    )
+  }
+
+  proof boundary_is_counted(
+    city.junctions,
+    boundary,
+    junction => agrees(junction, party.members, 0, outsiders, offsets, tolerance),
+    comparison => comparison.difference.abs() <= tolerance,
+  )
+
+  prove mends_supporters(city.junctions, party.members, offset, outsiders, offsets, tolerance)
+  prove has_distinct_supporters(offset)
+  prove outweighs_the_rest(city.junctions, party.members, offset, outsiders, offsets, tolerance)
+  prove has_witnesses(city.links, offset, needed)
+  offset
 }
 
 // Whether it's a group of several that's larger than the groups that its evidence is against.
@@ -313,8 +414,9 @@ fn parties_touching(city: Network, culprit: Party, parties_with: [List<Size>]) -
   }
 
   claim every at in culprit.border {
-    every reading in city.junctions[at].readings {
-      every number in parties_with[reading.survey] { result.has(number) }
+    at < city.junctions.size and every reading in city.junctions[at].readings {
+      reading.survey < parties_with.size
+        and every number in parties_with[reading.survey] { result.has(number) }
     }
   }
 

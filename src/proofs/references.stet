@@ -33,6 +33,105 @@ proof fn boundary_is_counted(
   }
 }
 
+// What holds of the errors after each correction.
+spec fn References.are_sound(self, city: Network, tolerance: Int, needed: Int) -> Bool {
+  @offsets == offsets_after(@errors, city.surveys.size)
+    and are_supported(city, @errors, @trusted_groups, tolerance, needed)
+    and blames_each_once(@errors)
+    and every error in @errors {
+      every survey in error.surveys { survey < @offsets.size and @offsets[survey] != 0 }
+    }
+}
+
+// Whether each new error blames one of these parties, and was found against these outsiders.
+spec fn are_added(
+  before: [ReferenceError],
+  after: [ReferenceError],
+  judged: [Party],
+  outsiders: Outsiders,
+) -> Bool {
+  every error in after {
+    before.has(error)
+      or (error.is_outward == (outsiders is :settled(_))
+        and any party in judged { party.members == error.surveys })
+  }
+}
+
+spec fn may_blame(
+  city: Network,
+  members: [Size],
+  offset: Offset,
+  outsiders: Outsiders,
+  offsets: [Int],
+  tolerance: Int,
+  needed: Int,
+) -> Bool {
+  offset.millimeters != 0
+    and (every member in members { member < offsets.size and offsets[member] == 0 })
+    and is_supported(city, members, offset, outsiders, offsets, tolerance, needed)
+}
+
+spec fn is_corrected(before: References, after: References, error: ReferenceError) -> Bool {
+  after.errors == before.errors + [error]
+    and identical(after.trusted_groups, before.trusted_groups)
+    and after.offsets.size == before.offsets.size
+    and every survey, offset in after.offsets {
+      offset
+        == if error.surveys.has(survey) { error.offset.millimeters } else { before.offsets[survey] }
+    }
+}
+
+proof fn stays_sound(
+  city: Network,
+  before: References,
+  after: References,
+  error: ReferenceError,
+  tolerance: Int,
+  needed: Int,
+) {
+  require before.are_sound(city, tolerance, needed), is_corrected(before, after, error)
+  require may_blame(
+    city,
+    error.surveys,
+    error.offset,
+    if error.is_outward { :settled(before.trusted_groups) } else { :everyone },
+    before.offsets,
+    tolerance,
+    needed,
+  )
+
+  claim after.are_sound(city, tolerance, needed)
+
+  prove after.errors[..before.errors.size] == before.errors
+  prove every at in 0..before.errors.size { after.errors[..at] == before.errors[..at] }
+  prove after.offsets == offsets_after(after.errors, city.surveys.size)
+  prove are_supported(city, after.errors, after.trusted_groups, tolerance, needed)
+  prove blames_each_once(after.errors)
+}
+
+// Whether two parties have no survey or junction in common.
+spec fn are_apart(junctions: [Junction], members: [Size], others: [Size]) -> Bool {
+  (every member in members { not others.has(member) }) and every junction in junctions {
+    every own in junction.readings {
+      every other in junction.readings {
+        not (members.has(own.survey) and others.has(other.survey))
+      }
+    }
+  }
+}
+
+proof fn untouched_is_apart(junctions: [Junction], members: [Size], culprit: Party) {
+  require culprit.is_of(junctions)
+  require every member in members { not culprit.members.has(member) }
+  require every at, junction in junctions {
+    every reading in junction.readings {
+      not (culprit.border.has(at) and members.has(reading.survey))
+    }
+  }
+
+  claim are_apart(junctions, members, culprit.members)
+}
+
 // Correcting a party leaves the evidence alone for those that share no junction with it.
 proof fn stays_supported(
   city: Network,
@@ -46,13 +145,20 @@ proof fn stays_supported(
 ) {
   require is_supported(city, members, offset, outsiders, before, tolerance, needed)
   require every junction in city.junctions {
-    if parties.is_on_border(junction, members) {
-      every reading in junction.readings { level(reading, before) == level(reading, after) }
+    every own in junction.readings {
+      every other in junction.readings {
+        if members.has(own.survey) { before.get(other.survey) == after.get(other.survey) }
+      }
     }
   }
 
   claim is_supported(city, members, offset, outsiders, after, tolerance, needed)
 
+  count_same(
+    city.junctions,
+    junction => is_on_boundary(junction, members, outsiders, before),
+    junction => is_on_boundary(junction, members, outsiders, after),
+  )
   count_same(
     city.junctions,
     junction => agrees(junction, members, 0, outsiders, before, tolerance),
