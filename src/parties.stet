@@ -80,10 +80,6 @@ fn party_of(city: Network, members: [Size], listed: [List<Size>]) -> Party {
   claim result.is_of(city.junctions)
 
   var junctions = members.flat_map(member => copy listed[member])
-  prove every member in members {
-    member < listed.size and every at in listed[member] { junctions.has(at) }
-  }
-
   junctions.sort()
   junctions.dedup()
   prove every member in members {

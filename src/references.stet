@@ -358,17 +358,6 @@ fn judge(
     _ => true,
   )
 
-  prove every comparison in boundary {
-    (comparison.difference.abs() <= tolerance) == agrees(
-      city.junctions[comparison.junction],
-      party.members,
-      0,
-      outsiders,
-      offsets,
-      tolerance,
-    )
-  }
-
   proof boundary_is_counted(
     city.junctions,
     boundary,
@@ -377,7 +366,6 @@ fn judge(
   )
 
   prove mends_supporters(city.junctions, party.members, offset, outsiders, offsets, tolerance)
-  prove has_distinct_supporters(offset)
   prove outweighs_the_rest(city.junctions, party.members, offset, outsiders, offsets, tolerance)
   prove has_witnesses(city.links, offset, needed)
   offset

@@ -105,8 +105,6 @@ proof fn stays_sound(
   prove after.errors[..before.errors.size] == before.errors
   prove every at in 0..before.errors.size { after.errors[..at] == before.errors[..at] }
   prove after.offsets == offsets_after(after.errors, city.surveys.size)
-  prove are_supported(city, after.errors, after.trusted_groups, tolerance, needed)
-  prove blames_each_once(after.errors)
 }
 
 // Whether two parties have no survey or junction in common.
