@@ -7,6 +7,9 @@
   one is. So checking outward stops at a sound group that lies beyond a wrong one, and what's behind
   it is left to the usual search. That can blame the sound group for a larger, wrong neighbor.
   Trusting one of its surveys prevents it.
+- **Should a survey that's corrected to a wrong group's level still count as its outsider?** It
+  does, and then agrees with the group. So a wrong block with enough otherwise wrong surveys inside
+  gets only mismatches along its edge, unless `--trust` reaches it.
 
 ## Rules that must always hold
 1. Every junction whose water can't reach an outlet is accounted for in the report, and one whose

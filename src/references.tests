@@ -120,6 +120,12 @@ test "a survey that matches a trusted one by chance is still judged alone" {
   expect errors_in("ac1 bc3", [("b", 2)], ["X,a,,0", "X,b,,0"], trust: "a c") == ["b+2000"]
 }
 
+test "a wrong survey inside a wrong group can hide it, unless a survey outside is trusted" {
+  wrong: List<(Str, Int)> = [("b", 2), ("c", 2), ("d", 7)]
+  expect errors_in("ae30 ab2 ac2 bc1 bd5", wrong) == ["d+5000"]
+  expect errors_in("ae30 ab2 ac2 bc1 bd5", wrong, trust: "e") == ["bc+2000", "d+7000"]
+}
+
 test "a sound group beyond a wrong one is only settled if it's trusted too" {
   wrong: List<(Str, Int)> = [("b", 2), ("d", 1), ("e", 1)]
   expect errors_in("ab3 bc1 cd3 de9", wrong, trust: "a") == ["b+2000", "c-1000"]
