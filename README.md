@@ -61,9 +61,34 @@ only by passing through the junction that it left. That goes for a pump too. A l
 outlet at all still counts, since its dead end is reported. A loop with several tiny exits gets no
 bottleneck, as with a two-way 3,000 mm canal that has a 30 mm pipe to the sea at each end.
 
+### Groups, and surveys that you trust
+Neighboring surveys often share one wrong level. Two surveys *match* if, as entered, they're within
+the tolerance at more than half of the junctions that they share. A *group* is a survey with all
+that matches connect to it. Each survey is judged alone, and each group by the same rules, at the
+junctions that its members share with outsiders. A group's offset corrects every member:
+
+    reference error: surveys east, west are probably 1.850 m too high
+      4 of their 4 boundary junctions show this, among them E1, E2, W1, which no link joins
+
+A group of several is passed over if a member has been blamed already, or if it has more junctions
+than the groups that its evidence is against have together.
+
+`--trust SURVEY` names a survey that you know is right, and may be repeated. Checking then begins
+outward from the trusted surveys, whose groups are *settled*. Every other group, whatever its size,
+is compared with just the settled surveys, and is settled once it's blamed and corrected. Then the
+usual search runs on the surveys that haven't been blamed. A trusted survey never gets a reference
+error, but it can have height mismatches, and its links are checked like any others. A name that's
+no survey in the files exits with 2.
+
+Groups have two limits:
+- Without `--trust`, a group's blame is a guess that the larger side is right.
+- Two surveys that match by chance, as at one copied height, can hide a group.
+
+### JSON, and large cities
 `--json` prints the findings for a program. Each has a `kind`, a `summary`, its `evidence`, the ids
 of its `junctions` and `links`, and all the junctions that it has `cut_off` from the outlets. Where
-they apply, it has a `survey` and `millimeters` too. [NOTES.md](NOTES.md) has the finer rules.
+they apply, it has a `survey` and `millimeters` too. A group of several has all of its `surveys` in
+place of `survey`. [NOTES.md](NOTES.md) has the finer rules.
 
 The search for a reference error's independent junctions is bounded. It's complete for any number
 out of 16, and for three out of 80. Past that it may give up on a set that exists, such as 16 out of
@@ -71,8 +96,9 @@ a chain of 31, and the survey then gets no offset. Its junctions are reported as
 neighbor's error if they support that.
 
 A city of 250,000 junctions takes about half a second and 200 MB, and one of 4 million takes
-12 seconds and 3.4 GB. It's slower if thousands of surveys list the same junction: with a tenth of
-them wrong, 1,000 take 0.3 seconds, and 4,000 take 17.
+12 seconds and 3.4 GB. It's about the same with 2,500 surveys and a wrong block of 400, with or
+without `--trust`. It's slower if thousands of surveys list the same junction: with a tenth of them
+wrong, 1,000 take 0.2 seconds, and 4,000 take 11.
 
 ## What's proved, and what's tested
 Proved of the faults that `check` in src/checks.stet returns, for every network that has been read
@@ -87,12 +113,15 @@ and any options:
 - The links that are called below bottom are exactly the channels with an end more than the
   tolerance below its junction's bottom. Moving a channel and its junctions together never changes
   that. Looking up its own survey's bottom is part of reading, and only tested.
-- A survey gets at most one reference error, and only if the city's own readings and links support
-  it, once the errors before it are corrected:
-  - At each junction that it lists, the survey agrees with no other, and would with the offset
-    taken off.
+- A trusted survey is never blamed for a reference error, alone or in a group.
+- No survey is blamed twice. A survey or a group is only blamed if the city's own readings and links
+  support it, once the errors before it are corrected:
+  - At each junction that the finding lists, no member agrees with an outsider, and one would with
+    the offset taken off.
   - Those are more than half of its boundary junctions, and at least three for each that agrees.
   - The required number of them, never fewer than three, have no link between any two.
+  - Without `--trust`, every other survey counts as an outsider. With it, they may be just the
+    settled ones, and which surveys are settled at first is only tested.
 - The junctions with a height mismatch are exactly those whose surveys still disagree after all of
   those corrections.
 
@@ -105,10 +134,12 @@ Checked on every run:
   ends, or that it passes these checks.
 
 Only tested:
-- That each offset and reversal that's due is reported, that the right survey or link is blamed, and
-  which finding a stranded junction goes under. 12,000 made-up towns of four kinds, with various
-  options, are compared with slow, plain readings of the rules, and their reversals with every other
-  choice of links. Faults are also planted in sound towns and in a large city.
+- That each offset and reversal that's due is reported, which surveys form a group, that the right
+  survey, group or link is blamed, and which finding a stranded junction goes under. 15,000 made-up
+  towns of five kinds, with various options and trusted surveys, are compared with slow, plain
+  readings of the rules, and their reversals with every other choice of links. Faults are also
+  planted in sound towns and in large cities.
+- That `--trust` changes no finding but reference errors and height mismatches.
 - That raising or lowering a whole town changes no finding, that one survey's wrong level sets off
   no finding about the flow or a channel's depth, and that the order of rows doesn't matter.
 - All that comes before `check`: the options, reading the files, rounding, and refusing a bad row
