@@ -1,15 +1,12 @@
 # Notes
 
 ## Open questions about the spec
-- **Does a junction count twice in what several groups "have together"?** It's counted once, as it
-  is within a group. Counting it for each group would let a slightly larger group be blamed.
-- **Should a group that agrees with the settled surveys be settled too?** Only a trusted or a blamed
-  one is. So checking outward stops at a sound group that lies beyond a wrong one, and what's behind
-  it is left to the usual search. That can blame the sound group for a larger, wrong neighbor.
-  Trusting one of its surveys prevents it.
-- **Should a survey that's corrected to a wrong group's level still count as its outsider?** It
-  does, and then agrees with the group. So a wrong block with enough otherwise wrong surveys inside
-  gets only mismatches along its edge, unless `--trust` reaches it.
+- **Should a closed gate's own heights still be checked?** They are, since rules 2 and 7 cover every
+  gate, and the ticket only changes how the water is followed. So a closed gate can be uphill or
+  below bottom.
+- **Should closing a gate get a level channel called reversed?** It can, just as if the gate's row
+  were deleted. If a level canal leads to the gate, and would drain the other way, the report has a
+  reversed link and no dead end, and doesn't name the gate.
 
 ## Rules that must always hold
 1. Every junction whose water can't reach an outlet is accounted for in the report, and one whose
@@ -30,6 +27,8 @@
 8. A trusted survey is never blamed for a reference error, alone or in a group.
 9. Groups and `--trust` change no findings but reference errors and height mismatches, and every
    disagreement that the corrections leave is reported.
+10. No route to an outlet passes through a closed gate, in either direction.
+11. Only the gates that `--closed` names are closed. Without it, no report speaks of one.
 
 ## Other rules
 - The order of files and rows changes no finding.
@@ -49,7 +48,13 @@
   junctions.
 - A height is within a million meters of zero, and a half millimeter rounds upward. A size is from
   1 mm to 10 km.
-- A gate is taken to be open. Water is traced along an uphill channel too, so that it's one finding.
+- Water is traced along an uphill channel too, so that it's one finding.
+- A closed gate is never called reversed. One that's entered backward is uphill if it climbs, and
+  gets no line under the dead end that it's entered as leading to.
+- A closed gate still joins its two junctions, so they aren't independent evidence for an offset.
+- A dead end lists all of its closed gates, even past ten, but not those that start further upstream.
+- Each `--closed` id that's no gate is named once, in the order given, after any `--trust` names
+  that are refused.
 - A pump's size and heights and a siphon's heights aren't used. Neither is ever called reversed, so
   one that's entered backward shows as a dead end.
 - A backward channel is only called reversed if turning it lets something drain, and it doesn't
@@ -85,7 +90,10 @@
 - Groups come from the heights as entered, and no correction changes them. In the usual search, a
   group of several is passed over if a member has been blamed already, or if it has more junctions
   than the groups that its evidence is against have together. Those are the groups of the outsiders
-  that its lines of evidence name.
+  that its lines of evidence name. A junction counts once in what they have together.
+- A survey that's corrected to a wrong group's level still counts as its outsider, and then agrees
+  with it.
+- Only a trusted or a blamed group is settled, and not one that just agrees with settled surveys.
 - While checking outward from trusted surveys, only whole groups are judged, whatever their size,
   and a finding counts just the boundary junctions that are shared with settled surveys. A survey
   that's in a trusted one's group can still be blamed alone, by the usual search.

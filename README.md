@@ -80,9 +80,16 @@ usual search runs on the surveys that haven't been blamed. A trusted survey neve
 error, but it can have height mismatches, and its links are checked like any others. A name that's
 no survey in the files exits with 2.
 
-Groups have two limits:
+Groups have four limits:
 - Without `--trust`, a group's blame is a guess that the larger side is right.
 - Two surveys that match by chance, as at one copied height, can hide a group.
+- Only a trusted or a blamed group is settled. So checking outward stops at a sound group that lies
+  beyond a wrong one, and the usual search can then blame the sound group for a larger, wrong
+  neighbor. To prevent that, `--trust` one of the sound group's surveys too.
+- A survey that's corrected to a wrong group's level still counts as its outsider, and then agrees
+  with it. So a wrong block with enough otherwise wrong surveys inside gets only mismatches along
+  its edge. `--trust` a survey of the sound group around it, and the block is judged against that
+  group first.
 
 ### JSON, and large cities
 `--json` prints the findings for a program. Each has a `kind`, a `summary`, its `evidence`, the ids
