@@ -10,7 +10,11 @@ import ./towns {
 const town_count = 3000
 
 fn findings_for(town: Town, row_order: Int = 0) -> List<Finding> {
-  city = town.network(row_order)
+  findings_in(town.network(row_order), town)
+}
+
+// Checks the city with the town's options.
+fn findings_in(city: Network, town: Town) -> List<Finding> {
   trusted = Set.of(town.trusted.filter_map(survey => city.survey_named("s{survey}")))
   describe(city, checks.check(city, town.thresholds, trusted), trusted)
 }
@@ -672,4 +676,55 @@ test "the order of the rows changes no finding" (seed: Int, row_order: Int) {
   town = town_from(seed)
   expect without_words(findings_for(town, row_order: row_order))
     == without_words(findings_for(town))
+}
+
+// A tangled town, a maze or a town full of loops, with some gates closed.
+fn stormy_town_from(seed: Int) -> Town {
+  var town = match seed % 3 {
+    0 => town_from(seed)
+    1 => maze_from(seed)
+    else => looped_town_from(seed)
+  }
+
+  town.close_some(seed)
+  town
+}
+
+// Leaves out the findings about the surveys' levels, and about a closed gate's own heights.
+fn about_the_water(town: Town, found: [Finding]) -> List<Finding> {
+  found.filter(one => match one.kind {
+    :reference_error | :height_mismatch => false
+    :uphill | :below_bottom => not town.closed.has(numbers(one.links)[0])
+    :dead_end | :reversed_link | :uphill_step | :bottleneck => true
+  })
+}
+
+test "water is followed as if the closed gates weren't there" {
+  var changed = 0
+  for seed in 0..town_count {
+    town = stormy_town_from(seed)
+    opened = Town { ..town, closed: [] }
+    var gateless = opened.network()
+    gateless.links.retain(link => not town.closed.has(numbers([link.id])[0]))
+
+    found = about_the_water(town, findings_for(town))
+    expect found == about_the_water(town, findings_in(gateless, town))
+    if found != about_the_water(town, findings_for(opened)) { changed += 1 }
+  }
+
+  expect changed >= 1000
+}
+
+test "a closed gate that climbs is uphill, and closing it changes no other finding about heights" {
+  for seed in 0..town_count {
+    town = stormy_town_from(seed)
+    found = findings_for(town)
+    expect links_named(found, :uphill).filter(number => town.closed.has(number))
+      == town.closed.filter(number => climb(town, town.ways[number]) > town.thresholds.allowed_rise)
+
+    while_open = findings_for(Town { ..town, closed: [] })
+    for kind in [Kind.reference_error, :height_mismatch, :below_bottom] {
+      expect of_kind(found, kind) == of_kind(while_open, kind)
+    }
+  }
 }

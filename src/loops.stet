@@ -105,7 +105,7 @@ fn search_upstream(city: Network, connections: [Connections]) -> Ranking {
       if ranking.of(earlier.to) is not none { pending.has((earlier.from, outlet_rank)) }
     }
 
-    if city.junctions[link.to].is_outlet { pending.push((link.from, outlet_rank)) }
+    if link.is_open and city.junctions[link.to].is_outlet { pending.push((link.from, outlet_rank)) }
   }
 
   while pending.pop() is some((junction, parent)) {

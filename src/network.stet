@@ -53,13 +53,35 @@ pub data Channel { section: Section, start: End, end: End }
 // Pumps and siphons may lift water, so they have no heights to check.
 pub type Structure = pipe(Channel) | canal(Channel) | gate(Channel) | siphon(Section) | pump
 
-pub data Link { id: Text, survey: Size, from: Size, to: Size, structure: Structure, source: Source }
+// A closed gate carries no water, but it still has its heights, and still joins its junctions.
+pub data Link {
+  id: Text,
+  survey: Size,
+  from: Size,
+  to: Size,
+  structure: Structure,
+  source: Source,
+  is_open: Bool = true,
+}
 
 pub data Network { surveys: List<Text>, junctions: List<Junction>, links: List<Link> }
 
 pub fn Network.survey_named(self, name: Str) -> Size? { Size(try @surveys.find(name)) }
 
-// The links that end at a junction, and those that start there.
+// Closes the gates with these ids, and returns the ids that are no gate's.
+pub fn Network.close_gates(edit self, ids: Set<Text>) -> Set<Text> {
+  var found = Set<Text>()
+  for edit link in @links {
+    if link.structure is :gate(_) and ids.has(link.id) {
+      link.is_open = false
+      found.add(link.id)
+    }
+  }
+
+  ids.difference(found)
+}
+
+// The open links that end at a junction, and those that start there.
 pub data Connections { inflows: List<Size> = [], outflows: List<Size> = [] }
 
 // The positions of the links that start at a junction, in order.
@@ -90,6 +112,7 @@ pub fn Network.connections(self) -> List<Connections> {
   for number, link in @links {
     invariant every junction, joined in connections { joined.are_of(@links[..number], junction) }
 
+    if not link.is_open { continue }
     connections[link.from].outflows.push(number)
     connections[link.to].inflows.push(number)
   }

@@ -15,12 +15,13 @@ pub data Place { is_outlet: Bool, bottoms: List<Int?> }
 pub data Way { survey: Int, kind: Text, from: Int, to: Int, section: Section, start: Int, end: Int }
 
 // Junction 7 is called J07 and link 7 is called L07, so that names sort as their numbers do.
-// `thresholds` and the `trusted` surveys are the options that the town is checked with.
+// `thresholds`, the `trusted` surveys and the `closed` gates are the options for checking the town.
 pub data Town {
   places: List<Place>,
   ways: List<Way>,
   thresholds: Thresholds,
   trusted: List<Int> = [],
+  closed: List<Int> = [],
 }
 
 const kinds: List<Text> = ["pipe", "pipe", "pipe", "canal", "gate", "siphon", "pump"]
@@ -243,6 +244,17 @@ pub fn Town.trust_some(edit self, seed: Int) {
   }
 }
 
+// Makes about a third of the channels into closed gates.
+pub fn Town.close_some(edit self, seed: Int) {
+  var rng = random.new(~seed)
+  for number, edit way in @ways {
+    if way.kind != "pump" and way.kind != "siphon" and rng.chance(0.3) {
+      way.kind = "gate"
+      @closed.push(number)
+    }
+  }
+}
+
 pub fn Town.turn(edit self, number: Int) {
   way = @ways[number]
   @ways[number] = Way { ..way, from: way.to, to: way.from, start: way.end, end: way.start }
@@ -285,7 +297,9 @@ pub fn Town.network(self, seed: Int = 0) -> Network {
   var rng = random.new(seed)
   rng.shuffle(edit junctions)
   rng.shuffle(edit links)
-  network_of(junctions, links)
+  var city = network_of(junctions, links)
+  _ = city.close_gates(Set.of(@closed.map(number => "L{number.zero_pad(2)}")))
+  city
 }
 
 // It's blank for a pump at a junction that its survey doesn't list.

@@ -142,7 +142,8 @@ fn links_to_turn(
 ) -> List<Size> {
   claim every number in result { suspects.has(number) }
 
-  var arcs = arcs_of(links), costs = List.filled(links.size, 0)
+  var arcs = arcs_of(links), costs = List.filled(arcs.size, 0)
+  open_count = arcs.size
   for number in suspects {
     link = links[number]
     arcs.push(Arc { from: link.to, to: link.from })
@@ -153,7 +154,7 @@ fn links_to_turn(
   }
 
   used = routes.cheapest_arcs(drains, arcs, costs)
-  used.filter(arc => arc >= links.size).map(arc => suspects[arc - links.size])
+  used.filter(arc => arc >= open_count).map(arc => suspects[arc - open_count])
 }
 
 // Lists the links that may have been entered backward. One that leads on to a dead end that no
@@ -177,9 +178,9 @@ fn suspect_links(is_outlet: [Bool], links: [Link], allowed_rise: Size) -> List<S
 }
 
 // Whether the link wouldn't be uphill the other way. Heights say nothing about which way a pump or
-// a siphon runs, so those are taken at their word.
+// a siphon runs, so those are taken at their word. Turning a closed gate would drain nothing.
 fn can_turn(link: Link, allowed_rise: Size) -> Bool {
-  link.channel() is some(channel) and -channel.rise() <= allowed_rise
+  link.is_open and link.channel() is some(channel) and -channel.rise() <= allowed_rise
 }
 
 // Names each junction that doesn't drain just once, even if it leads to several dead ends.
@@ -219,4 +220,6 @@ fn graph_of(junction_count: Size, arcs: [Arc]) -> Graph {
     else panic("links join the network's junctions, and fewer than 2^30 fit in memory")
 }
 
-fn arcs_of(links: [Link]) -> List<Arc> { links.map(link => Arc { from: link.from, to: link.to }) }
+fn arcs_of(links: [Link]) -> List<Arc> {
+  links.filter_map(link => if link.is_open { Arc { from: link.from, to: link.to } } else { none })
+}

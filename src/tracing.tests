@@ -1,16 +1,21 @@
 import ./samples { network_of }
 
 // Junctions are written as "A=3 B=2", with their heights in meters, and Z is an outlet. Links are
-// written as "AB BC", for pipes, or as "AB:pump".
+// written as "AB BC", for pipes, or as "AB:pump". "AB:closed" is a closed gate.
 fn sketch(junctions: Str, links: Str) -> Network {
-  network_of(
+  var city = network_of(
     junctions.words().map(word => {
       "{word[..1]},s,{if word.starts_with("Z") { "outlet" } else { "" }},{word[2..]}"
     }),
     links.words().map(word => {
-      "{word},s,{word.cut(':').1 else "pipe"},{word[..1]},{word[1..2]},300"
+      kind = (word.cut(':').1 else "pipe").replace("closed", "gate")
+      "{word},s,{kind},{word[..1]},{word[1..2]},300"
     }),
   )
+
+  gates = city.links.map(link => copy link.id).filter(id => id.ends_with(":closed"))
+  _ = city.close_gates(Set.of(gates))
+  city
 }
 
 fn names(city: Network, junctions: [Size]) -> Text {
@@ -102,4 +107,20 @@ test "a sound link isn't blamed for junctions that the backward ones cut off" {
 
 test "a climbing link isn't blamed if a link that has to be turned drains its end too" {
   expect reversals_in("A=3 B=5 C=3 D=4 Z=0", "DB DZ BA CA CZ") == ["CA<AB"]
+}
+
+test "no water passes a closed gate, whichever way it was entered" {
+  links = each("AB BZ:closed", "AB ZB:closed")
+  expect dead_ends_in("A=2 B=1 Z=0", links) == ["B<A"]
+  expect reversals_in("A=2 B=1 Z=0", links) == []
+}
+
+test "a closed gate doesn't lead to a dead end, or complete a loop" {
+  expect dead_ends_in("A=2 B=1", "AB:closed") == ["A<", "B<"]
+  expect dead_ends_in("A=1 B=1", "AB BA:closed") == ["B<A"]
+}
+
+test "a level canal up to a closed gate is backward if it would drain the other way" {
+  expect reversals_in("A=1 B=1 Z=0", "AB:canal AZ BZ:gate") == []
+  expect reversals_in("A=1 B=1 Z=0", "AB:canal AZ BZ:closed") == ["AB:canal<B"]
 }
