@@ -114,14 +114,20 @@ fn dead_end(city: Network, found: DeadEnd) -> Finding {
     "{first.id} isn't marked as an outlet ({city.surveys[reading.survey]}, {reading.source})"
   })
 
+  for number in found.closed_gates {
+    gate = city.links[number]
+    evidence.push("{name(gate)} is closed ({city.surveys[gate.survey]}, {gate.source})")
+  }
+
   if not found.upstream.is_empty() {
     evidence.push("also cut off from every outlet: {some_names(city, found.upstream)}")
   }
 
+  subject = if found.closed_gates.is_empty() { "no link" } else { "no open link" }
   summary = if found.junctions.size == 1 {
-    "no link leaves junction {first.id}"
+    "{subject} leaves junction {first.id}"
   } else {
-    "no link leaves the loop of junctions {some_names(city, found.junctions)}"
+    "{subject} leaves the loop of junctions {some_names(city, found.junctions)}"
   }
 
   Finding {
@@ -129,6 +135,7 @@ fn dead_end(city: Network, found: DeadEnd) -> Finding {
     summary,
     evidence,
     junctions: ids(city, found.junctions),
+    links: found.closed_gates.map(number => copy city.links[number].id),
     cut_off: ids(city, found.upstream),
   }
 }

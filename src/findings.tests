@@ -699,6 +699,17 @@ fn about_the_water(town: Town, found: [Finding]) -> List<Finding> {
   })
 }
 
+// The finding as it would be if a dead end said nothing of its closed gates.
+fn without_gates(one: Finding) -> Finding {
+  if one.kind != :dead_end { return one }
+  Finding {
+    ..one,
+    summary: one.summary.replace("no open link", "no link"),
+    evidence: one.evidence.filter(line => not line.contains(" is closed ")),
+    links: [],
+  }
+}
+
 test "water is followed as if the closed gates weren't there" {
   var changed = 0
   for seed in 0..town_count {
@@ -708,7 +719,8 @@ test "water is followed as if the closed gates weren't there" {
     gateless.links.retain(link => not town.closed.has(numbers([link.id])[0]))
 
     found = about_the_water(town, findings_for(town))
-    expect found == about_the_water(town, findings_in(gateless, town))
+    expect found.map(one => without_gates(one))
+      == about_the_water(town, findings_in(gateless, town))
     if found != about_the_water(town, findings_for(opened)) { changed += 1 }
   }
 
@@ -727,4 +739,23 @@ test "a closed gate that climbs is uphill, and closing it changes no other findi
       expect of_kind(found, kind) == of_kind(while_open, kind)
     }
   }
+}
+
+test "a dead end names just the closed gates that start in it and end outside, in order" {
+  var with_several = 0, with_one_inside = 0
+  for seed in 0..town_count {
+    town = stormy_town_from(seed)
+    for one in of_kind(findings_for(town), :dead_end) {
+      trap = numbers(one.junctions)
+      starting = town.closed.filter(number => trap.has(town.ways[number].from))
+      leaving = starting.filter(number => not trap.has(town.ways[number].to))
+      expect one.links == leaving.map(number => "L{number.zero_pad(2)}")
+      expect one.summary.starts_with(if leaving.is_empty() { "no link" } else { "no open link" })
+      expect one.evidence.count(line => line.contains(" is closed ")) == leaving.size
+      if leaving.size > 1 { with_several += 1 }
+      if leaving != starting { with_one_inside += 1 }
+    }
+  }
+
+  expect with_several >= 100 and with_one_inside >= 10
 }

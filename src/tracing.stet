@@ -5,8 +5,9 @@ import ./reach { Arc, positions_of, reaches_goal }
 import ./routes
 
 // A place that water can't leave: one junction, or several that only lead to each other. The water
-// of the junctions in `upstream` can get there, and not to an outlet.
-pub data DeadEnd { junctions: List<Size>, upstream: List<Size> }
+// of the junctions in `upstream` can get there, and not to an outlet. `closed_gates` start there
+// and end elsewhere.
+pub data DeadEnd { junctions: List<Size>, upstream: List<Size>, closed_gates: List<Size> }
 
 // A link that was probably entered backward. Turning it lets the junctions in `freed` drain.
 pub data Reversal { link: Size, freed: List<Size> }
@@ -73,8 +74,7 @@ pub fn trace_network(city: Network, allowed_rise: Size) -> Trace {
     mended.links[reversal.link] = city.links[reversal.link].turned()
   }
 
-  arcs = arcs_of(mended.links)
-  ends = dead_ends(reaches_goal(is_outlet, arcs), arcs)
+  ends = dead_ends(is_outlet, mended.links)
 
   // The explanations rest on searches that aren't proved, so they're checked against one that is.
   if unnamed_junctions(drains.size, reversals, ends) != drains {
@@ -184,7 +184,9 @@ fn can_turn(link: Link, allowed_rise: Size) -> Bool {
 }
 
 // Names each junction that doesn't drain just once, even if it leads to several dead ends.
-fn dead_ends(drains: [Bool], arcs: [Arc]) -> List<DeadEnd> {
+fn dead_ends(is_outlet: [Bool], links: [Link]) -> List<DeadEnd> {
+  arcs = arcs_of(links)
+  drains = reaches_goal(is_outlet, arcs)
   stranded_arcs = arcs.filter(arc => not drains[arc.from])
   downstream = graph_of(drains.size, stranded_arcs)
   components = downstream.strongly_connected_components()
@@ -194,11 +196,19 @@ fn dead_ends(drains: [Bool], arcs: [Arc]) -> List<DeadEnd> {
     if component != components.labels[arc.to] { has_exit[component] = true }
   }
 
+  var closed_exits = Map<Int, List<Size>>()
+  for number, link in links {
+    if not link.is_open and components.labels[link.from] != components.labels[link.to] {
+      closed_exits.get_or_insert(components.labels[link.from], []).push(number)
+    }
+  }
+
   var found = List<DeadEnd>()
   for component, is_left in has_exit {
     members: List<Size> = components.members(component).map(member => Size(member)).sorted()
     if not is_left and not drains[members[0]] {
-      found.push(DeadEnd { junctions: members, upstream: [] })
+      closed_gates = closed_exits.swap_remove(component) else []
+      found.push(DeadEnd { junctions: members, upstream: [], closed_gates })
     }
   }
 
