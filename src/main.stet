@@ -22,6 +22,7 @@ data Options {
   tolerance: Size = 50,         // let surveys differ, or a channel lie below its junction, by MM
   min_junctions: Several = 3,   // suggest an offset only if N independent junctions show it
   trust: List<Text>,            // take SURVEY's reference level to be right
+  closed: List<Text>,           // let no water through the gate whose id is GATE
 }
 
 type Files = List<cli.File> where it.size > 0
@@ -33,6 +34,7 @@ Options is cli.Cli {
   tolerance as "--tolerance MM"
   min_junctions as "--min-junctions N"
   trust as "--trust SURVEY"
+  closed as "--closed GATE"
 }
 
 const exit_clean: u8 = 0
@@ -61,7 +63,7 @@ fn warn(message: Str) {
 
 fn main() -> u8 {
   options = cli.read<Options>("draincheck") catch e { return cli.report(e) }
-  city = read_network(options.files) catch e {
+  var city = read_network(options.files) catch e {
     match e {
       io.Error(error) => warn("{error.unquoted()}")
       NoJunctions(_) => warn("the files list no junctions")
@@ -73,9 +75,11 @@ fn main() -> u8 {
     return exit_unchecked
   }
 
-  unknown = Set.of(options.trust.filter(name => city.survey_named(name) is none))
-  for name in unknown { warn("--trust: the files have no survey named {name}") }
-  if not unknown.is_empty() { return exit_unchecked }
+  unknown_surveys = Set.of(options.trust.filter(name => city.survey_named(name) is none))
+  unknown_gates = city.close_gates(Set.of(options.closed))
+  for name in unknown_surveys { warn("--trust: the files have no survey named {name}") }
+  for id in unknown_gates { warn("--closed: the files have no gate named {id}") }
+  if not unknown_surveys.is_empty() or not unknown_gates.is_empty() { return exit_unchecked }
 
   trusted = Set.of(options.trust.filter_map(name => city.survey_named(name)))
   thresholds = Thresholds {

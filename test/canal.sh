@@ -29,3 +29,15 @@ END
 # With a gate at its far end, the canal is a way out, and there's nothing to find.
 echo G,s,gate,J100000,SEA,3000 >> links.csv
 "$PROGRAM" junctions.csv links.csv > report
+
+# Once that gate is closed, the canal only leads back again.
+code=0
+"$PROGRAM" --closed G junctions.csv links.csv > report || code=$?
+[ "$code" = 1 ]
+diff - report <<'END'
+bottleneck: canal W2 is far larger than all that leaves junction J1
+  in: canal W2, 3000 mm round (s, links.csv:4)
+  out: pipe P, 30 mm round (s, links.csv:2)
+
+Checked 100,001 junctions and 200,000 links in 1 survey: 1 finding.
+END
