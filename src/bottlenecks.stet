@@ -6,20 +6,20 @@ import ./network { Connections, Junction, Link, Network, Section }
 pub type Ratio = Int where it >= 2
 
 // `inflow` is the junction's largest link in, and `outflows` are its ways out, which are
-// all the links that leave it and don't only lead back.
+// all the open links that leave it and don't only lead back.
 pub data Bottleneck { junction: Size, inflow: Size, outflows: List<Size> }
 
 // Whether some link into the junction overwhelms all its ways out together.
 pub spec fn is_choked(junctions: [Junction], links: [Link], junction: Int, ratio: Int) -> Bool {
   any link in links {
-    link.to == junction
+    link.enters(junction)
       and overwhelms(link.section(), sections_out(junctions, links, junction), ratio)
   }
 }
 
 spec fn sections_out(junctions: [Junction], links: [Link], junction: Int) -> [Section?] {
   links
-    .filter(link => link.from == junction and not only_leads_back(junctions, links, link))
+    .filter(link => link.leaves(junction) and not only_leads_back(junctions, links, link))
     .map(link => link.section())
 }
 
@@ -124,7 +124,7 @@ proof fn ways_out_have_sections(
 ) {
   require 0 <= count <= city.links.size and leads_back.size == city.links.size
   require every number, link in city.links {
-    if link.from == junction {
+    if link.leaves(junction) {
       leads_back[number] == only_leads_back(city.junctions, city.links, link)
     }
   }
@@ -137,18 +137,18 @@ proof fn ways_out_have_sections(
   claim sections
     == city.links[..count]
       .filter(
-        link => link.from == junction and not only_leads_back(city.junctions, city.links, link)
+        link => link.leaves(junction) and not only_leads_back(city.junctions, city.links, link)
       )
       .map(link => link.section())
 
   if count > 0 {
-    earlier = if city.links[count - 1].from == junction {
+    earlier = if city.links[count - 1].leaves(junction) {
       outflows[..outflows.size - 1]
     } else {
       outflows
     }
 
-    is_way_out = city.links[count - 1].from == junction and not leads_back[count - 1]
+    is_way_out = city.links[count - 1].leaves(junction) and not leads_back[count - 1]
     earlier_sections = if is_way_out { sections[..sections.size - 1] } else { sections }
     ways_out_have_sections(city, junction, leads_back, count - 1, earlier, earlier_sections)
   }

@@ -34,6 +34,13 @@ pub fn check(city: Network, thresholds: Thresholds, trusted: Set<Size>) -> Fault
       != tracing.can_drain(city, junction)
   }
 
+  // A junction with nothing but closed gates to leave by never passes as drained.
+  claim every number, junction in city.junctions {
+    if not junction.is_outlet and not any link in city.links { link.leaves(number) } {
+      tracing.is_named(number, result.reversals, result.dead_ends)
+    }
+  }
+
   // Every channel that climbs is reported, as uphill or else as reversed.
   claim every number, link in city.links {
     result.uphill_links.has(number)
@@ -41,7 +48,7 @@ pub fn check(city: Network, thresholds: Thresholds, trusted: Set<Size>) -> Fault
         and not tracing.is_reversed(result.reversals, number))
   }
 
-  // Nobody is told to turn a pump, a siphon, or a channel that would then be uphill.
+  // Nobody is told to turn a pump, a siphon, a closed gate, or a channel that would then be uphill.
   claim every reversal in result.reversals {
     tracing.may_be_backward(city.links, reversal.link, thresholds.allowed_rise)
   }

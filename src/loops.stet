@@ -33,7 +33,7 @@ spec fn drains_within(
   if junctions[start].is_outlet { return true }
   if steps <= 0 { return false }
   any link in links {
-    link.from == start and drains_within(junctions, links, link.to, closed, steps - 1)
+    link.leaves(start) and drains_within(junctions, links, link.to, closed, steps - 1)
   }
 }
 
@@ -47,14 +47,16 @@ type Ranking { order: List<Size>, parents: List<Int>, ranks: List<Int?> }
 // turn off, and get down to the rank `lowest`.
 type Shortcut { to: Int, lowest: Int }
 
-// Says for each link whether it only leads back. Those that leave an outlet aren't judged.
+// Says for each open link whether it only leads back. Those that leave an outlet aren't judged.
 pub fn leading_back(city: Network, connections: [Connections]) -> List<Bool> {
   proved require connections.size == city.junctions.size
   proved require every junction, joined in connections { joined.are_of(city.links, junction) }
 
   claim result.size == city.links.size
   claim every number, link in city.links {
-    if link.from < city.junctions.size and not city.junctions[link.from].is_outlet {
+    if link.is_open
+        and link.from < city.junctions.size
+        and not city.junctions[link.from].is_outlet {
       result[number] == only_leads_back(city.junctions, city.links, link)
     }
   }
@@ -75,6 +77,7 @@ pub fn leading_back(city: Network, connections: [Connections]) -> List<Bool> {
       invariant every other, link in city.links {
         leads_back[other]
           == (((ranking.of(link.from) is some(own) and own > rank) or outflows[..done].has(other))
+            and link.is_open
             and only_leads_back(city.junctions, city.links, link))
       }
 
@@ -102,7 +105,9 @@ fn search_upstream(city: Network, connections: [Connections]) -> Ranking {
   var ranking = Ranking { order: [], parents: [], ranks }, pending = List<(Size, Int)>()
   for done, link in city.links {
     invariant every earlier in city.links[..done] {
-      if ranking.of(earlier.to) is not none { pending.has((earlier.from, outlet_rank)) }
+      if earlier.is_open and ranking.of(earlier.to) is not none {
+        pending.has((earlier.from, outlet_rank))
+      }
     }
 
     if link.is_open and city.junctions[link.to].is_outlet { pending.push((link.from, outlet_rank)) }

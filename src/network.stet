@@ -68,10 +68,29 @@ pub data Network { surveys: List<Text>, junctions: List<Junction>, links: List<L
 
 pub fn Network.survey_named(self, name: Str) -> Size? { Size(try @surveys.find(name)) }
 
+spec fn has_gate(links: [Link], id: Str) -> Bool {
+  any link in links { link.structure is :gate(_) and link.id == id }
+}
+
 // Closes the gates with these ids, and returns the ids that are no gate's.
 pub fn Network.close_gates(edit self, ids: Set<Text>) -> Set<Text> {
+  claim @surveys == old @surveys and @junctions == old @junctions
+  claim @links.size == old @links.size
+  claim every number, link in old @links {
+    is_named = link.structure is :gate(_) and ids.has(link.id)
+    @links[number] == Link { ..link, is_open: link.is_open and not is_named }
+  }
+
+  claim every id: Text {
+    result.has(id) == (ids.has(id) and not has_gate(old @links, id))
+  }
+
   var found = Set<Text>()
-  for edit link in @links {
+  for done, edit link in @links {
+    invariant every id: Text {
+      found.has(id) == (ids.has(id) and has_gate((old @links)[..done], id))
+    }
+
     if link.structure is :gate(_) and ids.has(link.id) {
       link.is_open = false
       found.add(link.id)
@@ -84,23 +103,27 @@ pub fn Network.close_gates(edit self, ids: Set<Text>) -> Set<Text> {
 // The open links that end at a junction, and those that start there.
 pub data Connections { inflows: List<Size> = [], outflows: List<Size> = [] }
 
-// The positions of the links that start at a junction, in order.
+// A closed gate is neither a way out of a junction nor a way in.
+pub spec fn Link.leaves(self, junction: Int) -> Bool { @is_open and @from == junction }
+pub spec fn Link.enters(self, junction: Int) -> Bool { @is_open and @to == junction }
+
+// The positions of the links that leave a junction, in order.
 pub spec fn outflows_of(links: [Link], junction: Int) -> [Int] {
-  claim every number in result { 0 <= number < links.size and links[number].from == junction }
+  claim every number in result { 0 <= number < links.size and links[number].leaves(junction) }
   claim every number, link in links {
-    if link.from == junction { result.has(number) }
+    if link.leaves(junction) { result.has(number) }
   }
 
   last = links.last() else return []
   before = outflows_of(links[..links.size - 1], junction)
-  if last.from == junction { before + [links.size - 1] } else { before }
+  if last.leaves(junction) { before + [links.size - 1] } else { before }
 }
 
 pub spec fn Connections.are_of(self, links: [Link], junction: Int) -> Bool {
   @outflows == outflows_of(links, junction)
-    and (every number in @inflows { number < links.size and links[number].to == junction })
+    and (every number in @inflows { number < links.size and links[number].enters(junction) })
     and every number, link in links {
-      if link.to == junction { @inflows.has(number) }
+      if link.enters(junction) { @inflows.has(number) }
     }
 }
 
@@ -159,6 +182,7 @@ pub fn Channel.rise(self) -> Int { @end.bottom - @start.bottom }
 // The same link, as it would have been entered from its other end.
 pub fn Link.turned(self) -> Link {
   claim result.from == @to and result.to == @from and result.section() == @section()
+  claim result.is_open == @is_open
   claim if @channel() is some(was) {
     result.channel() is some(now) and now.start == was.end and now.end == was.start
   }

@@ -31,9 +31,9 @@ pub data Step { junction: Size, inflow: Size, outflow: Size, rise: Int }
 
 // Whether the junction has ways out, and all of them start too far above some channel coming in.
 pub spec fn has_step(links: [Link], junction: Int, allowed_rise: Int) -> Bool {
-  (any link in links { link.from == junction }) and any inflow in links {
-    inflow.to == junction and every outflow in links {
-      if outflow.from == junction { starts_above(outflow, inflow, allowed_rise) }
+  (any link in links { link.leaves(junction) }) and any inflow in links {
+    inflow.enters(junction) and every outflow in links {
+      if outflow.leaves(junction) { starts_above(outflow, inflow, allowed_rise) }
     }
   }
 }

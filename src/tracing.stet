@@ -19,9 +19,9 @@ pub spec fn is_reversed(reversals: [Reversal], number: Int) -> Bool {
   any reversal in reversals { reversal.link == number }
 }
 
-// Whether that link is a channel that falls by no more than it would be allowed to rise.
+// Whether that link is an open channel that falls by no more than it would be allowed to rise.
 pub spec fn may_be_backward(links: [Link], number: Int, allowed_rise: Int) -> Bool {
-  0 <= number < links.size and match links[number].structure {
+  0 <= number < links.size and links[number].is_open and match links[number].structure {
     :pipe(channel) | :canal(channel) | :gate(channel) => {
       channel.start.bottom <= channel.end.bottom + allowed_rise
     }
@@ -35,10 +35,10 @@ pub spec fn mended_links(links: [Link], reversals: [Reversal]) -> [Link] {
   })
 }
 
-// Whether the junction is an outlet, or the links as they were entered lead from it to one.
+// Whether the junction is an outlet, or the open links as they were entered lead from it to one.
 pub spec fn can_drain(city: Network, junction: Int) -> Bool {
   is_outlet = city.junctions.map(each_junction => each_junction.is_outlet)
-  arcs = city.links.map(link => Arc { from: link.from, to: link.to })
+  arcs = city.links.filter(link => link.is_open).map(link => Arc { from: link.from, to: link.to })
   any steps: reach.Steps { reach.is_within(is_outlet, arcs, junction, steps.count) }
 }
 

@@ -26,10 +26,11 @@ spec fn Ranking.is_tree_in(self, city: Network) -> Bool {
     }
 }
 
-// Each link into a ranked junction is pending, or comes from a lower rank or from a descendant.
+// Each open link into a ranked junction is pending, or comes from a lower rank or from a
+// descendant.
 spec fn Ranking.is_depth_first(self, city: Network, pending: [(Size, Int)]) -> Bool {
   every link in city.links {
-    match (@of(link.from), @of(link.to)) {
+    not link.is_open or match (@of(link.from), @of(link.to)) {
       (some(from), some(to)) => descends(@parents, from, to)
       (none, some(to)) => pending.has((link.from, to))
       (_, none) => true
@@ -38,7 +39,7 @@ spec fn Ranking.is_depth_first(self, city: Network, pending: [(Size, Int)]) -> B
 }
 
 spec fn feeds(city: Network, ranking: Ranking, junction: Size, rank: Int) -> Bool {
-  any link in city.links { link.from == junction and ranking.of(link.to) == rank }
+  any link in city.links { link.leaves(junction) and ranking.of(link.to) == rank }
 }
 
 // No chain of parents from `rank` or below skips over `ancestor`.
@@ -121,7 +122,8 @@ spec fn any_gets_past(
 }
 
 proof fn drains_by_link(city: Network, link: Link, closed: [Size]) {
-  require city.links.has(link) and link.from < city.junctions.size and not closed.has(link.from)
+  require city.links.has(link) and link.is_open
+  require link.from < city.junctions.size and not closed.has(link.from)
   require drains_without(city.junctions, city.links, link.to, closed)
   claim drains_without(city.junctions, city.links, link.from, closed)
 
@@ -152,7 +154,7 @@ proof fn opening_keeps_routes(
 
   if steps > 0
       and city.links.first_where(
-        link => link.from == start
+        link => link.leaves(start)
           and drains_within(city.junctions, city.links, link.to, closed, steps - 1)
       ) is some(exit) {
     opening_keeps_routes(city, exit.to, closed, fewer, steps - 1)
@@ -186,7 +188,7 @@ proof fn all_that_drain_are_ranked(
 
   if steps > 0
       and city.links.first_where(
-        link => link.from == start
+        link => link.leaves(start)
           and drains_within(city.junctions, city.links, link.to, closed, steps - 1)
       ) is some(exit) {
     all_that_drain_are_ranked(city, ranking, exit.to, closed, steps - 1)
@@ -202,7 +204,7 @@ proof fn drains_by_parent(city: Network, ranking: Ranking, rank: Int, closed: [S
 
   parent = ranking.parents[rank]
   if city.links.first_where(
-    link => link.from == ranking.order[rank] and ranking.of(link.to) == parent
+    link => link.leaves(ranking.order[rank]) and ranking.of(link.to) == parent
   ) is some(exit) {
     drains_by_link(city, exit, closed)
   }
@@ -270,7 +272,7 @@ proof fn routes_turn_off_or_descend(
   require ranking.is_of(city) and 0 <= first <= last < rank < ranking.order.size
   require not gets_past(city, ranking, ranking.parents[rank], first, last)
   require every link in city.links {
-    if link.from == ranking.order[rank] { not link_gets_past(city, ranking, link, first, rank) }
+    if link.leaves(ranking.order[rank]) { not link_gets_past(city, ranking, link, first, rank) }
   }
 
   require ranking.of(start) is some(own) and own >= rank
@@ -280,7 +282,7 @@ proof fn routes_turn_off_or_descend(
 
   closed = ranking.between(first, last)
   if city.links.first_where(
-    link => link.from == start
+    link => link.leaves(start)
       and drains_within(city.junctions, city.links, link.to, closed, steps - 1)
   ) is some(exit) {
     all_that_drain_are_ranked(city, ranking, exit.to, closed, steps - 1)
@@ -310,14 +312,14 @@ proof fn gets_past_by_link_or_parent(
   require ranking.is_of(city) and 0 <= first <= last < rank < ranking.order.size
   claim gets_past(city, ranking, rank, first, last)
     == (gets_past(city, ranking, ranking.parents[rank], first, last) or any link in city.links {
-      link.from == ranking.order[rank] and link_gets_past(city, ranking, link, first, rank)
+      link.leaves(ranking.order[rank]) and link_gets_past(city, ranking, link, first, rank)
     })
 
   closed = ranking.between(first, last)
   if gets_past(city, ranking, ranking.parents[rank], first, last) {
     drains_by_parent(city, ranking, rank, closed)
   } else if city.links.first_where(
-    link => link.from == ranking.order[rank] and link_gets_past(city, ranking, link, first, rank)
+    link => link.leaves(ranking.order[rank]) and link_gets_past(city, ranking, link, first, rank)
   ) is some(exit) {
     still_drains(city, exit.to, ranking.between(first, rank), closed)
     drains_by_link(city, exit, closed)
@@ -349,7 +351,7 @@ proof fn new_shortcut_is_sound(
 ) {
   require ranking.is_of(city) and is_lowest(city, ranking, rank, outflows, lowest)
   require every number, link in city.links {
-    outflows.has(number) == (link.from == ranking.order[rank])
+    outflows.has(number) == link.leaves(ranking.order[rank])
   }
 
   claim is_sound(city, ranking, rank, ranking.parents[rank], lowest, rank - 1)
