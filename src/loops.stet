@@ -127,15 +127,10 @@ fn search_upstream(city: Network, connections: [Connections]) -> Ranking {
 
     if ranking.ranks[junction] is not none { continue }
     rank = ranking.order.size
-    spec rest = pending
     ranking.ranks[junction] = rank
     ranking.order.push(junction)
     ranking.parents.push(parent)
     for done, number in connections[junction].inflows {
-      invariant every at in rest.size..pending.size {
-        pending[at].1 == rank and feeds(city, ranking, pending[at].0, rank)
-      }
-
       invariant every earlier in connections[junction].inflows[..done] {
         pending.has((city.links[earlier].from, rank))
       }

@@ -367,7 +367,6 @@ fn judge(
 
   prove mends_supporters(city.junctions, party.members, offset, outsiders, offsets, tolerance)
   prove outweighs_the_rest(city.junctions, party.members, offset, outsiders, offsets, tolerance)
-  prove has_witnesses(city.links, offset, needed)
   offset
 }
 

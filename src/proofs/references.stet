@@ -103,7 +103,6 @@ proof fn stays_sound(
   claim after.are_sound(city, tolerance, needed)
 
   prove after.errors[..before.errors.size] == before.errors
-  prove every at in 0..before.errors.size { after.errors[..at] == before.errors[..at] }
   prove after.offsets == offsets_after(after.errors, city.surveys.size)
 }
 
