@@ -52,7 +52,7 @@
 - A closed gate is never called reversed. One that's entered backward is uphill if it climbs, and
   gets no line under the dead end that it's entered as leading to.
 - A closed gate still joins its two junctions, so they aren't independent evidence for an offset.
-- A dead end lists all of its closed gates, even past ten, but not those that start further upstream.
+- A dead end lists all of its closed gates, even past ten, but not those that start upstream.
 - Each `--closed` id that's no gate is named once, in the order given, after any `--trust` names
   that are refused.
 - A pump's size and heights and a siphon's heights aren't used. Neither is ever called reversed, so

@@ -61,6 +61,22 @@ only by passing through the junction that it left. That goes for a pump too. A l
 outlet at all still counts, since its dead end is reported. A loop with several tiny exits gets no
 bottleneck, as with a two-way 3,000 mm canal that has a 30 mm pipe to the sea at each end.
 
+### Closed gates
+Every gate is open unless `--closed GATE` names it by its id. Repeat that for each gate that's shut,
+to see what still drains. An id that's no gate in the files exits with 2.
+
+A closed gate is neither a way into a junction nor a way out. Dead ends, reversed links, steps and
+bottlenecks are found as if it weren't there. A dead end names the closed gates that start in it and
+end outside it, and the JSON has those in its `links`:
+
+    dead end: no open link leaves junction B
+      B isn't marked as an outlet (quay, j.csv:3)
+      gate G1 is closed (quay, l.csv:3)
+      also cut off from every outlet: A
+
+A closed gate still counts as a link, and can still be uphill or below bottom. A level channel that
+leads to one is called reversed, in place of a dead end, if it would drain the other way.
+
 ### Groups, and surveys that you trust
 Neighboring surveys often share one wrong level. Two surveys *match* if, as entered, they're within
 the tolerance at more than half of the junctions that they share. A *group* is a survey with all
@@ -112,11 +128,12 @@ Proved of the faults that `check` in src/checks.stet returns, for every network 
 and any options:
 - Each channel that climbs by more than is allowed is called uphill or reversed, and never both.
   Nothing else is called uphill.
-- A link is only called reversed if it's a channel that wouldn't be uphill once turned. So a pump or
-  a siphon is called neither.
+- A link is only called reversed if it's an open channel that wouldn't be uphill once turned. So a
+  pump or a siphon is called neither, and a closed gate is never turned to make a route.
 - With those links turned, the junctions that have a step or a bottleneck are exactly those that the
   rules above give, outlets aside. That includes finding the links that only lead back, however long
-  the loop. A circle's area takes pi as 355/113.
+  the loop. A closed gate is no way in or out, and no part of a route. A circle's area takes pi as
+  355/113.
 - The links that are called below bottom are exactly the channels with an end more than the
   tolerance below its junction's bottom. Moving a channel and its junctions together never changes
   that. Looking up its own survey's bottom is part of reading, and only tested.
@@ -132,10 +149,13 @@ and any options:
 - The junctions with a height mismatch are exactly those whose surveys still disagree after all of
   those corrections.
 
+Proved of `close_gates` in src/network.stet: it closes exactly the gates whose ids it's given,
+changes nothing else, and returns exactly the ids that are no gate's.
+
 Checked on every run:
-- The junctions under dead ends and reversed links are exactly those with no route to an outlet.
-  They're compared with a search that's proved to find those routes. If they ever differed, the
-  program would stop with exit code 101 and no report.
+- The junctions under dead ends and reversed links are exactly those with no route to an outlet by
+  open links. They're compared with a search that's proved to find those routes. If they ever
+  differed, the program would stop with exit code 101 and no report.
 - A link is only called reversed if the junction that it leads to has no route to an outlet.
 - Indexes and arithmetic that the compiler couldn't prove safe. The proofs don't say that a run
   ends, or that it passes these checks.
@@ -147,10 +167,12 @@ Only tested:
   readings of the rules, and their reversals with every other choice of links. Faults are also
   planted in sound towns and in large cities.
 - That `--trust` changes no finding but reference errors and height mismatches.
+- Which closed gates a dead end names, and that the other findings about the water are word for word
+  those of a town without those gates. Closing one changes no reference error or height mismatch.
 - That raising or lowering a whole town changes no finding, that one survey's wrong level sets off
   no finding about the flow or a channel's depth, and that the order of rows doesn't matter.
-- All that comes before `check`: the options, reading the files, rounding, and refusing a bad row
-  or a ditto mark with its file and line.
+- All else that comes before `check`: the options, reading the files, rounding, and refusing a bad
+  row or a ditto mark with its file and line.
 - The links that a step or a bottleneck names, which end is called below bottom, the size of a
   climb, a step, a depth or a mismatch, and all that comes after `check`: the words, the JSON and
   the exit codes.
