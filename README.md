@@ -130,24 +130,26 @@ and any options:
   Nothing else is called uphill.
 - A link is only called reversed if it's an open channel that wouldn't be uphill once turned. So a
   pump or a siphon is called neither, and a closed gate is never turned to make a route.
-- With those links turned, the junctions that have a step or a bottleneck are exactly those that the
-  rules above give, outlets aside. That includes finding the links that only lead back, however long
-  the loop. A closed gate is no way in or out, and no part of a route. A circle's area takes pi as
-  355/113.
+- With the reversed links turned, the junctions that have a step or a bottleneck are exactly those
+  that the rules above give, and an outlet has neither. That includes finding the links that only
+  lead back, however long the loop. A closed gate is no way in or out, and no part of a route. A
+  circle's area takes pi as 355/113.
 - The links that are called below bottom are exactly the channels with an end more than the
   tolerance below its junction's bottom. Moving a channel and its junctions together never changes
-  that. Looking up its own survey's bottom is part of reading, and only tested.
+  that.
 - A trusted survey is never blamed for a reference error, alone or in a group.
 - No survey is blamed twice. A survey or a group is only blamed if the city's own readings and links
   support it, once the errors before it are corrected:
-  - At each junction that the finding lists, no member agrees with an outsider, and one would with
-    the offset taken off.
-  - Those are more than half of its boundary junctions, and at least three for each that agrees.
-  - The required number of them, never fewer than three, have no link between any two.
-  - Without `--trust`, every other survey counts as an outsider. With it, they may be just the
-    settled ones, and which surveys are settled at first is only tested.
+  - At each junction that the finding lists, none of the blamed surveys is within the tolerance of
+    an outsider, and at least one would be with the offset taken off.
+  - Those are more than half of its boundary junctions, and at least three times as many as the
+    ones that already agree.
+  - At least `--min-junctions` of them, never fewer than three, have no link between any two.
+  - Without `--trust`, every other survey counts as an outsider. With it, the outsiders may be just
+    the settled surveys.
 - The junctions with a height mismatch are exactly those whose surveys still disagree after all of
-  those corrections.
+  those corrections. That can include a junction that an offset lists as evidence, if three or more
+  surveys meet there.
 
 Proved of `close_gates` in src/network.stet: it closes exactly the gates whose ids it's given,
 changes nothing else, and returns exactly the ids that are no gate's.
@@ -161,18 +163,21 @@ Checked on every run:
   ends, or that it passes these checks.
 
 Only tested:
-- That each offset and reversal that's due is reported, which surveys form a group, that the right
-  survey, group or link is blamed, and which finding a stranded junction goes under. 15,000 made-up
-  towns of five kinds, with various options and trusted surveys, are compared with slow, plain
-  readings of the rules, and their reversals with every other choice of links. Faults are also
-  planted in sound towns and in large cities.
+- That a reference error or a reversed link is reported whenever the rules call for one, which
+  surveys form a group or start out settled, and which finding a stranded junction goes under.
+  15,000 made-up towns are compared with slow, plain readings of the rules, and faults are planted
+  in sound towns and in large cities.
+- That the blame falls on the survey, group or link that the rules pick. That may not be the one at
+  fault: two neighbors that are wrong by different heights can get a sound survey blamed, unless
+  it's trusted. [REVIEWS.md](REVIEWS.md) has examples.
 - That `--trust` changes no finding but reference errors and height mismatches.
 - Which closed gates a dead end names, and that the other findings about the water are word for word
   those of a town without those gates. Closing one changes no reference error or height mismatch.
 - That raising or lowering a whole town changes no finding, that one survey's wrong level sets off
   no finding about the flow or a channel's depth, and that the order of rows doesn't matter.
-- All else that comes before `check`: the options, reading the files, rounding, and refusing a bad
-  row or a ditto mark with its file and line.
+- All else that comes before `check`, which every proof above relies on: the options, finding the
+  surveys that `--trust` names, reading the files, rounding, giving each channel its own survey's
+  heights, and refusing a bad row or a ditto mark with its file and line.
 - The links that a step or a bottleneck names, which end is called below bottom, the size of a
   climb, a step, a depth or a mismatch, and all that comes after `check`: the words, the JSON and
   the exit codes.
