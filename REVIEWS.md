@@ -1,5 +1,75 @@
 # Reviews
 
+## 2027-01-08, a second look
+Two more bugs were found. The two in the review below are still open.
+
+### What was tried
+- 5,000 random towns with `--allow-rise` and closed gates. The option never changed which junctions
+  are cut off, and turning the links that the report names left just its other findings.
+- 8,000 files with awkward notes, quoted in three ways, and with the columns in any order. Each row
+  was read at its right line, or the file was refused as README.md says.
+- Surveys that list the same junctions, one outlet that all of them share, a gate that's entered
+  twice, ids that look alike, and mistaken units.
+- A named pipe, a slow pipe, a closed output, odd file names, and the report fed back in.
+- A level grid of 499,499 canals in random directions, as many refused rows, 100 surveys of the same
+  2,500 junctions, and 270 MB of notes. Each took under 3 s.
+
+### Bugs
+**1. `--allow-rise` gets falling pipes called reversed, which hides a dead end and its closed gate.**
+
+    id,survey,kind,bottom_m        id,survey,kind,from,to,diameter_mm
+    A,s,,1.080                     P0,s,pipe,A,N,300
+    B,s,,1.040                     P1,s,pipe,A,B,300
+    C,s,,1.000                     P2,s,pipe,B,C,300
+    N,s,outlet,0.900               G,s,gate,C,SEA,300
+    SEA,s,outlet,0.800
+
+Run it with `--closed G --allow-rise 40`.
+- Right: one dead end at C that names G, as with `--allow-rise 39`. Nothing here climbs. README.md's
+  table says that a reversed link "climbs or is level", and gives it no option. `--help` says only
+  that the option doesn't flag a climb.
+- Got: P1 and P2 each "probably runs the other way", with no dead end and no word of G. Turning them
+  as told gives "no findings", though C still floods.
+- It needs no gate. A branch of 100 pipes that each fall 40 mm to a dead end gets 100 reversed links
+  with `--allow-rise 50`. Once they're turned, the water climbs 4 m, with "no findings".
+- A test in src/tracing.tests expects this of a 1 mm fall, and README.md's list of what's proved
+  permits it. If the owner wants it, then the table, `--help` and NOTES.md are what's wrong.
+
+**2. A ditto mark with an invisible direction mark after it still swallows a row.**
+
+    printf 'id,survey,kind,bottom_m,note\nA,s,outlet,1,"\342\200\216\nB,s,,1,"\n' > j.csv
+
+- Right: refused at line 2, as it is without the U+200E, which pasted text can carry. Both notes look
+  like plain ditto marks, and rule 6 in NOTES.md says that those "never make a row go unchecked".
+- Got: exit code 0 and "no findings" for 1 junction. B, which is a dead end, is never read.
+
+### For the owner to decide
+These follow the written rules, but each was tried and could hurt a user.
+
+A faulty network gets "no findings":
+- Two surveys both enter a tide gate on their border, as G and G2. With `--closed G`, the water
+  leaves by G2. A 300 mm pipe that's entered twice likewise hides a 700 mm pipe's bottleneck.
+- A survey's channels all have their own heights, 1.85 m too high, while its junctions are right. No
+  other survey drains into it.
+- A junction's only way out starts 2.5 m above its bottom, and a siphon feeds it. With a pipe in the
+  siphon's place, that's a step.
+- Twenty 590 mm pipes all feed one of 300 mm.
+- Two surveys are 2 m apart at a junction, but one's id ends in a direction mark or a soft hyphen,
+  or has its accent encoded the other way. They're taken for two junctions.
+
+A sound survey is blamed, or an offset is poor:
+- Surveys a, b and c agree exactly at three junctions, and w is 1.85 m above them there. The three
+  are called too low. If w is renamed W, it's the one blamed. `--trust a` mends it.
+- Survey w is wrong, and copied one height from x, which has no other neighbor. So x is told to move
+  too, though no line of the evidence names it.
+- Every contractor enters one outlet, SEA, at 0.000 m. Surveys that share nothing else then match,
+  so a wrong pair gets only mismatches, even with both sound surveys trusted.
+- Nine junctions show 1.850 m, and a tenth shows 1.950 m. The offset is 1.900 m, which none of them
+  shows, and the tenth gets no mismatch.
+- The earlier review's bug 1 grows with the number of surveys that meet. One wrong survey and five
+  sound ones, all of the same 1,000 junctions and with 25 mm of noise either way, got 176 mismatches
+  that the true offset wouldn't leave.
+
 ## 2027-01-08, after `--closed`
 Two small bugs were found. Neither hides a fault.
 
