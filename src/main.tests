@@ -74,6 +74,31 @@ test "a backward link is one finding" with scenarios {
   })
 }
 
+test "allowing a rise doesn't get falling pipes called reversed" with scenarios {
+  with_tool(() => {
+    write_file("j", "id,survey,kind,bottom_m\nA,s,,1.080\nB,s,,1.040\nC,s,,1.000\nN,s,outlet,0.900")
+    write_file(
+      "l",
+      """
+        id,survey,kind,from,to,diameter_mm
+        P0,s,pipe,A,N,300
+        P1,s,pipe,A,B,300
+        P2,s,pipe,B,C,300
+        """,
+    )
+    stdout = """
+      dead end: no link leaves junction C
+        C isn't marked as an outlet (s, j:4)
+        also cut off from every outlet: B
+
+      Checked 4 junctions and 3 links in 1 survey: 1 finding.
+
+      """
+
+    expect run_command("--allow-rise 40 j l") == CommandResult { exit_code: 1, stdout }
+  })
+}
+
 test "a bottleneck shows the sizes on both sides" with scenarios {
   with_tool(() => {
     write_file("j", junctions + "B,s,,2\n")
