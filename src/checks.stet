@@ -48,10 +48,8 @@ pub fn check(city: Network, thresholds: Thresholds, trusted: Set<Size>) -> Fault
         and not tracing.is_reversed(result.reversals, number))
   }
 
-  // Nobody is told to turn a pump, a siphon, a closed gate, or a channel that would then be uphill.
-  claim every reversal in result.reversals {
-    tracing.may_be_backward(city.links, reversal.link, thresholds.allowed_rise)
-  }
+  // Nobody is told to turn a pump, a siphon, a closed gate, or a channel that falls.
+  claim every reversal in result.reversals { tracing.may_be_backward(city.links, reversal.link) }
 
   // Nor to turn a link whose water already gets to an outlet.
   claim every reversal in result.reversals {

@@ -108,9 +108,7 @@ test "turning the reversed links drains what they cut off, and leaves just the d
   }
 }
 
-fn is_turnable(town: Town, way: Way) -> Bool {
-  not lifts(way) and climb(town, way) >= -town.thresholds.allowed_rise
-}
+fn is_turnable(town: Town, way: Way) -> Bool { not lifts(way) and climb(town, way) >= 0 }
 
 // The links that could be backward, and lead to no place that would stay stranded whatever was
 // turned.
@@ -239,7 +237,7 @@ test "each climbing channel is reported once, and no pump, siphon or falling cha
       reports = of_kind(found, :uphill).filter(one => numbers(one.links) == [number])
       expect reports.map(one => one.millimeters)
         == if climbs and not is_reversed { [climb(town, way)] } else { [] }
-      if is_reversed { expect not lifts(way) and climb(town, way) >= -allowed }
+      if is_reversed { expect not lifts(way) and climb(town, way) >= 0 }
     }
 
     for one in of_kind(found, :uphill) + of_kind(found, :reversed_link) {

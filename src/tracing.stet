@@ -19,11 +19,11 @@ pub spec fn is_reversed(reversals: [Reversal], number: Int) -> Bool {
   any reversal in reversals { reversal.link == number }
 }
 
-// Whether that link is an open channel that falls by no more than it would be allowed to rise.
-pub spec fn may_be_backward(links: [Link], number: Int, allowed_rise: Int) -> Bool {
+// Whether that link is an open channel that climbs or is level.
+pub spec fn may_be_backward(links: [Link], number: Int) -> Bool {
   0 <= number < links.size and links[number].is_open and match links[number].structure {
     :pipe(channel) | :canal(channel) | :gate(channel) => {
-      channel.start.bottom <= channel.end.bottom + allowed_rise
+      channel.start.bottom <= channel.end.bottom
     }
     :siphon(_) | :pump => false
   }
@@ -50,8 +50,7 @@ pub spec fn is_named(junction: Int, reversals: [Reversal], ends: [DeadEnd]) -> B
 
 pub fn trace_network(city: Network, allowed_rise: Size) -> Trace {
   claim every reversal in result.reversals {
-    may_be_backward(city.links, reversal.link, allowed_rise)
-      and reversal.freed.has(city.links[reversal.link].to)
+    may_be_backward(city.links, reversal.link) and reversal.freed.has(city.links[reversal.link].to)
   }
 
   claim every junction in 0..city.junctions.size {
@@ -103,14 +102,14 @@ fn find_reversals(
   links: [Link],
   allowed_rise: Size,
 ) -> List<Reversal> {
-  claim every reversal in result { may_be_backward(links, reversal.link, allowed_rise) }
+  claim every reversal in result { may_be_backward(links, reversal.link) }
   claim every reversal in result { reversal.freed.has(links[reversal.link].to) }
 
   suspects = suspect_links(is_outlet, links, allowed_rise)
   var exits = List.filled(drains.size, List<Size>())
   for link in links_to_turn(drains, links, suspects, allowed_rise) {
     invariant every listed in exits {
-      every number in listed { may_be_backward(links, number, allowed_rise) }
+      every number in listed { may_be_backward(links, number) }
     }
 
     exits[links[link].from].push(link)
@@ -160,7 +159,7 @@ fn links_to_turn(
 // Lists the links that may have been entered backward. One that leads on to a dead end that no
 // turning could drain is left out, since that dead end explains it better.
 fn suspect_links(is_outlet: [Bool], links: [Link], allowed_rise: Size) -> List<Size> {
-  claim every number in result { may_be_backward(links, number, allowed_rise) }
+  claim every number in result { may_be_backward(links, number) }
 
   arcs = arcs_of(links)
   backward = links.filter_map(link => {

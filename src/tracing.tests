@@ -74,7 +74,7 @@ test "a run of backward links is found, even out of an outlet" {
 test "a level canal can be backward too, but one that falls can't" {
   expect reversals_in("A=1 B=1 Z=0", "BA:canal BZ") == ["BA:canal<A"]
   expect reversals_in("A=0.999 B=1 Z=0", "BA:canal BZ") == []
-  expect reversals_in("A=0.999 B=1 Z=0", "BA:canal BZ", allowed_rise: 1) == ["BA:canal<A"]
+  expect reversals_in("A=0.999 B=1 Z=0", "BA:canal BZ", allowed_rise: 1) == []
 }
 
 test "a pump or a siphon is never called backward" {
@@ -94,6 +94,10 @@ test "a climbing link isn't backward if it leads on to a real dead end" {
 
 test "a climbing link is suspected before a level one" {
   expect reversals_in("A=2 B=2 C=1 Z=0", "AB AZ CB CZ") == ["CB<B"]
+}
+
+test "a link whose climb is allowed is suspected no sooner than a level one" {
+  expect reversals_in("A=2 B=2 C=1 Z=0", "AB AZ CB CZ", allowed_rise: 1000) == ["AB<B"]
 }
 
 test "one backward link is preferred to two" {
