@@ -29,6 +29,7 @@
    disagreement that the corrections leave is reported.
 10. No route to an outlet passes through a closed gate, in either direction.
 11. Only the gates that `--closed` names are closed. Without it, no report speaks of one.
+12. A channel that falls as entered, even by 1 mm, is never called reversed, whatever the options.
 
 ## Other rules
 - The order of files and rows changes no finding.
@@ -61,7 +62,8 @@
   lead on to a real dead end. Otherwise it's uphill. Steps and bottlenecks are judged with reversed
   links turned around.
 - The reversed links are chosen together, with the fewest level ones, and then the fewest that
-  climb. Of two alike into the same junction or loop, the first by name is blamed.
+  climb. A climb that `--allow-rise` allows counts as level. Of two alike into the same junction or
+  loop, the first by name is blamed.
 - A level branch that leads nowhere is called reversed, though its outlet may just be unmarked.
 - A stranded junction is named under just one finding. The text shows ten names from a long list.
 - An outlet is never a step or a bottleneck. Inflows are judged one at a time, and outflows together.

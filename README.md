@@ -128,8 +128,8 @@ Proved of the faults that `check` in src/checks.stet returns, for every network 
 and any options:
 - Each channel that climbs by more than is allowed is called uphill or reversed, and never both.
   Nothing else is called uphill.
-- A link is only called reversed if it's an open channel that wouldn't be uphill once turned. So a
-  pump or a siphon is called neither, and a closed gate is never turned to make a route.
+- A link is only called reversed if it's an open channel that climbs or is level. So a channel that
+  falls, a pump or a siphon is called neither, and a closed gate is never turned to make a route.
 - With the reversed links turned, the junctions that have a step or a bottleneck are exactly those
   that the rules above give, and an outlet has neither. That includes finding the links that only
   lead back, however long the loop. A closed gate is no way in or out, and no part of a route. A

@@ -105,7 +105,7 @@ fn find_reversals(
   claim every reversal in result { may_be_backward(links, reversal.link) }
   claim every reversal in result { reversal.freed.has(links[reversal.link].to) }
 
-  suspects = suspect_links(is_outlet, links, allowed_rise)
+  suspects = suspect_links(is_outlet, links)
   var exits = List.filled(drains.size, List<Size>())
   for link in links_to_turn(drains, links, suspects, allowed_rise) {
     invariant every listed in exits {
@@ -158,28 +158,28 @@ fn links_to_turn(
 
 // Lists the links that may have been entered backward. One that leads on to a dead end that no
 // turning could drain is left out, since that dead end explains it better.
-fn suspect_links(is_outlet: [Bool], links: [Link], allowed_rise: Size) -> List<Size> {
+fn suspect_links(is_outlet: [Bool], links: [Link]) -> List<Size> {
   claim every number in result { may_be_backward(links, number) }
 
   arcs = arcs_of(links)
   backward = links.filter_map(link => {
-    if can_turn(link, allowed_rise) { Arc { from: link.to, to: link.from } } else { none }
+    if can_turn(link) { Arc { from: link.to, to: link.from } } else { none }
   })
 
   is_hopeless = reaches_goal(is_outlet, arcs + backward).map(could_drain => not could_drain)
   leads_to_hopeless = reaches_goal(is_hopeless, arcs)
   var suspects = List<Size>()
   for number, link in links {
-    if can_turn(link, allowed_rise) and not leads_to_hopeless[link.to] { suspects.push(number) }
+    if can_turn(link) and not leads_to_hopeless[link.to] { suspects.push(number) }
   }
 
   suspects
 }
 
-// Whether the link wouldn't be uphill the other way. Heights say nothing about which way a pump or
-// a siphon runs, so those are taken at their word. Turning a closed gate would drain nothing.
-fn can_turn(link: Link, allowed_rise: Size) -> Bool {
-  link.is_open and link.channel() is some(channel) and -channel.rise() <= allowed_rise
+// Whether the link climbs or is level. Heights say nothing about which way a pump or a siphon runs,
+// so those are taken at their word. Turning a closed gate would drain nothing.
+fn can_turn(link: Link) -> Bool {
+  link.is_open and link.channel() is some(channel) and channel.rise() >= 0
 }
 
 // Names each junction that doesn't drain just once, even if it leads to several dead ends.
