@@ -742,6 +742,64 @@ test "a closed gate that's entered backward is uphill, and isn't turned to drain
   })
 }
 
+const tide_junctions = """
+  id,survey,kind,bottom_m
+  A,quay,,0
+  B,quay,,0
+  SEA,quay,outlet,-0.1
+  RIVER,quay,outlet,0.5
+  """
+
+const tide_links = """
+  id,survey,kind,from,to,diameter_mm
+  C,quay,canal,A,B,1000
+  G,quay,gate,B,SEA,1000
+  U,quay,pump,A,RIVER,
+  """
+
+test "closing a tide gate doesn't get the level canal before it called reversed" with scenarios {
+  with_tool(() => {
+    write_file("j", tide_junctions)
+    write_file("l", tide_links)
+    stdout = """
+      dead end: no open link leaves junction B
+        B isn't marked as an outlet (quay, j:3)
+        gate G is closed (quay, l:3)
+
+      Checked 4 junctions and 3 links in 1 survey: 1 finding.
+
+      """
+
+    expect run_command("j l").exit_code == 0
+    expect run_command("--closed G j l") == CommandResult { exit_code: 1, stdout }
+  })
+}
+
+test "a canal that climbs to a closed gate is uphill, and a backward pipe beyond it is reversed"
+    with scenarios {
+  with_tool(() => {
+    write_file("j", tide_junctions.replace("B,quay,,0", "B,quay,,0.02\nD,quay,,-0.05"))
+    write_file("l", tide_links.replace("B,SEA,1000", "B,D,1000\nP,quay,pipe,SEA,D,1000"))
+    stdout = """
+      dead end: no open link leaves junction B
+        B isn't marked as an outlet (quay, j:3)
+        gate G is closed (quay, l:3)
+
+      reversed link: pipe P is entered from SEA to D, but probably runs the other way
+        starts at -0.100 m and ends at -0.050 m (quay, l:4)
+        cut off from every outlet until it's turned: D
+
+      uphill: canal C climbs 0.020 m from A to B
+        starts at 0.000 m and ends at 0.020 m (quay, l:2)
+
+      Checked 5 junctions and 4 links in 1 survey: 3 findings.
+
+      """
+
+    expect run_command("--closed G j l") == CommandResult { exit_code: 1, stdout }
+  })
+}
+
 test "junctions that a closed gate joins aren't independent evidence" with scenarios {
   with_tool(() => {
     write_outlets(["A: s=0 t=2", "B: s=0 t=2", "C: s=0 t=2"])
