@@ -3,7 +3,7 @@ import ./bottlenecks { Bottleneck, Ratio }
 import ./boundaries { Mismatch }
 import ./depths { BelowBottom }
 import ./evidence { Several }
-import ./network { Network }
+import ./network { Link, Network }
 import ./references { References }
 import ./slopes { Step }
 import ./tracing { DeadEnd, Reversal }
@@ -115,5 +115,21 @@ pub fn check(city: Network, thresholds: Thresholds, trusted: Set<Size>) -> Fault
     bottlenecks: bottlenecks.find_bottlenecks(mended, connections, thresholds.bottleneck_ratio),
     // These are the links as they were entered, since that settles a tie between the two ends.
     below_bottom: depths.find_below_bottom(city.links, thresholds.tolerance),
+  }
+}
+
+// Nobody is told to turn a link just because some gates are closed.
+pub proof fn closing_gates_adds_no_reversal(
+  city: Network,
+  opened: Network,
+  thresholds: Thresholds,
+  trusted: Set<Size>,
+) {
+  require opened.junctions == city.junctions
+  require opened.links == city.links.map(link => Link { ..link, is_open: true })
+
+  claim if check(city, thresholds, trusted) returns found
+      and check(opened, thresholds, trusted) returns while_open {
+    every reversal in found.reversals { tracing.is_reversed(while_open.reversals, reversal.link) }
   }
 }

@@ -78,21 +78,48 @@ test "the towns have every kind of finding" {
   for kind in Kind.all { expect kinds.count(seen => seen == kind) >= 30 }
 }
 
+type Drainage = tangle | maze | gated_maze | stormy
+
+// A town as its water should be traced, and the findings for the town as it was entered.
+fn Drainage.traced(self, seed: Int) -> (Town, List<Finding>) {
+  var town = match self {
+    :tangle => town_from(seed)
+    :maze | :gated_maze => maze_from(seed)
+    :stormy => stormy_town_from(seed)
+  }
+
+  // With few gates closed, several links can often still be turned.
+  if self == :gated_maze { town.close_some(seed, share: 0.15) }
+  (as_traced(town), findings_for(town))
+}
+
+// A closed gate leads nowhere. Once any is closed, a link that isn't reversed with every gate open
+// is taken at its word, like a pump.
+fn as_traced(town: Town) -> Town {
+  if town.closed.is_empty() { return town }
+  var traced = Town { ..town, closed: [] }
+  reversed_while_open = links_named(findings_for(traced), :reversed_link)
+  for number, edit way in traced.ways {
+    if town.closed.has(number) { way.to = way.from }
+    if not reversed_while_open.has(number) { way.kind = "pump" }
+  }
+
+  traced
+}
+
 test "each junction that can't reach an outlet is named once, and no other is" {
-  is_maze = each(false, true)
+  drainage = each(Drainage.all)
   for seed in 0..town_count {
-    town = if is_maze { maze_from(seed) } else { town_from(seed) }
-    found = findings_for(town)
+    (town, found) = drainage.traced(seed)
     named = junctions_named(found, :dead_end) + numbers(found.flat_map(one => copy one.cut_off))
     expect named.sorted() == places_where(town, place => not drains(town, place))
   }
 }
 
 test "turning the reversed links drains what they cut off, and leaves just the dead ends" {
-  is_maze = each(false, true)
+  drainage = each(Drainage.all)
   for seed in 0..town_count {
-    town = if is_maze { maze_from(seed) } else { town_from(seed) }
-    found = findings_for(town)
+    (town, found) = drainage.traced(seed)
     mended = with_reversals_turned(town, found)
     for reversal in of_kind(found, :reversed_link) {
       expect numbers(reversal.cut_off).all(place => drains(mended, place))
@@ -162,11 +189,11 @@ fn are_due(town: Town, mended: Town, suspects: [Int], reversals: [Finding]) -> B
 }
 
 test "each reversal that's due is reported, and the right link is blamed" {
-  is_maze = each(false, true)
+  drainage = each(Drainage.all)
   var contested = 0
   for seed in 0..town_count {
-    town = if is_maze { maze_from(seed) } else { town_from(seed) }
-    reversals = of_kind(findings_for(town), :reversed_link)
+    (town, found) = drainage.traced(seed)
+    reversals = of_kind(found, :reversed_link)
     suspects = suspects_in(town)
     expect are_due(town, town, suspects, reversals)
     if 0 < reversals.size < suspects.count(number => not drains(town, town.ways[number].to)) {
@@ -174,7 +201,7 @@ test "each reversal that's due is reported, and the right link is blamed" {
     }
   }
 
-  expect contested >= 100
+  expect contested >= if drainage == :stormy { 50 } else { 100 }
 }
 
 fn stranded_once_turned(town: Town, turned: [Int]) -> List<Int> {
@@ -196,12 +223,12 @@ fn cost_of_turning(town: Town, turned: [Int]) -> (Int, Int, Int) {
 }
 
 test "no other choice of links to turn drains more, or as much with fewer blamed" {
-  is_maze = each(false, true)
+  drainage = each(Drainage.all)
   for seed in 0..town_count {
-    town = if is_maze { maze_from(seed) } else { town_from(seed) }
+    (town, found) = drainage.traced(seed)
     var choices: List<List<Int>> = [[]]
     for suspect in suspects_in(town) { choices += choices.map(choice => choice + [suspect]) }
-    expect cost_of_turning(town, links_named(findings_for(town), :reversed_link))
+    expect cost_of_turning(town, links_named(found, :reversed_link))
       == choices.map(choice => cost_of_turning(town, choice)).min()
   }
 }
@@ -708,7 +735,20 @@ fn without_gates(one: Finding) -> Finding {
   }
 }
 
-test "water is followed as if the closed gates weren't there" {
+test "closing gates never adds a reversed link" {
+  var kept = 0
+  for seed in 0..town_count {
+    town = stormy_town_from(seed)
+    reversed = links_named(findings_for(town), :reversed_link)
+    while_open = links_named(findings_for(Town { ..town, closed: [] }), :reversed_link)
+    expect reversed.all(number => while_open.has(number))
+    if not town.closed.is_empty() { kept += reversed.size }
+  }
+
+  expect kept >= 100
+}
+
+test "water is followed as if the closed gates weren't there, unless that would turn other links" {
   var changed = 0
   for seed in 0..town_count {
     town = stormy_town_from(seed)
@@ -717,8 +757,9 @@ test "water is followed as if the closed gates weren't there" {
     gateless.links.retain(link => not town.closed.has(numbers([link.id])[0]))
 
     found = about_the_water(town, findings_for(town))
-    expect found.map(one => without_gates(one))
-      == about_the_water(town, findings_in(gateless, town))
+    expected = about_the_water(town, findings_in(gateless, town))
+    if links_named(found, :reversed_link) != links_named(expected, :reversed_link) { continue }
+    expect found.map(one => without_gates(one)) == expected
     if found != about_the_water(town, findings_for(opened)) { changed += 1 }
   }
 

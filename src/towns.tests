@@ -244,11 +244,11 @@ pub fn Town.trust_some(edit self, seed: Int) {
   }
 }
 
-// Makes about a third of the channels into closed gates.
-pub fn Town.close_some(edit self, seed: Int) {
+// Makes about that share of the channels into closed gates.
+pub fn Town.close_some(edit self, seed: Int, share: F64 = 0.3) {
   var rng = random.new(~seed)
   for number, edit way in @ways {
-    if way.kind != "pump" and way.kind != "siphon" and rng.chance(0.3) {
+    if way.kind != "pump" and way.kind != "siphon" and rng.chance(share) {
       way.kind = "gate"
       @closed.push(number)
     }

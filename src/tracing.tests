@@ -124,7 +124,19 @@ test "a closed gate doesn't lead to a dead end, or complete a loop" {
   expect dead_ends_in("A=1 B=1", "AB BA:closed") == ["B<A"]
 }
 
-test "a level canal up to a closed gate is backward if it would drain the other way" {
+test "a level canal up to a closed gate isn't backward, though it would drain the other way" {
   expect reversals_in("A=1 B=1 Z=0", "AB:canal AZ BZ:gate") == []
-  expect reversals_in("A=1 B=1 Z=0", "AB:canal AZ BZ:closed") == ["AB:canal<B"]
+  expect reversals_in("A=1 B=1 Z=0", "AB:canal AZ BZ:closed") == []
+  expect dead_ends_in("A=1 B=1 Z=0", "AB:canal AZ BZ:closed") == ["B<"]
+}
+
+test "a backward link isn't turned if its water would only get to a closed gate" {
+  expect reversals_in("A=2 B=1 Z=0", "BA BZ:gate") == ["BA<A"]
+  expect reversals_in("A=2 B=1 Z=0", "BA BZ:closed") == []
+}
+
+test "with a gate closed, a dead end is real if the links that may still be turned can't drain it" {
+  (junctions, links) = ("A=2 B=3 D=2 E=2 H=1 Z=0", "AB AE AZ BD ED EH")
+  expect reversals_in(junctions, links + " AZ:gate") == ["AB<B"]
+  expect reversals_in(junctions, links + " AZ:closed") == []
 }
