@@ -1,12 +1,11 @@
 # Notes
 
 ## Open questions about the spec
-- **Should a closed gate's own heights still be checked?** They are, since rules 2 and 7 cover every
-  gate, and the ticket only changes how the water is followed. So a closed gate can be uphill or
-  below bottom.
-- **Should closing a gate get a level channel called reversed?** It can, just as if the gate's row
-  were deleted. If a level canal leads to the gate, and would drain the other way, the report has a
-  reversed link and no dead end, and doesn't name the gate.
+- **With gates closed, which dead ends are real?** A link isn't called reversed if it leads on to a
+  dead end that no turning could drain. With any gate closed, only the links that are reversed with
+  every gate open count for that, since the others are followed as entered. So if a backward link
+  leads on to a dead end, closing even a distant gate can get it called uphill instead, or nothing
+  if it's level. Its junctions are then listed under that dead end.
 
 ## Rules that must always hold
 1. Every junction whose water can't reach an outlet is accounted for in the report, and one whose
@@ -30,6 +29,8 @@
 10. No route to an outlet passes through a closed gate, in either direction.
 11. Only the gates that `--closed` names are closed. Without it, no report speaks of one.
 12. A channel that falls as entered, even by 1 mm, is never called reversed, whatever the options.
+13. Closing gates never adds a reversed link: one is only called reversed if it also is with every
+    gate open.
 
 ## Other rules
 - The order of files and rows changes no finding.

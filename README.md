@@ -65,17 +65,20 @@ bottleneck, as with a two-way 3,000 mm canal that has a 30 mm pipe to the sea at
 Every gate is open unless `--closed GATE` names it by its id. Repeat that for each gate that's shut,
 to see what still drains. An id that's no gate in the files exits with 2.
 
-A closed gate is neither a way into a junction nor a way out. Dead ends, reversed links, steps and
-bottlenecks are found as if it weren't there. A dead end names the closed gates that start in it and
-end outside it, and the JSON has those in its `links`:
+A closed gate is neither a way into a junction nor a way out, so the water is followed as if it
+weren't there. A dead end names the closed gates that start in it and end outside it, and the JSON
+has those in its `links`:
 
     dead end: no open link leaves junction B
       B isn't marked as an outlet (quay, j.csv:3)
       gate G1 is closed (quay, l.csv:3)
       also cut off from every outlet: A
 
-A closed gate still counts as a link, and can still be uphill or below bottom. A level channel that
-leads to one is called reversed, in place of a dead end, if it would drain the other way.
+A closed gate still counts as a link, and can still be uphill or below bottom.
+
+With gates closed, a link can be called reversed only if it also is with every gate open, and the
+usual rules choose among those. Any other is followed as entered, and is uphill if it climbs by more
+than is allowed. So a level canal that leads to a closed tide gate ends in a dead end.
 
 ### Groups, and surveys that you trust
 Neighboring surveys often share one wrong level. Two surveys *match* if, as entered, they're within
@@ -130,6 +133,7 @@ and any options:
   Nothing else is called uphill.
 - A link is only called reversed if it's an open channel that climbs or is level. So a channel that
   falls, a pump or a siphon is called neither, and a closed gate is never turned to make a route.
+- A link that's called reversed with some gates closed is also called reversed with every gate open.
 - With the reversed links turned, the junctions that have a step or a bottleneck are exactly those
   that the rules above give, and an outlet has neither. That includes finding the links that only
   lead back, however long the loop. A closed gate is no way in or out, and no part of a route. A
@@ -172,7 +176,8 @@ Only tested:
   it's trusted. [REVIEWS.md](REVIEWS.md) has examples.
 - That `--trust` changes no finding but reference errors and height mismatches.
 - Which closed gates a dead end names, and that the other findings about the water are word for word
-  those of a town without those gates. Closing one changes no reference error or height mismatch.
+  those of a town without those gates, if the two have the same reversed links. Closing one changes
+  no reference error or height mismatch.
 - That raising or lowering a whole town changes no finding, that one survey's wrong level sets off
   no finding about the flow or a channel's depth, and that the order of rows doesn't matter.
 - All else that comes before `check`, which every proof above relies on: the options, finding the

@@ -56,6 +56,15 @@ pub fn check(city: Network, thresholds: Thresholds, trusted: Set<Size>) -> Fault
     not tracing.can_drain(city, city.links[reversal.link].to)
   }
 
+  // Nor one that isn't reversed with every gate open.
+  spec while_open = tracing.reversals_of_open(
+    city.junctions.map(junction => junction.is_outlet),
+    tracing.with_gates_open(city.links),
+    thresholds.allowed_rise,
+  )
+  claim every reversal in result.reversals { tracing.is_reversed(while_open, reversal.link) }
+  claim if every link in city.links { link.is_open } { result.reversals == while_open }
+
   // Steps and bottlenecks are exactly where the rules put them, once those links are turned.
   claim every number, junction in city.junctions {
     links = tracing.mended_links(city.links, result.reversals)

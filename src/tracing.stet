@@ -57,12 +57,22 @@ pub fn trace_network(city: Network, allowed_rise: Size) -> Trace {
     is_named(junction, result.reversals, result.dead_ends) != can_drain(city, junction)
   }
 
+  spec while_open = reversals_of_open(
+    city.junctions.map(junction => junction.is_outlet),
+    with_gates_open(city.links),
+    allowed_rise,
+  )
+  claim every reversal in result.reversals { is_reversed(while_open, reversal.link) }
+  claim if every link in city.links { link.is_open } { result.reversals == while_open }
+
   claim result.mended.junctions == city.junctions
   claim result.mended.links == mended_links(city.links, result.reversals)
 
   is_outlet = city.junctions.map(junction => junction.is_outlet)
   drains = reaches_goal(is_outlet, arcs_of(city.links))
-  reversals = find_reversals(is_outlet, drains, city.links, allowed_rise)
+  turnable = turnable_links(is_outlet, city.links, allowed_rise)
+  reversals = find_reversals(is_outlet, drains, city.links, turnable, allowed_rise)
+  prove if every link in city.links { link.is_open } { with_gates_open(city.links) == city.links }
   var mended = copy city
   for done, reversal in reversals {
     invariant every number, link in city.links {
@@ -94,22 +104,55 @@ fn unnamed_junctions(junction_count: Size, reversals: [Reversal], ends: [DeadEnd
   unnamed
 }
 
+// Lists the links that may be called reversed. Closing a gate strands water without making any row
+// wrong, so it leaves only those that are reversed with every gate open.
+fn turnable_links(is_outlet: [Bool], links: [Link], allowed_rise: Size) -> List<Size> {
+  claim every number in result { may_be_backward(links, number) }
+  claim if every link in links { link.is_open } {
+    result == climbing_or_level(links)
+  } else {
+    while_open = reversals_of_open(is_outlet, with_gates_open(links), allowed_rise)
+    every number in result { is_reversed(while_open, number) }
+  }
+
+  if links.all(link => link.is_open) { return climbing_or_level(links) }
+  reversals_of_open(is_outlet, with_gates_open(links), allowed_rise)
+    .map(reversal => reversal.link)
+    .filter(number => links[number].is_open)
+}
+
+pub fn with_gates_open(links: [Link]) -> List<Link> {
+  links.map(link => Link { ..link, is_open: true })
+}
+
+// The reversals among links that are all open.
+pub fn reversals_of_open(is_outlet: [Bool], links: [Link], allowed_rise: Size) -> List<Reversal> {
+  drains = reaches_goal(is_outlet, arcs_of(links))
+  find_reversals(is_outlet, drains, links, climbing_or_level(links), allowed_rise)
+}
+
+// Heights say nothing about which way a pump or a siphon runs, so those are taken at their word.
+fn climbing_or_level(links: [Link]) -> List<Size> {
+  positions_of(links.map(link => link.channel() is some(channel) and channel.rise() >= 0))
+}
+
 // Turns the links that are to blame, working upstream from what already drains, to see which
 // junctions each one frees.
 fn find_reversals(
   is_outlet: [Bool],
   take drains: List<Bool>,
   links: [Link],
+  turnable: [Size],
   allowed_rise: Size,
 ) -> List<Reversal> {
-  claim every reversal in result { may_be_backward(links, reversal.link) }
+  claim every reversal in result { turnable.has(reversal.link) }
   claim every reversal in result { reversal.freed.has(links[reversal.link].to) }
 
-  suspects = suspect_links(is_outlet, links)
+  suspects = suspect_links(is_outlet, links, turnable)
   var exits = List.filled(drains.size, List<Size>())
   for link in links_to_turn(drains, links, suspects, allowed_rise) {
     invariant every listed in exits {
-      every number in listed { may_be_backward(links, number) }
+      every number in listed { turnable.has(number) }
     }
 
     exits[links[link].from].push(link)
@@ -158,28 +201,14 @@ fn links_to_turn(
 
 // Lists the links that may have been entered backward. One that leads on to a dead end that no
 // turning could drain is left out, since that dead end explains it better.
-fn suspect_links(is_outlet: [Bool], links: [Link]) -> List<Size> {
-  claim every number in result { may_be_backward(links, number) }
+fn suspect_links(is_outlet: [Bool], links: [Link], turnable: [Size]) -> List<Size> {
+  claim every number in result { turnable.has(number) }
 
   arcs = arcs_of(links)
-  backward = links.filter_map(link => {
-    if can_turn(link) { Arc { from: link.to, to: link.from } } else { none }
-  })
-
+  backward = turnable.map(number => Arc { from: links[number].to, to: links[number].from })
   is_hopeless = reaches_goal(is_outlet, arcs + backward).map(could_drain => not could_drain)
   leads_to_hopeless = reaches_goal(is_hopeless, arcs)
-  var suspects = List<Size>()
-  for number, link in links {
-    if can_turn(link) and not leads_to_hopeless[link.to] { suspects.push(number) }
-  }
-
-  suspects
-}
-
-// Whether the link climbs or is level. Heights say nothing about which way a pump or a siphon runs,
-// so those are taken at their word. Turning a closed gate would drain nothing.
-fn can_turn(link: Link) -> Bool {
-  link.is_open and link.channel() is some(channel) and channel.rise() >= 0
+  turnable.filter(number => not leads_to_hopeless[links[number].to])
 }
 
 // Names each junction that doesn't drain just once, even if it leads to several dead ends.
