@@ -907,6 +907,37 @@ test "ditto marks are refused, since they'd hide a pipe that climbs" with scenar
   })
 }
 
+test "an invisible mark doesn't let a ditto mark hide a dead end" with scenarios {
+  with_tool(() => {
+    write_file("j", "id,survey,kind,bottom_m,note\nA,s,outlet,1,\"\u{200e}\nB,s,,1,\"\n")
+    expect run_command("j") == refusal("""
+      draincheck: these columns aren't read: note
+      draincheck: j:2: a quote stands alone, like a ditto mark, and would hide the lines after it
+
+      """)
+  })
+}
+
+test "an invisible mark at the end of an id doesn't hide a mismatch" with scenarios {
+  with_tool(() => {
+    write_outlets(["A: s=1", "A\u{200e}: t=3", "B: s=0", "B\u{ad}: t=-2"])
+    stdout = """
+      height mismatch: the surveys of junction A are 2.000 m apart
+        1.000 m (s, j:2)
+        3.000 m (t, j:3)
+
+      height mismatch: the surveys of junction B are 2.000 m apart
+        0.000 m (s, j:4)
+        -2.000 m (t, j:5)
+
+      Checked 2 junctions and 0 links in 2 surveys: 2 findings.
+
+      """
+
+    expect run_command("j") == CommandResult { exit_code: 1, stdout }
+  })
+}
+
 test "a spreadsheet's notes may span lines, or be a quote" with scenarios {
   with_tool(() => {
     write_file("j", junctions + "DIKE,s,outlet,3\n")
