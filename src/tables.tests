@@ -84,14 +84,44 @@ test "a blank row is dropped wherever it is, and still counts as a line" {
   expect tables.junctions.map(row => "{row.id}:{row.source.line}") == ["J:4", "K:6"]
 }
 
+// Each character that Unicode calls white space or default-ignorable, but for CR and LF.
+fn all_blanks() -> List<Text> {
+  var blanks = List<Text>()
+  for code in 0..0x110000 {
+    char = Char.of(u32(code)) else continue
+    if char is '\n' | '\r' { continue }
+    if "{char}".is_blank() or unicode.is_default_ignorable(char) { blanks.push("{char}") }
+  }
+
+  blanks
+}
+
 test "whatever counts as blank is dropped around every cell, in the header too" {
   plain = each(junction_header + "J 1,s,,-1.5", link_header + "P,s,pipe,a,b,30,,,1")
-  for code in 0..0x110000 {
-    blank = "{Char.of(u32(code)) else continue}"
-    if not blank.is_blank() or blank is "\n" | "\r" { continue }
+  for blank in all_blanks() {
     padded = plain.replace(",", "{blank} ,{blank}").replace("\n", " {blank}\n{blank}")
     expect tables_of(blank + padded + blank) == tables_of(plain)
   }
+}
+
+test "whatever counts as blank is dropped inside a cell's quotes, and makes a row blank" {
+  plain = "~\n~,~\n{junction_header}\"~J~\",s,\"~\",1\n~\n~,\"~\",~,~\nK,s,,2"
+  expected = tables_of(plain.replace("~", ""))
+  expect lines_read(expected) == [4, 7]
+  for blank in all_blanks() { expect tables_of(plain.replace("~", blank)) == expected }
+}
+
+test "a ditto mark is refused whatever blank follows it" {
+  plain = junction_header + each("J,s,,\"~\nK,s,,\"\n", "J,\"~ ~,,1\nK,\",,1\n")
+  for blank in all_blanks() {
+    expect problems_in(plain.replace("~", blank))
+      == ["a.csv:2: a quote stands alone, like a ditto mark, and would hide the lines after it"]
+  }
+}
+
+test "an id keeps a mark inside it, and the way that its accent is encoded" {
+  id = each("A\u{200e}B", "A\u{ad}B", "\u{e9}", "e\u{301}")
+  expect tables_of(junction_header + "{id},s,,1").junctions[0].id == id
 }
 
 test "a bad header is refused at its own line" {
