@@ -36,15 +36,14 @@
 - The order of files and rows changes no finding.
 - A survey lists both junctions of its channels. A reference error is never guessed from slopes.
 - By default, "several" junctions are three, and a "tiny" channel has a quarter of the cross-section.
-- Ids and survey names are case-sensitive. Column names and kinds aren't. Blank rows are dropped,
-  and so are spaces around a cell, even no-break and zero-width ones. Columns that aren't read are
-  named on standard error. A blank row may have any number of cells, and come before the header. A
-  column with no name is ignored.
+- Ids and survey names are case-sensitive. Column names and kinds aren't. Columns that aren't read
+  are named on standard error, and one with no name is ignored.
+- A row of nothing but spaces and invisible marks is blank, and is dropped. It may have any number
+  of cells, and come before the header.
 - Each unreadable row is named, but a bad header, a misplaced quote or a ditto mark hides the rest
   of its file. In a file that isn't UTF-8, just the lines that aren't are named.
-- A ditto mark is refused in the header too, and in a row that's otherwise blank. Any kind of space
-  may follow it. A real note of several lines that begins with a comma or a line break looks the
-  same, and is refused.
+- A ditto mark is refused in the header too, and in a row that's otherwise blank. A real note of
+  several lines that begins with a comma or a line break looks the same, and is refused.
 - Refused: a link to an unlisted junction or to its own start, a link id that's used twice, a
   junction that one survey lists twice or that only some surveys call an outlet, and input with no
   junctions.

@@ -95,7 +95,7 @@ fn first_ditto_mark(text: Str) -> OpeningQuote? {
     }
 
     if byte is '\r' | '\n' and is_quoted and opening.take() is some(quote) {
-      if text[quote.end..at].cut(',').0.is_blank() { return quote }
+      if looks_blank(text[quote.end..at].cut(',').0) { return quote }
     }
 
     if byte == '\n' {
@@ -145,7 +145,7 @@ fn Tables.add_rows(edit self, file: Str, text: Str) {
 // Passes over blank rows, however many cells they have. Returns false at the end of the file.
 fn next_filled_row(edit reader: csv.Reader) -> Bool {
   while reader.next() {
-    if reader.row.any(text => not text.is_blank()) { return true }
+    if reader.row.any(text => not looks_blank(text)) { return true }
   }
 
   false
@@ -239,12 +239,13 @@ fn cell(row: Row, column: Str) -> Str? {
   if text.is_empty() { none } else { text }
 }
 
-// Drops no-break and zero-width spaces too, or a pasted id could differ from one that looks alike.
-fn trimmed(text: Str) -> Str {
-  unicode.trim_where(text, char => {
-    char.is_space() or char is '\u{200b}'..='\u{200d}' | '\u{2060}' | '\u{feff}'
-  })
-}
+// Pasted text can carry direction marks, soft hyphens and the like. They count as spaces, or two
+// cells that look alike could be read differently.
+fn is_invisible(char: Char) -> Bool { char.is_space() or unicode.is_default_ignorable(char) }
+
+fn looks_blank(text: Str) -> Bool { trimmed(text).is_empty() }
+
+fn trimmed(text: Str) -> Str { unicode.trim_where(text, is_invisible) }
 
 fn required_cell(row: Row, column: Str) -> Text {
   cell(row, column) else fail BadRow { message: "{column} is blank" }
