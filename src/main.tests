@@ -938,6 +938,26 @@ test "an invisible mark at the end of an id doesn't hide a mismatch" with scenar
   })
 }
 
+test "a quoted cell may have no-break spaces and invisible marks around it" with scenarios {
+  with_tool(() => {
+    write_file(
+      "j",
+      "id,\u{a0}\"survey\"\u{200e},kind,bottom_m\n\"A\"\u{a0},s,,1\n"
+        + " \u{200b}\"SEA, west\"\u{2003},s,outlet,1.25\n",
+    )
+    write_file("l", links.replace("A,SEA,300", "\u{200b}\"A\",\"SEA, west\"\u{ad} ,\"300\"\u{a0}"))
+    stdout = """
+      uphill: pipe P climbs 0.250 m from A to SEA, west
+        starts at 1.000 m and ends at 1.250 m (s, l:2)
+
+      Checked 2 junctions and 1 link in 1 survey: 1 finding.
+
+      """
+
+    expect run_command("j l") == CommandResult { exit_code: 1, stdout }
+  })
+}
+
 test "a spreadsheet's notes may span lines, or be a quote" with scenarios {
   with_tool(() => {
     write_file("j", junctions + "DIKE,s,outlet,3\n")
