@@ -220,6 +220,56 @@ test "whatever the notes, every row is read, or the first with a ditto mark is r
   }
 }
 
+test "whatever blanks are put around a file's cells, it's read or refused just as it was" {
+  blanks = all_blanks()
+  spaces = blanks.filter(blank => blank.is_blank())
+  bad_notes: List<Text> = [`s "t"`, `"s" t`, `"s" "t"`]
+  notes = sound_notes + ditto_marks + bad_notes
+  var read_count = 0, refused_count = 0
+  for seed in 0..3000 {
+    var rng = random.new(seed), plain = "", padded = ""
+    for number in 0..(2 + rng.below(3)) {
+      row = if number == 0 { "id,survey,kind,bottom_m" } else { "J 1,s,,1" }
+      var cells = row.split(',').map(text => if rng.chance(0.5) { "\"{text}\"" } else { "{text}" })
+      for at in [0, 5] {
+        cells.insert(at, if number == 0 { "" } else { notes[rng.below(notes.size)] })
+      }
+
+      for at, text in cells {
+        pads = List.filled_by(2, _ => {
+          choices = if rng.chance(0.5) { spaces[..] } else { blanks[..] }
+          List.filled_by(rng.below(3), _ => copy choices[rng.below(choices.size)]).join("")
+        })
+
+        end = if at < 5 { "," } else if seed % 2 == 0 { "\n" } else { "\r\n" }
+        plain.add("{text}{end}")
+        padded.add("{pads[0]}{text}{pads[1]}{end}")
+      }
+    }
+
+    tables = tables_of(plain)
+    expect tables_of(padded) == tables
+    if tables.problems.is_empty() { read_count += 1 } else { refused_count += 1 }
+  }
+
+  expect read_count >= 300 and refused_count >= 300
+}
+
+test "whatever counts as blank is dropped around a quoted cell, but not within it" {
+  for blank in all_blanks() {
+    tables = tables_of(junction_header + `~"J,~""~""~,K"~,s,,~"1"~`.replace("~", blank))
+    expect tables.junctions.map(row => copy row.id) == [`J,~"~"~,K`.replace("~", blank)]
+  }
+}
+
+test "no blank lets other text or a lone CR stand beside a quoted cell" {
+  row = each(`J,s~"t",,1`, `J,"s"~t,,1`, `J,"s"~"t",,1`, "J,\"s\"~\r,,1", "J,\r~\"s\",,1")
+  for blank in all_blanks() {
+    problems = tables_of(junction_header + row.replace("~", blank)).problems
+    expect problems.map(problem => problem.source.line) == [2]
+  }
+}
+
 test "a ditto mark is refused in the header, and in a row that's otherwise blank" {
   (text, line) = each(
     ("id,survey,kind,bottom_m,\"\nJ,s,,1,\"\nK,s,,1,\n", 1),
