@@ -31,6 +31,7 @@
 12. A channel that falls as entered, even by 1 mm, is never called reversed, whatever the options.
 13. Closing gates never adds a reversed link: one is only called reversed if it also is with every
     gate open.
+14. Spaces and invisible marks around a cell never change how a file is read.
 
 ## Other rules
 - The order of files and rows changes no finding.

@@ -39,10 +39,10 @@ any other holds junctions. Ids are shared by the whole city.
 A survey lists both junctions of each of its channels, with the heights that it measured. So where
 surveys meet, a junction has a row from each. Those are the *boundary junctions*.
 
-Spaces of any kind are dropped at either end of a cell. There, and beside a ditto mark, every
-character that Unicode calls default-ignorable counts as a space, such as a direction mark or a soft
-hyphen. Ids that differ inside, or in how an accent is encoded, are different ids, even if they look
-alike.
+Spaces of any kind are dropped at either end of a cell, and around a quoted one, in the header too.
+There, and beside a ditto mark, every character that Unicode calls default-ignorable counts as a
+space, such as a direction mark or a soft hyphen. Visible text beside a quoted cell is refused. Ids
+that differ inside, or in how an accent is encoded, are different ids, even if they look alike.
 
 A quoted cell may span lines, as a spreadsheet's notes do. But such a cell is refused if its opening
 quote stands alone, like a ditto mark, with only spaces before the next comma or the line's end.

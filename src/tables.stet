@@ -65,7 +65,7 @@ pub fn Tables.add_file(edit self, file: Str, contents: [u8]) {
   readable = text[..ditto?.end else text.size]
   {
     if has_quotes {
-      @add_rows(file, csv.repair(readable, ',', csv.Leniency { trim_around_quotes: true }))
+      @add_rows(file, trim_around_quotes(readable))
     } else {
       @add_rows(file, readable)
     }
@@ -105,6 +105,25 @@ fn first_ditto_mark(text: Str) -> OpeningQuote? {
   }
 
   none
+}
+
+// Drops what's invisible around each quoted cell, where `csv.repair` would drop only spaces and
+// tabs. A quote that's misplaced stays so, for the reader to refuse.
+fn trim_around_quotes(text: Str) -> Text {
+  var kept = "", start = 0, is_quoted = false
+  for piece in text.split('"') {
+    end = start + piece.size
+    visible = unicode.trim_where(piece, char => char is not '\r' | '\n' and is_invisible(char))
+
+    // Without its space, `"a" "b"` would pass as one cell with a doubled quote.
+    separates_quotes = visible.is_empty() and start > 0 and end < text.size
+    kept.add(if is_quoted or separates_quotes { piece } else { visible })
+    if end < text.size { kept.push('"') }
+    start = end + 1
+    is_quoted = not is_quoted
+  }
+
+  kept
 }
 
 fn Tables.refuse_undecodable_lines(edit self, file: Str, contents: [u8]) {
