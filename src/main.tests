@@ -397,6 +397,48 @@ fn write_outlets(entries: [Str]) {
   write_file("j", rows)
 }
 
+test "an offset is moved just enough to leave no mismatch where three surveys meet" with scenarios {
+  with_tool(() => {
+    write_outlets(["A B C D: n=1.000", "C: e=0.960", "A B: w=2.830", "C: w=2.850"])
+    stdout = """
+      reference error: survey w is probably 1.840 m too high
+        3 of its 3 boundary junctions show this, among them A, B, C, which no link joins
+        A: 2.830 m (w, j:7) against 1.000 m (n, j:2)
+        B: 2.830 m (w, j:8) against 1.000 m (n, j:3)
+        C: 2.850 m (w, j:9) against 1.000 m (n, j:4)
+        all are shared with n, so check its reference level too
+
+      Checked 4 junctions and 0 links in 3 surveys: 1 finding.
+
+      """
+
+    expect run_command("j") == CommandResult { exit_code: 1, stdout }
+  })
+}
+
+test "an offset isn't moved if every offset would leave a mismatch" with scenarios {
+  with_tool(() => {
+    write_outlets(["A B C D: n=1.000", "B: e=1.040", "C: e=0.960", "A B: w=2.830", "C: w=2.851"])
+    stdout = """
+      reference error: survey w is probably 1.830 m too high
+        3 of its 3 boundary junctions show this, among them A, B, C, which no link joins
+        A: 2.830 m (w, j:8) against 1.000 m (n, j:2)
+        B: 2.830 m (w, j:9) against 1.040 m (e, j:6)
+        C: 2.851 m (w, j:10) against 1.000 m (n, j:4)
+
+      height mismatch: the surveys of junction C are 0.061 m apart
+        0.960 m (e, j:7)
+        1.000 m (n, j:4)
+        2.851 m (w, j:10), or 1.021 m once corrected
+
+      Checked 4 junctions and 0 links in 3 surveys: 2 findings.
+
+      """
+
+    expect run_command("j") == CommandResult { exit_code: 1, stdout }
+  })
+}
+
 test "neighbors that share a wrong level are one finding" with scenarios {
   with_tool(() => {
     write_outlets([
