@@ -92,6 +92,11 @@ pub fn check(city: Network, thresholds: Thresholds, trusted: Set<Size>) -> Fault
   )
   claim references.blames_each_once(result.references.errors)
 
+  // No offset leaves a disagreement with an outsider at its junctions, if another leaves none.
+  claim references.are_fitted(
+    city, result.references.errors, result.references.trusted_groups, thresholds.tolerance,
+  )
+
   // Unless a survey is trusted, that evidence takes in all of the outsiders.
   claim every error in result.references.errors { not (error.is_outward and trusted.is_empty()) }
 

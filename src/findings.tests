@@ -3,8 +3,8 @@
 import random
 import ./checks
 import ./towns {
-  Town, Way, districts_from, looped_town_from, maze_from, patchwork_from, sound_town_from,
-  survey_count, town_from,
+  Town, Way, crowded_town_from, districts_from, looped_town_from, maze_from, patchwork_from,
+  sound_town_from, survey_count, town_from,
 }
 
 const town_count = 3000
@@ -491,8 +491,8 @@ fn with_their_groups(surveys: [Int], groups: [List<Int>]) -> List<Int> {
   groups.filter(group => surveys.any(survey => group.has(survey))).flat_map(group => copy group)
 }
 
-// How far a member is above an outsider, for the closest two at the place, and which outsider.
-fn closest_at(town: Town, at: Int, members: [Int]) -> (Int, Int)? {
+// How far a member is above an outsider, and which outsider, for each such pair at the place.
+fn pairs_at(town: Town, at: Int, members: [Int]) -> List<(Int, Int)> {
   bottoms = town.places[at].bottoms
   var pairs = List<(Int, Int)>()
   for member in members {
@@ -502,7 +502,11 @@ fn closest_at(town: Town, at: Int, members: [Int]) -> (Int, Int)? {
     }
   }
 
-  pairs.min_by(((gap, _)) => gap.abs())
+  pairs
+}
+
+fn closest_at(town: Town, at: Int, members: [Int]) -> (Int, Int)? {
+  pairs_at(town, at, members).min_by(((gap, _)) => gap.abs())
 }
 
 fn gap_at(town: Town, at: Int, members: [Int]) -> Int? { (try closest_at(town, at, members)).0 }
@@ -529,10 +533,25 @@ fn due_blame(town: Town, surveys: [Int]) -> Blame? {
     var millimeters = gaps[(gaps.size - 1) / 2]
     while gaps.any(gap => gap > millimeters + tolerance) { millimeters += 1 }
     while gaps.any(gap => gap < millimeters - tolerance) { millimeters -= 1 }
-    return Blame { surveys, millimeters, places }
+    return nearest_fit(town, Blame { surveys, millimeters, places })
   }
 
   none
+}
+
+// Tries offsets ever further from the blame's own, for one that suits every member and outsider.
+fn nearest_fit(town: Town, blame: Blame) -> Blame {
+  tolerance = town.thresholds.tolerance
+  pairs = blame.places.flat_map(at => pairs_at(town, at, blame.surveys))
+  for distance in 0..=(2 * tolerance) {
+    for millimeters in [blame.millimeters - distance, blame.millimeters + distance] {
+      if pairs.all(((gap, _)) => (gap - millimeters).abs() <= tolerance) {
+        return Blame { ..blame, millimeters }
+      }
+    }
+  }
+
+  blame
 }
 
 // The lowest is blamed first.
@@ -672,6 +691,20 @@ test "where one survey is moved, only it or a smaller group is blamed, for just 
   }
 
   expect found_count >= 500
+}
+
+// Taking off what was planted would leave no mismatch, so none is needed.
+test "where surveys that agreed are moved together, that's one finding, however many meet" {
+  has_trust = each(false, true)
+  for seed in 0..town_count {
+    var town = crowded_town_from(seed), rng = random.new(-seed)
+    expect findings_for(town) == []
+
+    millimeters = [1850, -300][rng.below(2)]
+    for survey in 0..=rng.below(surveys_of(town).size - 1) { town.raise(survey, millimeters) }
+    if has_trust { town.trusted = [rng.below(surveys_of(town).size)] }
+    expect findings_for(town).map(one => one.kind) == [:reference_error]
+  }
 }
 
 test "raising or lowering the whole town changes no finding" (seed: Int, shift: i16) {

@@ -5,7 +5,7 @@
 // correction.
 part proofs/references
 
-import ./boundaries { Outsiders, are_opposed, is_on_boundary, level }
+import ./boundaries { Comparison, Outsiders, are_opposed, is_on_boundary, level }
 import ./evidence { Offset, Several }
 import ./groups { Groups }
 import ./network { Junction, Link, Network }
@@ -149,6 +149,62 @@ pub spec fn are_supported(
   }
 }
 
+// Whether every outsider is within the tolerance of each member at all of the supporters, once the
+// members are lowered by `drop`.
+spec fn fits(
+  junctions: [Junction],
+  members: [Size],
+  supporters: [Comparison],
+  drop: Int,
+  outsiders: Outsiders,
+  offsets: [Int],
+  tolerance: Int,
+) -> Bool {
+  every supporter in supporters {
+    supporter.junction < junctions.size and every own in junctions[supporter.junction].readings {
+      every other in junctions[supporter.junction].readings {
+        if are_opposed(own, other, members, outsiders, offsets) {
+          (level(own, offsets) - drop - level(other, offsets)).abs() <= tolerance
+        }
+      }
+    }
+  }
+}
+
+spec fn fits_if_any_does(
+  junctions: [Junction],
+  members: [Size],
+  offset: Offset,
+  outsiders: Outsiders,
+  offsets: [Int],
+  tolerance: Int,
+) -> Bool {
+  every drop: Int {
+    if fits(junctions, members, offset.supporters, drop, outsiders, offsets, tolerance) {
+      fits(junctions, members, offset.supporters, offset.millimeters, outsiders, offsets, tolerance)
+    }
+  }
+}
+
+// Each offset fits if any would, once the errors that are reported before it have been corrected.
+pub spec fn are_fitted(
+  city: Network,
+  errors: [ReferenceError],
+  trusted_groups: Set<Size>,
+  tolerance: Int,
+) -> Bool {
+  every at, error in errors {
+    fits_if_any_does(
+      city.junctions,
+      error.surveys,
+      error.offset,
+      if error.is_outward { :settled(trusted_groups) } else { :everyone },
+      offsets_after(errors[..at], city.surveys.size),
+      tolerance,
+    )
+  }
+}
+
 pub spec fn blames_each_once(errors: [ReferenceError]) -> Bool {
   every later in 0..errors.size {
     every earlier in 0..later {
@@ -164,6 +220,7 @@ pub fn find_reference_errors(
   needed: Several,
 ) -> References {
   claim are_supported(city, result.errors, result.trusted_groups, tolerance, needed)
+  claim are_fitted(city, result.errors, result.trusted_groups, tolerance)
   claim blames_each_once(result.errors)
   claim result.offsets == offsets_after(result.errors, city.surveys.size)
   claim every error in result.errors {

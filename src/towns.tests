@@ -43,11 +43,16 @@ const sections: List<Section> = [
   :rectangle(900, 400),
 ]
 
+const default_thresholds = Thresholds {
+  allowed_rise: 0,
+  bottleneck_ratio: 4,
+  tolerance: 50,
+  min_junctions: 3,
+}
+
 // Half of the towns get the defaults.
 fn some_thresholds(edit rng: random.Rng) -> Thresholds {
-  if rng.chance(0.5) {
-    return Thresholds { allowed_rise: 0, bottleneck_ratio: 4, tolerance: 50, min_junctions: 3 }
-  }
+  if rng.chance(0.5) { return default_thresholds }
 
   Thresholds {
     allowed_rise: [0, 1, 399, 400][rng.below(4)],
@@ -213,6 +218,17 @@ pub fn districts_from(seed: Int) -> Town {
   }
 
   town
+}
+
+// A town of three to six surveys that all list every place, and agree only within the tolerance.
+pub fn crowded_town_from(seed: Int) -> Town {
+  var rng = random.new(seed)
+  listers = 3 + rng.below(4)
+  places = List.filled_by(3 + rng.below(6), _ => {
+    Place { is_outlet: true, bottoms: List.filled_by(listers, _ => some(rng.below(51) - 25)) }
+  })
+
+  Town { places, ways: [], thresholds: default_thresholds }
 }
 
 // A town with no faults. Each place falls to a lower one, or with `has_branches` perhaps to two.

@@ -37,6 +37,7 @@ proof fn boundary_is_counted(
 spec fn References.are_sound(self, city: Network, tolerance: Int, needed: Int) -> Bool {
   @offsets == offsets_after(@errors, city.surveys.size)
     and are_supported(city, @errors, @trusted_groups, tolerance, needed)
+    and are_fitted(city, @errors, @trusted_groups, tolerance)
     and blames_each_once(@errors)
     and every error in @errors {
       every survey in error.surveys { survey < @offsets.size and @offsets[survey] != 0 }
