@@ -6,6 +6,9 @@
   every gate open count for that, since the others are followed as entered. So if a backward link
   leads on to a dead end, closing even a distant gate can get it called uphill instead, or nothing
   if it's level. Its junctions are then listed under that dead end.
+- **Should an offset allow for an outsider that's only corrected later?** It doesn't, since an
+  offset is relative to the corrections that are reported before it. So where two wrong surveys
+  meet, the first may fit no offset in its turn, and keep a mismatch that another would have spared.
 
 ## Rules that must always hold
 1. Every junction whose water can't reach an outlet is accounted for in the report, and one whose
@@ -15,7 +18,8 @@
 3. Lying below sea level is never itself a fault: lowering the whole city changes no finding.
 4. An offset, for a survey or a group, is suggested only when several independent junctions that it
    shares with outsiders support it. It's reported once, with those junctions as evidence, and sets
-   off no other findings. No survey is blamed twice.
+   off no finding about the flow. It leaves no disagreement with an outsider at those junctions, if
+   another offset would leave none. No survey is blamed twice.
 5. A large channel that feeds a tiny one is reported, even if its water can also go around in a loop
    that has no other exit. One that splits among several ways out with room enough between them
    isn't.
@@ -80,7 +84,8 @@
 - Differences are "similar" if they're within the tolerance of the offset, and each is itself over
   the tolerance. Those junctions have to be three times as many as the ones that already agree.
 - An offset comes from the largest group of similar differences that has enough independent
-  junctions, or the lowest of equal groups. It's their median, moved if need be to mend them all.
+  junctions, or the lowest of equal groups. It starts as their median, moved if need be to mend them
+  all, and is then fitted to the other outsiders as README.md says.
 - Where three or more surveys meet, the closest member and outsider are compared. Ties go to the
   first member by name, and then the first outsider. A survey that's judged alone is its own only
   member, and the rest of its group are outsiders.

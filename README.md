@@ -66,6 +66,13 @@ only by passing through the junction that it left. That goes for a pump too. A l
 outlet at all still counts, since its dead end is reported. A loop with several tiny exits gets no
 bottleneck, as with a two-way 3,000 mm canal that has a 30 mm pipe to the sea at each end.
 
+Where three or more surveys meet, a reference error's junctions and a first offset come from the
+closest blamed survey and outsider at each. If some offsets bring each blamed survey within the
+tolerance of every outsider at all of those junctions, the report gives the one that's nearest to
+the first. If none does, it keeps the first, with the mismatches that it leaves. The outsiders have
+had only the corrections that are reported earlier, and while checking outward from trusted surveys,
+they're just the settled ones.
+
 ### Closed gates
 Every gate is open unless `--closed GATE` names it by its id. Repeat that for each gate that's shut,
 to see what still drains. An id that's no gate in the files exits with 2.
@@ -156,6 +163,8 @@ and any options:
   - At least `--min-junctions` of them, never fewer than three, have no link between any two.
   - Without `--trust`, every other survey counts as an outsider. With it, the outsiders may be just
     the settled surveys.
+- An offset leaves no blamed survey over the tolerance from one of those outsiders at the junctions
+  that it lists, if any offset would leave none. That's judged before any later error is corrected.
 - The junctions with a height mismatch are exactly those whose surveys still disagree after all of
   those corrections. That can include a junction that an offset lists as evidence, if three or more
   surveys meet there.
@@ -179,6 +188,7 @@ Only tested:
 - That the blame falls on the survey, group or link that the rules pick. That may not be the one at
   fault: two neighbors that are wrong by different heights can get a sound survey blamed, unless
   it's trusted. [REVIEWS.md](REVIEWS.md) has examples.
+- Which offset is given, where several would do.
 - That `--trust` changes no finding but reference errors and height mismatches.
 - Which closed gates a dead end names, and that the other findings about the water are word for word
   those of a town without those gates, if the two have the same reversed links. Closing one changes
@@ -187,7 +197,8 @@ Only tested:
   no finding about the flow or a channel's depth, and that the order of rows doesn't matter.
 - All else that comes before `check`, which every proof above relies on: the options, finding the
   surveys that `--trust` names, reading the files, rounding, giving each channel its own survey's
-  heights, and refusing a bad row or a ditto mark with its file and line.
+  heights, and refusing a bad row or a ditto mark with its file and line. That includes dropping
+  spaces and invisible marks around a cell, which is tried with every such character.
 - The links that a step or a bottleneck names, which end is called below bottom, the size of a
   climb, a step, a depth or a mismatch, and all that comes after `check`: the words, the JSON and
   the exit codes.

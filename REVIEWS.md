@@ -1,4 +1,7 @@
 # Reviews
+The four bugs below have since been fixed. So have two of the points for the owner: the canal that a
+closed tide gate got called reversed, and ids that end in an invisible mark. The owner chose to
+leave the rest as the program works.
 
 ## 2027-01-08, a second look
 Two more bugs were found. The two in the review below are still open.

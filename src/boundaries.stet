@@ -61,6 +61,16 @@ pub fn corrected(reading: Reading, offsets: [Int]) -> Int {
   reading.bottom - offsets[reading.survey]
 }
 
+fn lowest_and_highest(readings: [Reading], offsets: [Int]) -> (Int, Int) {
+  claim every reading in readings { result.0 <= level(reading, offsets) <= result.1 }
+  claim any reading in readings { level(reading, offsets) == result.0 }
+  claim any reading in readings { level(reading, offsets) == result.1 }
+
+  bottoms = readings.map(reading => corrected(reading, offsets))
+  (some(lowest), some(highest)) = (bottoms.min(), bottoms.max()) else panic("there's a reading")
+  (lowest, highest)
+}
+
 // A junction whose highest and lowest readings are `spread` millimeters apart.
 pub data Mismatch { junction: Size, spread: Int }
 
@@ -74,9 +84,7 @@ pub fn find_mismatches(city: Network, offsets: [Int], tolerance: Size) -> List<M
 
   var found = List<Mismatch>()
   for number, junction in city.junctions {
-    bottoms = junction.readings.map(reading => corrected(reading, offsets))
-    (some(lowest), some(highest)) =
-      (bottoms.min(), bottoms.max()) else panic("a junction has a reading")
+    (lowest, highest) = lowest_and_highest(junction.readings, offsets)
     spread = highest - lowest
     if spread > tolerance { found.push(Mismatch { junction: number, spread }) }
   }
@@ -225,4 +233,65 @@ pub fn compare(
   }
 
   party.border.filter_map(at => compare_at(city, at, party, outsiders, offsets))
+}
+
+// The offsets from `least` to `most`. There are none if `least` is the greater.
+pub data Leeway { least: Int, most: Int }
+
+// Whether each member is within the tolerance of every outsider, once lowered by `drop`.
+pub spec fn all_agree(
+  junction: Junction,
+  members: [Size],
+  drop: Int,
+  outsiders: Outsiders,
+  offsets: [Int],
+  tolerance: Int,
+) -> Bool {
+  every own in junction.readings {
+    every other in junction.readings {
+      if are_opposed(own, other, members, outsiders, offsets) {
+        (level(own, offsets) - drop - level(other, offsets)).abs() <= tolerance
+      }
+    }
+  }
+}
+
+// The party's offsets that would leave no disagreement with an outsider at a boundary junction.
+pub fn leeway_at(
+  junction: Junction,
+  party: Party,
+  outsiders: Outsiders,
+  offsets: [Int],
+  tolerance: Size,
+) -> Leeway {
+  claim every drop: Int {
+    all_agree(junction, party.members, drop, outsiders, offsets, tolerance)
+      == (result.least <= drop <= result.most)
+  }
+
+  owns = junction.readings.filter(own => party.has(own.survey))
+  others = junction.readings.filter(other => {
+    not party.has(other.survey) and outsiders.has(other.survey, offsets)
+  })
+
+  (own_low, own_high) = lowest_and_highest(owns, offsets)
+  (other_low, other_high) = lowest_and_highest(others, offsets)
+  prove every own in junction.readings {
+    every other in junction.readings {
+      are_opposed(own, other, party.members, outsiders, offsets)
+        == (owns.has(own) and others.has(other))
+    }
+  }
+
+  prove every drop: Int {
+    if all_agree(junction, party.members, drop, outsiders, offsets, tolerance) {
+      every own in owns {
+        every other in others {
+          (level(own, offsets) - drop - level(other, offsets)).abs() <= tolerance
+        }
+      }
+    }
+  }
+
+  Leeway { least: own_high - other_low - tolerance, most: own_low - other_high + tolerance }
 }

@@ -5,7 +5,7 @@
 // correction.
 part proofs/references
 
-import ./boundaries { Comparison, Outsiders, are_opposed, is_on_boundary, level }
+import ./boundaries { Comparison, Outsiders, all_agree, are_opposed, is_on_boundary, level }
 import ./evidence { Offset, Several }
 import ./groups { Groups }
 import ./network { Junction, Link, Network }
@@ -149,8 +149,7 @@ pub spec fn are_supported(
   }
 }
 
-// Whether every outsider is within the tolerance of each member at all of the supporters, once the
-// members are lowered by `drop`.
+// Whether lowering the members by `drop` leaves no disagreement with an outsider at any supporter.
 spec fn fits(
   junctions: [Junction],
   members: [Size],
@@ -161,13 +160,8 @@ spec fn fits(
   tolerance: Int,
 ) -> Bool {
   every supporter in supporters {
-    supporter.junction < junctions.size and every own in junctions[supporter.junction].readings {
-      every other in junctions[supporter.junction].readings {
-        if are_opposed(own, other, members, outsiders, offsets) {
-          (level(own, offsets) - drop - level(other, offsets)).abs() <= tolerance
-        }
-      }
-    }
+    supporter.junction < junctions.size
+      and all_agree(junctions[supporter.junction], members, drop, outsiders, offsets, tolerance)
   }
 }
 
@@ -345,8 +339,14 @@ fn References.blame_in_turn(
     })
 
     (_, _, _, first) = ranks.min() else break
-    offset = suspects.swap_remove(first) else panic("it was picked from the suspects")
+    suspected = suspects.swap_remove(first) else panic("it was picked from the suspects")
     culprit = judged[first]
+    millimeters = nearest_fit(city, culprit, suspected, outsiders, @offsets, tolerance)
+    proof fit_is_supported(
+      city, culprit.members, suspected, millimeters, outsiders, @offsets, tolerance, needed,
+    )
+
+    offset = Offset { ..suspected, millimeters }
     spec before = self
     error = ReferenceError { surveys: culprit.members, offset, is_outward }
     @add(error)
@@ -425,6 +425,34 @@ fn judge(
   prove mends_supporters(city.junctions, party.members, offset, outsiders, offsets, tolerance)
   prove outweighs_the_rest(city.junctions, party.members, offset, outsiders, offsets, tolerance)
   offset
+}
+
+// The evidence has only the closest member and outsider at each junction. This moves its offset as
+// little as it takes to suit all the others too, or not at all if no offset does.
+fn nearest_fit(
+  city: Network,
+  party: Party,
+  offset: Offset,
+  outsiders: Outsiders,
+  offsets: [Int],
+  tolerance: Size,
+) -> Int {
+  claim result == offset.millimeters
+    or fits(city.junctions, party.members, offset.supporters, result, outsiders, offsets, tolerance)
+  claim every drop: Int {
+    if fits(city.junctions, party.members, offset.supporters, drop, outsiders, offsets, tolerance) {
+      fits(city.junctions, party.members, offset.supporters, result, outsiders, offsets, tolerance)
+        and (result - offset.millimeters).abs() <= (drop - offset.millimeters).abs()
+    }
+  }
+
+  leeways = offset.supporters.map(supporter => {
+    boundaries.leeway_at(city.junctions[supporter.junction], party, outsiders, offsets, tolerance)
+  })
+
+  least = leeways.map(leeway => leeway.least).max() else panic("an offset has supporters")
+  most = leeways.map(leeway => leeway.most).min() else panic("an offset has supporters")
+  if least <= most { offset.millimeters.clamp(least, most) } else { offset.millimeters }
 }
 
 // Whether it's a group of several that's larger than the groups that its evidence is against.

@@ -132,6 +132,16 @@ test "a sound group beyond a wrong one is only settled if it's trusted too" {
   expect errors_in("ab3 bc1 cd3 de9", wrong, trust: "a c") == ["b+2000", "de+1000"]
 }
 
+test "an offset is fitted to the outsiders as they are in its turn" {
+  rows: List<Text> = ["C,n,,0", "C,e,,-0.04", "C,w,,2.02"]
+  expect errors_in("ne9 nw9", [("w", 2)], rows) == ["w+2010"]
+  expect errors_in("ne9 nw9 nx3", [("w", 2), ("x", 7)], rows + ["C,x,,7"]) == ["w+2000", "x+7000"]
+
+  // While checking outward, x isn't an outsider until it's settled.
+  expect errors_in("ne9 nw9 nx3", [("w", 2), ("x", 7)], rows + ["C,x,,7"], trust: "n")
+    == ["w+2010", "x+7000"]
+}
+
 // Where the right surveys confirm each other, and make up most of each wrong one's boundary, the
 // readings leave no doubt. This goes by what was planted, and knows nothing of how suspects rank.
 test "where several surveys are moved by different heights, just those are blamed" {

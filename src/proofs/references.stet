@@ -72,6 +72,33 @@ spec fn may_blame(
     and is_supported(city, members, offset, outsiders, offsets, tolerance, needed)
 }
 
+// An offset that suits every member and outsider suits the closest two.
+proof fn fit_is_supported(
+  city: Network,
+  members: [Size],
+  offset: Offset,
+  millimeters: Int,
+  outsiders: Outsiders,
+  offsets: [Int],
+  tolerance: Int,
+  needed: Int,
+) {
+  require may_blame(city, members, offset, outsiders, offsets, tolerance, needed)
+  require Int.min_value() <= millimeters <= Int.max_value()
+  require millimeters == offset.millimeters
+    or fits(city.junctions, members, offset.supporters, millimeters, outsiders, offsets, tolerance)
+
+  claim may_blame(
+    city,
+    members,
+    Offset { ..offset, millimeters },
+    outsiders,
+    offsets,
+    tolerance,
+    needed,
+  )
+}
+
 spec fn is_corrected(before: References, after: References, error: ReferenceError) -> Bool {
   after.errors == before.errors + [error]
     and identical(after.trusted_groups, before.trusted_groups)
@@ -99,6 +126,14 @@ proof fn stays_sound(
     before.offsets,
     tolerance,
     needed,
+  )
+  require fits_if_any_does(
+    city.junctions,
+    error.surveys,
+    error.offset,
+    if error.is_outward { :settled(before.trusted_groups) } else { :everyone },
+    before.offsets,
+    tolerance,
   )
 
   claim after.are_sound(city, tolerance, needed)
