@@ -136,7 +136,8 @@ neighbor's error if they support that.
 A city of 250,000 junctions takes about half a second and 200 MB, and one of 4 million takes
 12 seconds and 3.4 GB. It's about the same with 2,500 surveys and a wrong block of 400, with or
 without `--trust`. It's slower if thousands of surveys list the same junction: with a tenth of them
-wrong, 1,000 take 0.2 seconds, and 4,000 take 11.
+wrong, 1,000 take 0.2 seconds, and 4,000 take 11. `--closed` adds about 15%, since the water is
+first followed with every gate open.
 
 ## What's proved, and what's tested
 Proved of the faults that `check` in src/checks.stet returns, for every network that has been read
@@ -183,8 +184,8 @@ Checked on every run:
 Only tested:
 - That a reference error or a reversed link is reported whenever the rules call for one, which
   surveys form a group or start out settled, and which finding a stranded junction goes under.
-  15,000 made-up towns are compared with slow, plain readings of the rules, and faults are planted
-  in sound towns and in large cities.
+  Over 15,000 made-up towns are compared with slow, plain readings of the rules, and faults are
+  planted in sound towns and in large cities.
 - That the blame falls on the survey, group or link that the rules pick. That may not be the one at
   fault: two neighbors that are wrong by different heights can get a sound survey blamed, unless
   it's trusted. [REVIEWS.md](REVIEWS.md) has examples.
