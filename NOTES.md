@@ -1,15 +1,5 @@
 # Notes
 
-## Open questions about the spec
-- **With gates closed, which dead ends are real?** A link isn't called reversed if it leads on to a
-  dead end that no turning could drain. With any gate closed, only the links that are reversed with
-  every gate open count for that, since the others are followed as entered. So if a backward link
-  leads on to a dead end, closing even a distant gate can get it called uphill instead, or nothing
-  if it's level. Its junctions are then listed under that dead end.
-- **Should an offset allow for an outsider that's only corrected later?** It doesn't, since an
-  offset is relative to the corrections that are reported before it. So where two wrong surveys
-  meet, the first may fit no offset in its turn, and keep a mismatch that another would have spared.
-
 ## Rules that must always hold
 1. Every junction whose water can't reach an outlet is accounted for in the report, and one whose
    water can is never called a dead end.
