@@ -4,14 +4,33 @@ import server/scenarios { CommandResult, run_command, write_file }
 const example_junctions: [u8] = embed "../example/junctions.csv"
 const example_links: [u8] = embed "../example/links.csv"
 
-const junctions = "id,survey,kind,bottom_m\nA,s,,1\nSEA,s,outlet,-1\n"
-const links = "id,survey,kind,from,to,diameter_mm\nP,s,pipe,A,SEA,300\n"
+const junction_header = "id,survey,kind,bottom_m\n"
+const link_header = "id,survey,kind,from,to,diameter_mm\n"
 
-fn with_tool(scene: fn()) {
-  scenarios.run(main, autostart: false, files: [("j", junctions), ("l", links)], scene)
+// The smallest sound city, in which one pipe falls to the sea.
+const junctions = junction_header + "A,s,,1\nSEA,s,outlet,-1\n"
+const links = link_header + "P,s,pipe,A,SEA,300\n"
+
+// Plays the scene on a machine that has these two tables, in the files j and l.
+fn with_tool(junction_table: Str = junctions, link_table: Str = links, scene: fn()) {
+  scenarios.run(main, autostart: false, files: [("j", junction_table), ("l", link_table)], scene)
 }
 
 fn refusal(stderr: Str) -> CommandResult { CommandResult { exit_code: 2, stderr } }
+
+// Writes a table of outlets. Each entry is some ids and then each survey's bottom of them, as in
+// "A B: s=1 t=2".
+fn write_outlets(entries: [Str]) {
+  var rows = ""
+  for entry in entries {
+    (ids, some(readings)) = entry.cut(':') else panic("an entry has a colon")
+    for id in ids.words() {
+      for reading in readings.words() { rows.add("{id},{reading.replace("=", ",outlet,")}\n") }
+    }
+  }
+
+  write_file("j", junction_header + rows)
+}
 
 test "the files may come in any order" with scenarios {
   with_tool(() => {
@@ -22,7 +41,7 @@ test "the files may come in any order" with scenarios {
 
 test "a finding exits with 1, unless an option allows it" with scenarios {
   with_tool(() => {
-    write_file("j", "id,survey,kind,bottom_m\nA,s,,-1.012\nSEA,s,outlet,-1\n")
+    write_file("j", junction_header + "A,s,,-1.012\nSEA,s,outlet,-1\n")
     stdout = """
       uphill: pipe P climbs 0.012 m from A to SEA
         starts at -1.012 m and ends at -1.000 m (s, l:2)
@@ -76,11 +95,10 @@ test "a backward link is one finding" with scenarios {
 
 test "allowing a rise doesn't get falling pipes called reversed" with scenarios {
   with_tool(() => {
-    write_file("j", "id,survey,kind,bottom_m\nA,s,,1.080\nB,s,,1.040\nC,s,,1.000\nN,s,outlet,0.900")
+    write_file("j", junction_header + "A,s,,1.080\nB,s,,1.040\nC,s,,1.000\nN,s,outlet,0.900")
     write_file(
       "l",
-      """
-        id,survey,kind,from,to,diameter_mm
+      link_header + """
         P0,s,pipe,A,N,300
         P1,s,pipe,A,B,300
         P2,s,pipe,B,C,300
@@ -117,8 +135,7 @@ test "a bottleneck shows the sizes on both sides" with scenarios {
   })
 }
 
-const two_way_canal = """
-  id,survey,kind,from,to,diameter_mm
+const two_way_canal = link_header + """
   K1,s,canal,A,B,3000
   K2,s,canal,B,A,3000
   P1,s,pipe,B,SEA,30
@@ -153,11 +170,10 @@ test "a loop with several tiny exits has no bottleneck" with scenarios {
 
 test "a pump that only leads back isn't a way out" with scenarios {
   with_tool(() => {
-    write_file("j", "id,survey,kind,bottom_m\nA,s,,1.1\nB,s,,1\nC,s,,1.2\nSEA,s,outlet,0\n")
+    write_file("j", junction_header + "A,s,,1.1\nB,s,,1\nC,s,,1.2\nSEA,s,outlet,0\n")
     write_file(
       "l",
-      """
-        id,survey,kind,from,to,diameter_mm
+      link_header + """
         K1,s,canal,A,B,2000
         FLUSH,s,pump,B,C,
         K2,s,canal,C,A,2000
@@ -198,7 +214,7 @@ test "a link that leads to another exit, or to no outlet at all, is a way out" w
 test "a step shows the channels on both sides" with scenarios {
   with_tool(() => {
     write_file("j", junctions + "B,s,,2\n")
-    write_file("c", "id,survey,kind,from,to,diameter_mm,to_bottom_m\nQ,s,pipe,B,A,300,0.1\n")
+    write_file("c", heights_header + "Q,s,pipe,B,A,300,,0.1\n")
     expect run_command("j l c").stdout == """
       uphill step: water has to climb 0.900 m to leave junction A
         in: pipe Q at 0.100 m, with the junction's bottom at 1.000 m (s, c:2)
@@ -216,7 +232,7 @@ test "a step shows the channels on both sides" with scenarios {
 test "a step shows the end of a reversed link that's at the junction" with scenarios {
   with_tool(() => {
     write_file("j", junctions + "B,s,,2\n")
-    write_file("c", "id,survey,kind,from,to,diameter_mm,from_bottom_m\nQ,s,pipe,A,B,300,0.1\n")
+    write_file("c", heights_header + "Q,s,pipe,A,B,300,0.1,\n")
     expect run_command("j l c").stdout.cut_text("\n\n").1 == """
       uphill step: water has to climb 0.900 m to leave junction A
         in: pipe Q at 0.100 m, with the junction's bottom at 1.000 m (s, c:2)
@@ -231,7 +247,7 @@ test "a step shows the end of a reversed link that's at the junction" with scena
   })
 }
 
-const falling_junctions = "id,survey,kind,bottom_m\nA,s,,2\nB,s,,1\nSEA,s,outlet,0\n"
+const falling_junctions = junction_header + "A,s,,2\nB,s,,1\nSEA,s,outlet,0\n"
 const heights_header = "id,survey,kind,from,to,diameter_mm,from_bottom_m,to_bottom_m\n"
 
 test "a channel below both of its junctions is reported at its deeper end" with scenarios {
@@ -256,7 +272,7 @@ test "a channel below both of its junctions is reported at its deeper end" with 
 test "a channel may lie just 50 mm below its own survey's bottom, and a pump or siphon lower"
     with scenarios {
   with_tool(() => {
-    write_file("j", "id,survey,kind,bottom_m\nA,s,,-1\nSEA,s,outlet,-2\nA,t,,-0.96\n")
+    write_file("j", junction_header + "A,s,,-1\nSEA,s,outlet,-2\nA,t,,-0.96\n")
     write_file(
       "l",
       heights_header + """
@@ -314,8 +330,7 @@ test "a mismatch shows each survey's reading" with scenarios {
   })
 }
 
-const two_surveys = """
-  id,survey,kind,bottom_m
+const two_surveys = junction_header + """
   A,s,outlet,1
   B,s,outlet,2
   C,s,outlet,3
@@ -361,11 +376,11 @@ test "with too few junctions for an offset, each is a mismatch" with scenarios {
 test "the evidence shows a neighbor's correction, and only unlinked junctions as independent"
     with scenarios {
   with_tool(() => {
-    var rows = "id,survey,kind,bottom_m\n"
+    var rows = ""
     for id in ["A", "B", "C"] { rows.add("{id},r,outlet,0\n{id},t,outlet,1\n") }
     rows.add("D,s,outlet,2\nD,t,outlet,1\n")
     for id in ["E", "F", "G", "H"] { rows.add("{id},r,outlet,0\n{id},s,outlet,2\n") }
-    write_file("j", rows)
+    write_file("j", junction_header + rows)
     write_file("l", "id,survey,kind,from,to\nU,r,pump,A,B\n")
     printed = run_command("j l").stdout
     expect printed.starts_with("reference error: survey s is probably 2.000 m too high\n")
@@ -381,20 +396,6 @@ test "the evidence shows a neighbor's correction, and only unlinked junctions as
 
       """
   })
-}
-
-// Writes a table of outlets. Each entry is some ids and then each survey's bottom of them, as in
-// "A B: s=1 t=2".
-fn write_outlets(entries: [Str]) {
-  var rows = "id,survey,kind,bottom_m\n"
-  for entry in entries {
-    (ids, some(readings)) = entry.cut(':') else panic("an entry has a colon")
-    for id in ids.words() {
-      for reading in readings.words() { rows.add("{id},{reading.replace("=", ",outlet,")}\n") }
-    }
-  }
-
-  write_file("j", rows)
 }
 
 test "an offset is moved just enough to leave no mismatch where three surveys meet" with scenarios {
@@ -622,7 +623,7 @@ test "a survey that only matches a trusted one is still to be checked" with scen
 test "trusted surveys that disagree get mismatches, and their links are checked" with scenarios {
   with_tool(() => {
     write_outlets(["S1 S2 S3: a=-1 b=0.85", "U1: a=-1", "U2: a=-0.88"])
-    write_file("l", "id,survey,kind,from,to,diameter_mm\nP1,a,pipe,U1,U2,300\n")
+    write_file("l", link_header + "P1,a,pipe,U1,U2,300\n")
     stdout = """
       height mismatch: the surveys of junction S1 are 1.850 m apart
         -1.000 m (a, j:2)
@@ -664,7 +665,7 @@ test "a survey may be trusted twice, or have only links" with scenarios {
   })
 }
 
-const quay_junctions = "id,survey,kind,bottom_m\nA,quay,,1.0\nB,quay,,0.5\nSEA,quay,outlet,0\n"
+const quay_junctions = junction_header + "A,quay,,1.0\nB,quay,,0.5\nSEA,quay,outlet,0\n"
 
 const quay_links = """
   id,survey,kind,from,to,diameter_mm,from_bottom_m
@@ -673,12 +674,8 @@ const quay_links = """
 
   """
 
-fn with_quay(scene: fn()) {
-  scenarios.run(main, autostart: false, files: [("j", quay_junctions), ("l", quay_links)], scene)
-}
-
 test "closing the only way out makes a dead end, which names the gate" with scenarios {
-  with_quay(() => {
+  with_tool(quay_junctions, quay_links, () => {
     stdout = """
       dead end: no open link leaves junction B
         B isn't marked as an outlet (quay, j:3)
@@ -696,7 +693,7 @@ test "closing the only way out makes a dead end, which names the gate" with scen
 }
 
 test "a pump still drains past a closed gate, which counts as a link" with scenarios {
-  with_quay(() => {
+  with_tool(quay_junctions, quay_links, () => {
     write_file("l", quay_links + "PU1,quay,pump,B,SEA,,\n")
     expect run_command("--closed G1 --closed G1 j l")
       == CommandResult { stdout: "Checked 3 junctions and 3 links in 1 survey: no findings.\n" }
@@ -704,7 +701,7 @@ test "a pump still drains past a closed gate, which counts as a link" with scena
 }
 
 test "closing a gate can leave a step and a bottleneck" with scenarios {
-  with_quay(() => {
+  with_tool(quay_junctions, quay_links, () => {
     write_file("l", quay_links + "P2,quay,pipe,B,SEA,300,0.9\n")
     stdout = """
       uphill step: water has to climb 0.400 m to leave junction B
@@ -724,12 +721,11 @@ test "closing a gate can leave a step and a bottleneck" with scenarios {
 }
 
 test "the JSON lists the closed gates that leave a loop, in order of id" with scenarios {
-  with_quay(() => {
+  with_tool(quay_junctions, quay_links, () => {
     write_file("j", quay_junctions.replace("1.0", "0.5"))
     write_file(
       "l",
-      """
-        id,survey,kind,from,to,diameter_mm
+      link_header + """
         C1,quay,canal,A,B,900
         C2,quay,canal,B,A,900
         G2,quay,gate,A,SEA,900
@@ -749,7 +745,7 @@ test "the JSON lists the closed gates that leave a loop, in order of id" with sc
 }
 
 test "a closed gate is no way in, to a tiny pipe or to a dead end" with scenarios {
-  with_quay(() => {
+  with_tool(quay_junctions, quay_links, () => {
     write_file("j", quay_junctions + "C,quay,,0.4\nPOND,quay,,0.2\n")
     more_links = "G2,quay,gate,B,C,900,\nP2,quay,pipe,C,SEA,150,\nG3,quay,gate,B,POND,900,\n"
     write_file("l", quay_links + more_links)
@@ -767,7 +763,7 @@ test "a closed gate is no way in, to a tiny pipe or to a dead end" with scenario
 
 test "a closed gate that's entered backward is uphill, and isn't turned to drain anything"
     with scenarios {
-  with_quay(() => {
+  with_tool(quay_junctions, quay_links, () => {
     write_file("l", quay_links.replace("B,SEA", "SEA,B"))
     expect run_command("j l").stdout.starts_with("reversed link: gate G1")
     expect run_command("--closed G1 j l").stdout == """
@@ -784,25 +780,21 @@ test "a closed gate that's entered backward is uphill, and isn't turned to drain
   })
 }
 
-const tide_junctions = """
-  id,survey,kind,bottom_m
+const tide_junctions = junction_header + """
   A,quay,,0
   B,quay,,0
   SEA,quay,outlet,-0.1
   RIVER,quay,outlet,0.5
   """
 
-const tide_links = """
-  id,survey,kind,from,to,diameter_mm
+const tide_links = link_header + """
   C,quay,canal,A,B,1000
   G,quay,gate,B,SEA,1000
   U,quay,pump,A,RIVER,
   """
 
 test "closing a tide gate doesn't get the level canal before it called reversed" with scenarios {
-  with_tool(() => {
-    write_file("j", tide_junctions)
-    write_file("l", tide_links)
+  with_tool(tide_junctions, tide_links, () => {
     stdout = """
       dead end: no open link leaves junction B
         B isn't marked as an outlet (quay, j:3)
@@ -845,7 +837,7 @@ test "a canal that climbs to a closed gate is uphill, and a backward pipe beyond
 test "junctions that a closed gate joins aren't independent evidence" with scenarios {
   with_tool(() => {
     write_outlets(["A: s=0 t=2", "B: s=0 t=2", "C: s=0 t=2"])
-    write_file("l", "id,survey,kind,from,to,diameter_mm\nG,s,gate,A,B,300\n")
+    write_file("l", link_header + "G,s,gate,A,B,300\n")
     expect run_command("j").stdout.starts_with("reference error")
     expect run_command("j l").stdout.starts_with("height mismatch")
     expect run_command("--closed G j l") == run_command("j l")
@@ -853,7 +845,7 @@ test "junctions that a closed gate joins aren't independent evidence" with scena
 }
 
 test "each closed id that's no gate is refused" with scenarios {
-  with_quay(() => {
+  with_tool(quay_junctions, quay_links, () => {
     reason = "draincheck: --closed: the files have no gate named"
     for id in ["P1", "B", "g1"] {
       expect run_command("--closed {id} j l") == refusal("{reason} {id}\n")
@@ -917,7 +909,7 @@ test "a name can't forge a line or steer the terminal" with scenarios {
 
 test "input that can't be checked is refused with 2, and gets no report" with scenarios {
   with_tool(() => {
-    write_file("header", "id,survey,kind,bottom_m\n")
+    write_file("header", junction_header)
     write_file("binary", [u8(255)])
     expect run_command("j x") == refusal("draincheck: x: no such file or folder\n")
     expect run_command("j binary") == refusal("draincheck: binary:1: it isn't UTF-8 text\n")
