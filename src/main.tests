@@ -1,26 +1,25 @@
-// These tests run the real main on a simulated machine.
+// These tests run the real main on a simulated machine. Those here are about the command as a
+// whole. The ones in command/ each take a subject, and share these helpers.
 import server/scenarios { CommandResult, run_command, write_file }
 
 const example_junctions: [u8] = embed "../example/junctions.csv"
 const example_links: [u8] = embed "../example/links.csv"
 
-const junction_header = "id,survey,kind,bottom_m\n"
-const link_header = "id,survey,kind,from,to,diameter_mm\n"
+pub const junction_header = "id,survey,kind,bottom_m\n"
+pub const link_header = "id,survey,kind,from,to,diameter_mm\n"
 
 // The smallest sound city, in which one pipe falls to the sea.
-const junctions = junction_header + "A,s,,1\nSEA,s,outlet,-1\n"
-const links = link_header + "P,s,pipe,A,SEA,300\n"
+pub const junctions = junction_header + "A,s,,1\nSEA,s,outlet,-1\n"
+pub const links = link_header + "P,s,pipe,A,SEA,300\n"
 
 // Plays the scene on a machine that has these two tables, in the files j and l.
-fn with_tool(junction_table: Str = junctions, link_table: Str = links, scene: fn()) {
+pub fn with_tool(junction_table: Str = junctions, link_table: Str = links, scene: fn()) {
   scenarios.run(main, autostart: false, files: [("j", junction_table), ("l", link_table)], scene)
 }
 
-fn refusal(stderr: Str) -> CommandResult { CommandResult { exit_code: 2, stderr } }
-
 // Writes a table of outlets. Each entry is some ids and then each survey's bottom of them, as in
 // "A B: s=1 t=2".
-fn write_outlets(entries: [Str]) {
+pub fn write_outlets(entries: [Str]) {
   var rows = ""
   for entry in entries {
     (ids, some(readings)) = entry.cut(':') else panic("an entry has a colon")
@@ -31,6 +30,8 @@ fn write_outlets(entries: [Str]) {
 
   write_file("j", junction_header + rows)
 }
+
+pub fn refusal(stderr: Str) -> CommandResult { CommandResult { exit_code: 2, stderr } }
 
 test "the files may come in any order" with scenarios {
   with_tool(() => {
@@ -53,264 +54,6 @@ test "a finding exits with 1, unless an option allows it" with scenarios {
     expect run_command("j l") == CommandResult { exit_code: 1, stdout }
     expect run_command("j l --allow-rise 12").exit_code == 0
     expect run_command("j l --allow-rise=-1").exit_code == 2
-  })
-}
-
-test "a dead end names the first of the junctions that it strands" with scenarios {
-  with_tool(() => {
-    var more_junctions = "", more_links = ""
-    for number in 10..22 {
-      more_junctions.add("J{number},s,,2\n")
-      more_links.add("P{number},s,pipe,J{number},B,300\n")
-    }
-
-    write_file("j", "{junctions}B,s,,1\n{more_junctions}")
-    write_file("l", links + more_links)
-    expect run_command("j l").stdout == """
-      dead end: no link leaves junction B
-        B isn't marked as an outlet (s, j:4)
-        also cut off from every outlet: J10, J11, J12, J13, J14, J15, J16, J17, J18, J19 and 2 more
-
-      Checked 15 junctions and 13 links in 1 survey: 1 finding.
-
-      """
-
-    expect run_command("j l --json").stdout.contains(`"J19","J20","J21"]`)
-  })
-}
-
-test "a backward link is one finding" with scenarios {
-  with_tool(() => {
-    write_file("l", links.replace("A,SEA", "SEA,A"))
-    expect run_command("j l").stdout == """
-      reversed link: pipe P is entered from SEA to A, but probably runs the other way
-        starts at -1.000 m and ends at 1.000 m (s, l:2)
-        cut off from every outlet until it's turned: A
-
-      Checked 2 junctions and 1 link in 1 survey: 1 finding.
-
-      """
-  })
-}
-
-test "allowing a rise doesn't get falling pipes called reversed" with scenarios {
-  with_tool(() => {
-    write_file("j", junction_header + "A,s,,1.080\nB,s,,1.040\nC,s,,1.000\nN,s,outlet,0.900")
-    write_file(
-      "l",
-      link_header + """
-        P0,s,pipe,A,N,300
-        P1,s,pipe,A,B,300
-        P2,s,pipe,B,C,300
-        """,
-    )
-    stdout = """
-      dead end: no link leaves junction C
-        C isn't marked as an outlet (s, j:4)
-        also cut off from every outlet: B
-
-      Checked 4 junctions and 3 links in 1 survey: 1 finding.
-
-      """
-
-    expect run_command("--allow-rise 40 j l") == CommandResult { exit_code: 1, stdout }
-  })
-}
-
-test "a bottleneck shows the sizes on both sides" with scenarios {
-  with_tool(() => {
-    write_file("j", junctions + "B,s,,2\n")
-    write_file("c", "id,survey,kind,from,to,width_mm,depth_mm\nC,s,canal,B,A,1000,500\n")
-    expect run_command("j l c").stdout == """
-      bottleneck: canal C is far larger than all that leaves junction A
-        in: canal C, 1000 x 500 mm (s, c:2)
-        out: pipe P, 300 mm round (s, l:2)
-
-      Checked 3 junctions and 2 links in 1 survey: 1 finding.
-
-      """
-
-    expect run_command("j l c --bottleneck-ratio 8").exit_code == 0
-    expect run_command("j l c --bottleneck-ratio 1").exit_code == 2
-  })
-}
-
-const two_way_canal = link_header + """
-  K1,s,canal,A,B,3000
-  K2,s,canal,B,A,3000
-  P1,s,pipe,B,SEA,30
-
-  """
-
-test "a two-way canal has a bottleneck at its only exit" with scenarios {
-  with_tool(() => {
-    write_file("j", junctions + "B,s,,1\n")
-    write_file("l", two_way_canal)
-    stdout = """
-      bottleneck: canal K1 is far larger than all that leaves junction B
-        in: canal K1, 3000 mm round (s, l:2)
-        out: pipe P1, 30 mm round (s, l:4)
-
-      Checked 3 junctions and 3 links in 1 survey: 1 finding.
-
-      """
-
-    expect run_command("j l") == CommandResult { exit_code: 1, stdout }
-  })
-}
-
-test "a loop with several tiny exits has no bottleneck" with scenarios {
-  with_tool(() => {
-    write_file("j", junctions + "B,s,,1\n")
-    write_file("l", two_way_canal + "P2,s,pipe,A,SEA,30\n")
-    expect run_command("j l")
-      == CommandResult { stdout: "Checked 3 junctions and 4 links in 1 survey: no findings.\n" }
-  })
-}
-
-test "a pump that only leads back isn't a way out" with scenarios {
-  with_tool(() => {
-    write_file("j", junction_header + "A,s,,1.1\nB,s,,1\nC,s,,1.2\nSEA,s,outlet,0\n")
-    write_file(
-      "l",
-      link_header + """
-        K1,s,canal,A,B,2000
-        FLUSH,s,pump,B,C,
-        K2,s,canal,C,A,2000
-        P1,s,pipe,B,SEA,300
-        """,
-    )
-    stdout = `{"surveys":1,"junctions":4,"links":4,"findings":[{"kind":"bottleneck",`
-      + `"summary":"canal K1 is far larger than all that leaves junction B","evidence":`
-      + `["in: canal K1, 2000 mm round (s, l:2)","out: pipe P1, 300 mm round (s, l:5)"],`
-      + `"junctions":["B"],"links":["K1","P1"],"cut_off":[]}]}`
-      + "\n"
-    expect run_command("--json j l") == CommandResult { exit_code: 1, stdout }
-  })
-}
-
-test "a link that leads to another exit, or to no outlet at all, is a way out" with scenarios {
-  with_tool(() => {
-    write_file("j", junctions + "B,s,,1\nC,s,,2\nD,s,,1.5\nE,s,,1\n")
-    write_file(
-      "l",
-      two_way_canal + """
-        G1,s,gate,A,SEA,3000
-        K3,s,canal,C,D,3000
-        K4,s,canal,D,E,3000
-        P2,s,pipe,D,SEA,30
-        """,
-    )
-    expect run_command("j l").stdout == """
-      dead end: no link leaves junction E
-        E isn't marked as an outlet (s, j:7)
-
-      Checked 6 junctions and 7 links in 1 survey: 1 finding.
-
-      """
-  })
-}
-
-test "a step shows the channels on both sides" with scenarios {
-  with_tool(() => {
-    write_file("j", junctions + "B,s,,2\n")
-    write_file("c", heights_header + "Q,s,pipe,B,A,300,,0.1\n")
-    expect run_command("j l c").stdout == """
-      uphill step: water has to climb 0.900 m to leave junction A
-        in: pipe Q at 0.100 m, with the junction's bottom at 1.000 m (s, c:2)
-        out: pipe P at 1.000 m, with the junction's bottom at 1.000 m (s, l:2)
-
-      below bottom: pipe Q lies 0.900 m below the bottom of junction A
-        pipe Q at 0.100 m, with the junction's bottom at 1.000 m (s, c:2)
-
-      Checked 3 junctions and 2 links in 1 survey: 2 findings.
-
-      """
-  })
-}
-
-test "a step shows the end of a reversed link that's at the junction" with scenarios {
-  with_tool(() => {
-    write_file("j", junctions + "B,s,,2\n")
-    write_file("c", heights_header + "Q,s,pipe,A,B,300,0.1,\n")
-    expect run_command("j l c").stdout.cut_text("\n\n").1 == """
-      uphill step: water has to climb 0.900 m to leave junction A
-        in: pipe Q at 0.100 m, with the junction's bottom at 1.000 m (s, c:2)
-        out: pipe P at 1.000 m, with the junction's bottom at 1.000 m (s, l:2)
-
-      below bottom: pipe Q lies 0.900 m below the bottom of junction A
-        pipe Q at 0.100 m, with the junction's bottom at 1.000 m (s, c:2)
-
-      Checked 3 junctions and 2 links in 1 survey: 3 findings.
-
-      """
-  })
-}
-
-const falling_junctions = junction_header + "A,s,,2\nB,s,,1\nSEA,s,outlet,0\n"
-const heights_header = "id,survey,kind,from,to,diameter_mm,from_bottom_m,to_bottom_m\n"
-
-test "a channel below both of its junctions is reported at its deeper end" with scenarios {
-  with_tool(() => {
-    write_file("j", falling_junctions)
-    write_file("l", heights_header + "P1,s,pipe,A,B,300,-4,-5\nP2,s,pipe,B,SEA,300,-5,-6.1\n")
-    stdout = """
-      below bottom: pipe P1 lies 6.000 m below the bottom of junction A
-        pipe P1 at -4.000 m, with the junction's bottom at 2.000 m (s, l:2)
-
-      below bottom: pipe P2 lies 6.100 m below the bottom of junction SEA
-        pipe P2 at -6.100 m, with the junction's bottom at 0.000 m (s, l:3)
-
-      Checked 3 junctions and 2 links in 1 survey: 2 findings.
-
-      """
-
-    expect run_command("j l") == CommandResult { exit_code: 1, stdout }
-  })
-}
-
-test "a channel may lie just 50 mm below its own survey's bottom, and a pump or siphon lower"
-    with scenarios {
-  with_tool(() => {
-    write_file("j", junction_header + "A,s,,-1\nSEA,s,outlet,-2\nA,t,,-0.96\n")
-    write_file(
-      "l",
-      heights_header + """
-        G1,s,gate,A,SEA,300,-1.051,
-        P1,s,pipe,A,SEA,300,-1.050,-2.050
-        S1,s,siphon,A,SEA,300,-5,-5
-        U1,s,pump,A,SEA,,-5,-5
-        """,
-    )
-    stdout = `{"surveys":2,"junctions":2,"links":4,"findings":[{"kind":"below_bottom",`
-      + `"summary":"gate G1 lies 0.051 m below the bottom of junction A",`
-      + `"evidence":["gate G1 at -1.051 m, with the junction's bottom at -1.000 m (s, l:2)"],`
-      + `"millimeters":51,"junctions":["A"],"links":["G1"],"cut_off":[]}]}`
-      + "\n"
-    expect run_command("--json j l") == CommandResult { exit_code: 1, stdout }
-  })
-}
-
-test "a reversed link that's equally low at both ends is named at its start as entered"
-    with scenarios {
-  with_tool(() => {
-    write_file("j", falling_junctions)
-    write_file("l", heights_header + "P1,s,pipe,B,A,300,0.97,1.97\nP2,s,pipe,B,SEA,300,,\n")
-    expect run_command("--tolerance 20 j l").stdout == """
-      reversed link: pipe P1 is entered from B to A, but probably runs the other way
-        starts at 0.970 m and ends at 1.970 m (s, l:2)
-        cut off from every outlet until it's turned: A
-
-      uphill step: water has to climb 0.030 m to leave junction B
-        in: pipe P1 at 0.970 m, with the junction's bottom at 1.000 m (s, l:2)
-        out: pipe P2 at 1.000 m, with the junction's bottom at 1.000 m (s, l:3)
-
-      below bottom: pipe P1 lies 0.030 m below the bottom of junction B
-        pipe P1 at 0.970 m, with the junction's bottom at 1.000 m (s, l:2)
-
-      Checked 3 junctions and 2 links in 1 survey: 3 findings.
-
-      """
   })
 }
 
@@ -865,24 +608,6 @@ test "by default a millimeter's climb is flagged, and surveys may differ by just
     expect run_command("j l").stdout.starts_with("uphill: pipe P climbs 0.001 m")
     write_file("j", junctions + "A,t,,1.05\n")
     expect run_command("j l").exit_code == 0
-  })
-}
-
-test "by default a bottleneck begins at four times the area" with scenarios {
-  diameter = each(599, 600)
-  with_tool(() => {
-    write_file("j", junctions + "B,s,,2\n")
-    write_file("l", links + "Q,s,pipe,B,A,{diameter}\n")
-    expect run_command("j l").exit_code == if diameter == 600 { 1 } else { 0 }
-  })
-}
-
-test "a closed loop names all of its junctions" with scenarios {
-  with_tool(() => {
-    write_file("j", junctions + "B,s,,2\nC,s,,1\n")
-    write_file("l", links + "Q,s,pipe,B,C,300\nU,s,pump,C,B,\n")
-    expect run_command("j l").stdout
-      .starts_with("dead end: no link leaves the loop of junctions B, C\n")
   })
 }
 
