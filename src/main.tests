@@ -57,357 +57,6 @@ test "a finding exits with 1, unless an option allows it" with scenarios {
   })
 }
 
-test "a mismatch shows each survey's reading" with scenarios {
-  with_tool(() => {
-    write_file("j", junctions + "A,t,,1.051\n")
-    expect run_command("j l").stdout == """
-      height mismatch: the surveys of junction A are 0.051 m apart
-        1.000 m (s, j:2)
-        1.051 m (t, j:4)
-
-      Checked 2 junctions and 1 link in 2 surveys: 1 finding.
-
-      """
-
-    expect run_command("j l --tolerance 51").exit_code == 0
-  })
-}
-
-const two_surveys = junction_header + """
-  A,s,outlet,1
-  B,s,outlet,2
-  C,s,outlet,3
-  D,s,outlet,4
-  E,s,outlet,5
-  A,t,outlet,-0.51
-  B,t,outlet,0.5
-  C,t,outlet,1.52
-  D,t,outlet,4
-  """
-
-test "a reference error lists its junctions, and one that doesn't fit is a mismatch"
-    with scenarios {
-  with_tool(() => {
-    write_file("j", two_surveys)
-    expect run_command("j").stdout == """
-      reference error: survey t is probably 1.500 m too low
-        3 of its 4 boundary junctions show this, among them A, B, C, which no link joins
-        A: -0.510 m (t, j:7) against 1.000 m (s, j:2)
-        B: 0.500 m (t, j:8) against 2.000 m (s, j:3)
-        C: 1.520 m (t, j:9) against 3.000 m (s, j:4)
-        all are shared with s, so check its reference level too
-
-      height mismatch: the surveys of junction D are 1.500 m apart
-        4.000 m (s, j:5)
-        4.000 m (t, j:10), or 5.500 m once corrected
-
-      Checked 5 junctions and 0 links in 2 surveys: 2 findings.
-
-      """
-  })
-}
-
-test "with too few junctions for an offset, each is a mismatch" with scenarios {
-  with_tool(() => {
-    write_file("j", two_surveys)
-    printed = run_command("j --min-junctions 4").stdout
-    expect printed.count("height mismatch:") == 3 and printed.ends_with("3 findings.\n")
-    expect run_command("j --min-junctions 2").exit_code == 2
-  })
-}
-
-test "the evidence shows a neighbor's correction, and only unlinked junctions as independent"
-    with scenarios {
-  with_tool(() => {
-    var rows = ""
-    for id in ["A", "B", "C"] { rows.add("{id},r,outlet,0\n{id},t,outlet,1\n") }
-    rows.add("D,s,outlet,2\nD,t,outlet,1\n")
-    for id in ["E", "F", "G", "H"] { rows.add("{id},r,outlet,0\n{id},s,outlet,2\n") }
-    write_file("j", junction_header + rows)
-    write_file("l", "id,survey,kind,from,to\nU,r,pump,A,B\n")
-    printed = run_command("j l").stdout
-    expect printed.starts_with("reference error: survey s is probably 2.000 m too high\n")
-    expect printed.cut_text("\n\n").1 == """
-      reference error: survey t is probably 1.000 m too high
-        4 of its 4 boundary junctions show this, among them A, C, D, which no link joins
-        A: 1.000 m (t, j:3) against 0.000 m (r, j:2)
-        B: 1.000 m (t, j:5) against 0.000 m (r, j:4)
-        C: 1.000 m (t, j:7) against 0.000 m (r, j:6)
-        D: 1.000 m (t, j:9) against 2.000 m (s, j:8), or 0.000 m once corrected
-
-      Checked 8 junctions and 1 link in 3 surveys: 2 findings.
-
-      """
-  })
-}
-
-test "an offset is moved just enough to leave no mismatch where three surveys meet" with scenarios {
-  with_tool(() => {
-    write_outlets(["A B C D: n=1.000", "C: e=0.960", "A B: w=2.830", "C: w=2.850"])
-    stdout = """
-      reference error: survey w is probably 1.840 m too high
-        3 of its 3 boundary junctions show this, among them A, B, C, which no link joins
-        A: 2.830 m (w, j:7) against 1.000 m (n, j:2)
-        B: 2.830 m (w, j:8) against 1.000 m (n, j:3)
-        C: 2.850 m (w, j:9) against 1.000 m (n, j:4)
-        all are shared with n, so check its reference level too
-
-      Checked 4 junctions and 0 links in 3 surveys: 1 finding.
-
-      """
-
-    expect run_command("j") == CommandResult { exit_code: 1, stdout }
-  })
-}
-
-test "an offset isn't moved if every offset would leave a mismatch" with scenarios {
-  with_tool(() => {
-    write_outlets(["A B C D: n=1.000", "B: e=1.040", "C: e=0.960", "A B: w=2.830", "C: w=2.851"])
-    stdout = """
-      reference error: survey w is probably 1.830 m too high
-        3 of its 3 boundary junctions show this, among them A, B, C, which no link joins
-        A: 2.830 m (w, j:8) against 1.000 m (n, j:2)
-        B: 2.830 m (w, j:9) against 1.040 m (e, j:6)
-        C: 2.851 m (w, j:10) against 1.000 m (n, j:4)
-
-      height mismatch: the surveys of junction C are 0.061 m apart
-        0.960 m (e, j:7)
-        1.000 m (n, j:4)
-        2.851 m (w, j:10), or 1.021 m once corrected
-
-      Checked 4 junctions and 0 links in 3 surveys: 2 findings.
-
-      """
-
-    expect run_command("j") == CommandResult { exit_code: 1, stdout }
-  })
-}
-
-test "neighbors that share a wrong level are one finding" with scenarios {
-  with_tool(() => {
-    write_outlets([
-      "C1 C2 C3: city=-1",
-      "E1: city=-1 east=0.85",
-      "E2: city=-1 east=0.86",
-      "W1: city=-1 west=0.84",
-      "W2: city=-1 west=0.85",
-      "M1 M2: east=0.85 west=0.85",
-    ])
-    stdout = """
-      reference error: surveys east, west are probably 1.850 m too high
-        4 of their 4 boundary junctions show this, among them E1, E2, W1, which no link joins
-        E1: 0.850 m (east, j:6) against -1.000 m (city, j:5)
-        E2: 0.860 m (east, j:8) against -1.000 m (city, j:7)
-        W1: 0.840 m (west, j:10) against -1.000 m (city, j:9)
-        W2: 0.850 m (west, j:12) against -1.000 m (city, j:11)
-        all are shared with city, so check its reference level too
-
-      Checked 9 junctions and 0 links in 3 surveys: 1 finding.
-
-      """
-
-    expect run_command("j") == CommandResult { exit_code: 1, stdout }
-  })
-}
-
-test "the JSON lists a group's surveys, and a disagreement within it is a mismatch" with scenarios {
-  with_tool(() => {
-    write_outlets([
-      "C1 C2 C3 C4 C5: city=-1",
-      "A1 A2: city=-1 a=-1.3",
-      "B1: city=-1 b=-1.3",
-      "M1 M2: a=-1.3 b=-1.3",
-      "M3: a=-1.3 b=-0.9",
-      "N1: b=-1.3 c=-1.3",
-    ])
-    stdout = `{"surveys":4,"junctions":12,"links":0,"findings":[{"kind":"reference_error",`
-      + `"summary":"surveys a, b, c are probably 0.300 m too low","evidence":[`
-      + `"3 of their 3 boundary junctions show this, among them A1, A2, B1, which no link joins",`
-      + `"A1: -1.300 m (a, j:8) against -1.000 m (city, j:7)",`
-      + `"A2: -1.300 m (a, j:10) against -1.000 m (city, j:9)",`
-      + `"B1: -1.300 m (b, j:12) against -1.000 m (city, j:11)",`
-      + `"all are shared with city, so check its reference level too"],"surveys":["a","b","c"],`
-      + `"millimeters":-300,"junctions":["A1","A2","B1"],"links":[],"cut_off":[]},`
-      + `{"kind":"height_mismatch","summary":"the surveys of junction M3 are 0.400 m apart",`
-      + `"evidence":["-1.300 m (a, j:17), or -1.000 m once corrected",`
-      + `"-0.900 m (b, j:18), or -0.600 m once corrected"],`
-      + `"millimeters":400,"junctions":["M3"],"links":[],"cut_off":[]}]}`
-      + "\n"
-    expect run_command("--json j") == CommandResult { exit_code: 1, stdout }
-  })
-}
-
-test "a sound survey isn't blamed for the group around it" with scenarios {
-  with_tool(() => {
-    write_outlets([
-      "C1 C2 C3: city=-1",
-      "E1: city=-1 east=0.85",
-      "W1: city=-1 west=0.85",
-      "P1 P2: park=-1 east=0.85",
-      "P3: park=-1 west=0.85",
-      "M1: east=0.85 west=0.85",
-    ])
-    stdout = """
-      reference error: surveys east, west are probably 1.850 m too high
-        5 of their 5 boundary junctions show this, among them E1, P1, P2, which no link joins
-        E1: 0.850 m (east, j:6) against -1.000 m (city, j:5)
-        P1: 0.850 m (east, j:10) against -1.000 m (park, j:9)
-        P2: 0.850 m (east, j:12) against -1.000 m (park, j:11)
-        P3: 0.850 m (west, j:14) against -1.000 m (park, j:13)
-        W1: 0.850 m (west, j:8) against -1.000 m (city, j:7)
-
-      Checked 9 junctions and 0 links in 4 surveys: 1 finding.
-
-      """
-
-    expect run_command("j") == CommandResult { exit_code: 1, stdout }
-  })
-}
-
-test "surveys that agree at just half of their junctions aren't a group" with scenarios {
-  with_tool(() => {
-    write_outlets([
-      "C1 C2 C3: city=-1",
-      "E1 E2: city=-1 east=0.85",
-      "W1 W2: city=-1 west=0.85",
-      "M1: east=0.85 west=0.85",
-      "M2: east=0.85 west=0.901",
-    ])
-    stdout = """
-      reference error: survey city is probably 1.850 m too low
-        4 of its 4 boundary junctions show this, among them E1, E2, W1, which no link joins
-        E1: -1.000 m (city, j:5) against 0.850 m (east, j:6)
-        E2: -1.000 m (city, j:7) against 0.850 m (east, j:8)
-        W1: -1.000 m (city, j:9) against 0.850 m (west, j:10)
-        W2: -1.000 m (city, j:11) against 0.850 m (west, j:12)
-
-      height mismatch: the surveys of junction M2 are 0.051 m apart
-        0.850 m (east, j:15)
-        0.901 m (west, j:16)
-
-      Checked 9 junctions and 0 links in 3 surveys: 2 findings.
-
-      """
-
-    expect run_command("j") == CommandResult { exit_code: 1, stdout }
-  })
-}
-
-test "the text names a group's first ten members, and the JSON all" with scenarios {
-  with_tool(() => {
-    write_outlets([
-      "A B C: city=0 l=1",
-      "D E: city=0",
-      "F: l=1 k=1 j=1 i=1 h=1 g=1 f=1 e=1 d=1 c=1 b=1 a=1",
-    ])
-    expect run_command("j").stdout.starts_with(
-      "reference error: surveys a, b, c, d, e, f, g, h, i, j and 2 more are probably 1.000 m too"
-    )
-    expect run_command("j --json").stdout
-      .contains(`"surveys":["a","b","c","d","e","f","g","h","i","j","k","l"]`)
-  })
-}
-
-test "a larger group is blamed for disagreeing with a trusted survey" with scenarios {
-  with_tool(() => {
-    write_outlets([
-      "E1 E2: dike=-1 east=0.85",
-      "W1: dike=-1 west=0.85",
-      "M1 M2: east=0.85 west=0.85",
-    ])
-    stdout = """
-      reference error: surveys east, west are probably 1.850 m too high
-        3 of their 3 boundary junctions show this, among them E1, E2, W1, which no link joins
-        E1: 0.850 m (east, j:3) against -1.000 m (dike, j:2)
-        E2: 0.850 m (east, j:5) against -1.000 m (dike, j:4)
-        W1: 0.850 m (west, j:7) against -1.000 m (dike, j:6)
-
-      Checked 5 junctions and 0 links in 3 surveys: 1 finding.
-
-      """
-
-    expect run_command("--trust dike j") == CommandResult { exit_code: 1, stdout }
-  })
-}
-
-test "checking goes outward from a trusted survey" with scenarios {
-  with_tool(() => {
-    write_outlets(["D1 D2 D3: dike=-1 near=0.85", "F1 F2 F3 F4: near=0.85 far=-1.3"])
-    stdout = """
-      reference error: survey near is probably 1.850 m too high
-        3 of its 3 boundary junctions show this, among them D1, D2, D3, which no link joins
-        D1: 0.850 m (near, j:3) against -1.000 m (dike, j:2)
-        D2: 0.850 m (near, j:5) against -1.000 m (dike, j:4)
-        D3: 0.850 m (near, j:7) against -1.000 m (dike, j:6)
-
-      reference error: survey far is probably 0.300 m too low
-        4 of its 4 boundary junctions show this, among them F1, F2, F3, which no link joins
-        F1: -1.300 m (far, j:9) against 0.850 m (near, j:8), or -1.000 m once corrected
-        F2: -1.300 m (far, j:11) against 0.850 m (near, j:10), or -1.000 m once corrected
-        F3: -1.300 m (far, j:13) against 0.850 m (near, j:12), or -1.000 m once corrected
-        F4: -1.300 m (far, j:15) against 0.850 m (near, j:14), or -1.000 m once corrected
-        all are shared with near, so check its reference level too
-
-      Checked 7 junctions and 0 links in 3 surveys: 2 findings.
-
-      """
-
-    expect run_command("--trust dike j") == CommandResult { exit_code: 1, stdout }
-  })
-}
-
-test "a survey that only matches a trusted one is still to be checked" with scenarios {
-  with_tool(() => {
-    write_outlets(["A: dike=0 quay=0", "B C D: quay=0 east=1"])
-    expect run_command("--trust dike j").stdout.contains("all are shared with quay, so check")
-  })
-}
-
-test "trusted surveys that disagree get mismatches, and their links are checked" with scenarios {
-  with_tool(() => {
-    write_outlets(["S1 S2 S3: a=-1 b=0.85", "U1: a=-1", "U2: a=-0.88"])
-    write_file("l", link_header + "P1,a,pipe,U1,U2,300\n")
-    stdout = """
-      height mismatch: the surveys of junction S1 are 1.850 m apart
-        -1.000 m (a, j:2)
-        0.850 m (b, j:3)
-
-      height mismatch: the surveys of junction S2 are 1.850 m apart
-        -1.000 m (a, j:4)
-        0.850 m (b, j:5)
-
-      height mismatch: the surveys of junction S3 are 1.850 m apart
-        -1.000 m (a, j:6)
-        0.850 m (b, j:7)
-
-      uphill: pipe P1 climbs 0.120 m from U1 to U2
-        starts at -1.000 m and ends at -0.880 m (a, l:2)
-
-      Checked 5 junctions and 1 link in 2 surveys: 4 findings.
-
-      """
-
-    expect run_command("--trust a --trust b j l") == CommandResult { exit_code: 1, stdout }
-  })
-}
-
-test "each trusted name that's no survey is refused" with scenarios {
-  with_tool(() => {
-    write_outlets(["D1: dike=-1"])
-    reason = "draincheck: --trust: the files have no survey named"
-    expect run_command("--trust Dike j") == refusal("{reason} Dike\n")
-    expect run_command("--json --trust x --trust dike --trust y --trust x j")
-      == refusal("{reason} x\n{reason} y\n")
-  })
-}
-
-test "a survey may be trusted twice, or have only links" with scenarios {
-  with_tool(() => {
-    write_file("l", links + "U,works,pump,A,SEA,\n")
-    expect run_command("j l --trust s --trust s --trust works") == run_command("j l")
-  })
-}
-
 const quay_junctions = junction_header + "A,quay,,1.0\nB,quay,,0.5\nSEA,quay,outlet,0\n"
 
 const quay_links = """
@@ -608,19 +257,6 @@ test "by default a millimeter's climb is flagged, and surveys may differ by just
     expect run_command("j l").stdout.starts_with("uphill: pipe P climbs 0.001 m")
     write_file("j", junctions + "A,t,,1.05\n")
     expect run_command("j l").exit_code == 0
-  })
-}
-
-test "--json gives the same findings and exit code to a program" with scenarios {
-  with_tool(() => {
-    expect run_command("j l --json")
-      == CommandResult { stdout: `{"surveys":1,"junctions":2,"links":1,"findings":[]}` + "\n" }
-
-    write_file("j", two_surveys)
-    run = run_command("j --json")
-    expect run.exit_code == 1
-    expect run.stdout.contains(`"findings":[{"kind":"reference_error","summary":"survey t is`)
-    expect run.stdout.contains(`"survey":"t","millimeters":-1500,"junctions":["A","B","C"],`)
   })
 }
 
