@@ -104,3 +104,41 @@ test "a link that leads to another exit, or to no outlet at all, is a way out" w
       """
   })
 }
+
+test "a gate and a siphon are added up, and a bottleneck begins at just the ratio" with scenarios {
+  with_tool(() => {
+    write_file(
+      "j",
+      junction_header + """
+        A,s,,1
+        B,s,,0.5
+        C,s,,1
+        D,s,,0.5
+        SEA,s,outlet,0
+        RIVER,s,outlet,3
+        """,
+    )
+    write_file(
+      "l",
+      """
+        id,survey,kind,from,to,width_mm,depth_mm
+        K1,s,canal,A,B,1000,400
+        S1,s,siphon,B,RIVER,400,250
+        G1,s,gate,B,SEA,400,250
+        K2,s,canal,C,D,999,400
+        G2,s,gate,D,SEA,800,250
+        """,
+    )
+    stdout = """
+      bottleneck: canal K1 is far larger than all that leaves junction B
+        in: canal K1, 1000 x 400 mm (s, l:2)
+        out: gate G1, 400 x 250 mm (s, l:4)
+        out: siphon S1, 400 x 250 mm (s, l:3)
+
+      Checked 6 junctions and 5 links in 1 survey: 1 finding.
+
+      """
+
+    expect run_command("--bottleneck-ratio 2 j l") == CommandResult { exit_code: 1, stdout }
+  })
+}

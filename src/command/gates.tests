@@ -194,3 +194,47 @@ test "each closed id that's no gate is refused" with scenarios {
       == refusal("draincheck: --trust: the files have no survey named x\n{reason} G8\n")
   })
 }
+
+test "with any gate closed, a backward pipe that leads on to a dead end is uphill" with scenarios {
+  with_tool(() => {
+    write_file(
+      "j",
+      junction_header + """
+        A,s,,2
+        B,s,,3
+        D,s,,2
+        E,s,,2
+        H,s,,1
+        Z,s,outlet,0
+        """,
+    )
+    write_file(
+      "l",
+      link_header + """
+        AB,s,pipe,A,B,300
+        AE,s,pipe,A,E,300
+        AZ,s,pipe,A,Z,300
+        BD,s,pipe,B,D,300
+        ED,s,pipe,E,D,300
+        EH,s,pipe,E,H,300
+        G,s,gate,A,Z,300
+        """,
+    )
+    stdout = """
+      dead end: no link leaves junction D
+        D isn't marked as an outlet (s, j:4)
+        also cut off from every outlet: B, E
+
+      dead end: no link leaves junction H
+        H isn't marked as an outlet (s, j:6)
+
+      uphill: pipe AB climbs 1.000 m from A to B
+        starts at 2.000 m and ends at 3.000 m (s, l:2)
+
+      Checked 6 junctions and 7 links in 1 survey: 3 findings.
+
+      """
+
+    expect run_command("--closed G j l") == CommandResult { exit_code: 1, stdout }
+  })
+}

@@ -1,6 +1,6 @@
 // Runs the command on files that are awkward, damaged or missing.
 import server/scenarios { CommandResult, run_command, write_file }
-import ../main { junction_header, junctions, links, refusal, with_tool, write_outlets }
+import ../main { junction_header, junctions, link_header, links, refusal, with_tool, write_outlets }
 
 const example_junctions: [u8] = embed "../../example/junctions.csv"
 const example_links: [u8] = embed "../../example/links.csv"
@@ -143,5 +143,63 @@ test "a damaged file gets a report or a refusal, never both or a crash" (
       expect run.exit_code == if run.stdout.ends_with(": no findings.\n") { 0 } else { 1 }
       expect run.stdout.contains("Checked ")
     }
+  })
+}
+
+test "heights below sea level are rounded before they're compared" with scenarios {
+  with_tool(() => {
+    write_file(
+      "j",
+      junction_header + """
+        A,s,,-2.0006
+        B,s,,-2.0005
+        C,s,,-1.9996
+        D,s,,-1
+        SEA,s,outlet,0.8
+        """,
+    )
+    write_file(
+      "l",
+      link_header + """
+        P1,s,pipe,A,B,300
+        P2,s,pipe,B,C,300
+        S,s,siphon,C,D,300
+        U,s,pump,D,SEA,
+        """,
+    )
+    stdout = """
+      uphill: pipe P1 climbs 0.001 m from A to B
+        starts at -2.001 m and ends at -2.000 m (s, l:2)
+
+      Checked 5 junctions and 4 links in 1 survey: 1 finding.
+
+      """
+
+    expect run_command("j l") == CommandResult { exit_code: 1, stdout }
+  })
+}
+
+test "files that were saved in different styles make one network" with scenarios {
+  with_tool(() => {
+    write_file("j", "\u{feff}Bottom_m,ID,Kind,Survey\r\n2,A,,s\r\n,,,\r\n1,B,Junction,s\r\n")
+    write_file("sea", junction_header + "SEA,s,OUTLET,0")
+    write_file("l", "\n{link_header}P1,s,pipe,A,B,300\nP2,s,Pipe,SEA,B,300\n")
+    stdout = `{"surveys":1,"junctions":3,"links":2,"findings":[{"kind":"reversed_link",`
+      + `"summary":"pipe P2 is entered from SEA to B, but probably runs the other way",`
+      + `"evidence":["starts at 0.000 m and ends at 1.000 m (s, l:4)",`
+      + `"cut off from every outlet until it's turned: A, B"],`
+      + `"junctions":["SEA","B"],"links":["P2"],"cut_off":["A","B"]}]}`
+      + "\n"
+    expect run_command("--json l sea j") == CommandResult { exit_code: 1, stdout }
+  })
+}
+
+test "a pump may end at another survey's junction, but a pipe may not" with scenarios {
+  with_tool(() => {
+    write_file("j", junction_header + "A,west,,1\nSEA,east,outlet,0\n")
+    write_file("l", link_header + "U,west,pump,A,SEA,\nP,west,pipe,A,SEA,300\n")
+    expect run_command("j l") == refusal(
+      "draincheck: l:3: pipe P joins SEA, so its survey, west, has to list that junction too\n"
+    )
   })
 }

@@ -1,6 +1,6 @@
 // Runs the command on surveys that disagree, for height mismatches and reference errors.
 import server/scenarios { CommandResult, run_command, write_file }
-import ../main { junction_header, junctions, with_tool, write_outlets }
+import ../main { junction_header, junctions, link_header, with_tool, write_outlets }
 
 const two_surveys = junction_header + """
   A,s,outlet,1
@@ -138,5 +138,69 @@ test "--json gives the same findings and exit code to a program" with scenarios 
     expect run.exit_code == 1
     expect run.stdout.contains(`"findings":[{"kind":"reference_error","summary":"survey t is`)
     expect run.stdout.contains(`"survey":"t","millimeters":-1500,"junctions":["A","B","C"],`)
+  })
+}
+
+test "junctions that a pump joins aren't independent evidence" with scenarios {
+  with_tool(() => {
+    write_outlets(["A B C D E: n=0", "A B C D: w=1.85"])
+    write_file("l", link_header + "U,n,pump,A,B,\n")
+    stdout = """
+      height mismatch: the surveys of junction A are 1.850 m apart
+        0.000 m (n, j:2)
+        1.850 m (w, j:7)
+
+      height mismatch: the surveys of junction B are 1.850 m apart
+        0.000 m (n, j:3)
+        1.850 m (w, j:8)
+
+      height mismatch: the surveys of junction C are 1.850 m apart
+        0.000 m (n, j:4)
+        1.850 m (w, j:9)
+
+      height mismatch: the surveys of junction D are 1.850 m apart
+        0.000 m (n, j:5)
+        1.850 m (w, j:10)
+
+      Checked 5 junctions and 1 link in 2 surveys: 4 findings.
+
+      """
+
+    expect run_command("--min-junctions 4 j l") == CommandResult { exit_code: 1, stdout }
+  })
+}
+
+test "an offset doesn't allow for an outsider that's only corrected later" with scenarios {
+  with_tool(() => {
+    write_outlets([
+      "A B C D E F G: n=0", "C: e=-0.04", "A B: w=2", "C: w=2.02", "D: w=2", "C E F G: x=7",
+    ])
+    stdout = """
+      reference error: survey w is probably 2.000 m too high
+        4 of its 4 boundary junctions show this, among them A, B, C, which no link joins
+        A: 2.000 m (w, j:10) against 0.000 m (n, j:2)
+        B: 2.000 m (w, j:11) against 0.000 m (n, j:3)
+        C: 2.020 m (w, j:12) against 0.000 m (n, j:4)
+        D: 2.000 m (w, j:13) against 0.000 m (n, j:5)
+        all are shared with n, so check its reference level too
+
+      reference error: survey x is probably 7.000 m too high
+        4 of its 4 boundary junctions show this, among them C, E, F, which no link joins
+        C: 7.000 m (x, j:14) against 2.020 m (w, j:12), or 0.020 m once corrected
+        E: 7.000 m (x, j:15) against 0.000 m (n, j:6)
+        F: 7.000 m (x, j:16) against 0.000 m (n, j:7)
+        G: 7.000 m (x, j:17) against 0.000 m (n, j:8)
+
+      height mismatch: the surveys of junction C are 0.060 m apart
+        -0.040 m (e, j:9)
+        0.000 m (n, j:4)
+        2.020 m (w, j:12), or 0.020 m once corrected
+        7.000 m (x, j:14), or 0.000 m once corrected
+
+      Checked 7 junctions and 0 links in 4 surveys: 3 findings.
+
+      """
+
+    expect run_command("j") == CommandResult { exit_code: 1, stdout }
   })
 }

@@ -71,3 +71,27 @@ test "allowing a rise doesn't get falling pipes called reversed" with scenarios 
     expect run_command("--allow-rise 40 j l") == CommandResult { exit_code: 1, stdout }
   })
 }
+
+test "a dead end shows each survey's row, and lists what it strands by name" with scenarios {
+  with_tool(() => {
+    var junction_rows = "POND,west,,0\nPOND,east,,0.05\n", link_rows = ""
+    for number in 1..=12 {
+      junction_rows.add("J{number},west,,1\n")
+      link_rows.add("P{number},west,pipe,J{number},POND,300\n")
+    }
+
+    write_file("j", junction_header + junction_rows)
+    write_file("l", link_header + link_rows)
+    stdout = """
+      dead end: no link leaves junction POND
+        POND isn't marked as an outlet (east, j:3)
+        POND isn't marked as an outlet (west, j:2)
+        also cut off from every outlet: J1, J10, J11, J12, J2, J3, J4, J5, J6, J7 and 2 more
+
+      Checked 13 junctions and 12 links in 2 surveys: 1 finding.
+
+      """
+
+    expect run_command("j l") == CommandResult { exit_code: 1, stdout }
+  })
+}
