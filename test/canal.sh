@@ -1,6 +1,7 @@
 #!/bin/sh
 # Runs the built program on a two-way canal of 100,000 junctions, which has to take just seconds.
 set -eu
+. "$(dirname "$0")/helpers.sh"
 
 awk 'BEGIN {
   print "id,survey,kind,bottom_m\nSEA,s,outlet,0\nJ1,s,,1" > "junctions.csv"
@@ -15,9 +16,7 @@ awk 'BEGIN {
 # This counts processor time, so a busy machine doesn't fail it.
 ulimit -t 5
 
-code=0
-"$PROGRAM" junctions.csv links.csv > report || code=$?
-[ "$code" = 1 ]
+expect_exit 1 junctions.csv links.csv
 diff - report <<'END'
 bottleneck: canal W2 is far larger than all that leaves junction J1
   in: canal W2, 3000 mm round (s, links.csv:4)
@@ -28,12 +27,10 @@ END
 
 # With a gate at its far end, the canal is a way out, and there's nothing to find.
 echo G,s,gate,J100000,SEA,3000 >> links.csv
-"$PROGRAM" junctions.csv links.csv > report
+expect_exit 0 junctions.csv links.csv
 
 # Once that gate is closed, the canal only leads back again.
-code=0
-"$PROGRAM" --closed G junctions.csv links.csv > report || code=$?
-[ "$code" = 1 ]
+expect_exit 1 --closed G junctions.csv links.csv
 diff - report <<'END'
 bottleneck: canal W2 is far larger than all that leaves junction J1
   in: canal W2, 3000 mm round (s, links.csv:4)
