@@ -2,10 +2,7 @@
 // of the checks' code.
 import random
 import ./checks
-import ./towns {
-  Town, Way, crowded_town_from, districts_from, looped_town_from, maze_from, patchwork_from,
-  sound_town_from, survey_count, town_from,
-}
+import ./towns { Layout, Town, Way }
 
 const town_count = 3000
 
@@ -38,10 +35,6 @@ fn without_words(found: [Finding]) -> List<Finding> {
   found.map(one => Finding { ..one, summary: "", evidence: [] })
 }
 
-fn places_where(town: Town, is_wanted: fn(Int) -> Bool) -> List<Int> {
-  List.filled_by(town.places.size, place => Int(place)).filter(place => is_wanted(place))
-}
-
 fn downstream_of(town: Town, start: Int) -> Set<Int> {
   var reached = Set.of([start])
   for _ in town.places {
@@ -72,24 +65,16 @@ fn with_reversals_turned(town: Town, found: [Finding]) -> Town {
 test "the towns have every kind of finding" {
   var kinds = List<Kind>()
   for seed in 0..town_count {
-    kinds.append(findings_for(town_from(seed)).map(one => one.kind))
+    kinds.append(findings_for(Layout.tangle.town(seed)).map(one => one.kind))
   }
 
   for kind in Kind.all { expect kinds.count(seen => seen == kind) >= 30 }
 }
 
-type Drainage = tangle | maze | gated_maze | stormy
+const draining_layouts: List<Layout> = [:tangle, :maze, :gated_maze, :stormy]
 
 // A town as its water should be traced, and the findings for the town as it was entered.
-fn Drainage.traced(self, seed: Int) -> (Town, List<Finding>) {
-  var town = match self {
-    :tangle => town_from(seed)
-    :maze | :gated_maze => maze_from(seed)
-    :stormy => stormy_town_from(seed)
-  }
-
-  // With few gates closed, several links can often still be turned.
-  if self == :gated_maze { town.close_some(seed, share: 0.15) }
+fn traced_with_findings(town: Town) -> (Town, List<Finding>) {
   (as_traced(town), findings_for(town))
 }
 
@@ -108,18 +93,18 @@ fn as_traced(town: Town) -> Town {
 }
 
 test "each junction that can't reach an outlet is named once, and no other is" {
-  drainage = each(Drainage.all)
+  layout = each(draining_layouts)
   for seed in 0..town_count {
-    (town, found) = drainage.traced(seed)
+    (town, found) = traced_with_findings(layout.town(seed))
     named = junctions_named(found, :dead_end) + numbers(found.flat_map(one => copy one.cut_off))
-    expect named.sorted() == places_where(town, place => not drains(town, place))
+    expect named.sorted() == town.places_where(place => not drains(town, place))
   }
 }
 
 test "turning the reversed links drains what they cut off, and leaves just the dead ends" {
-  drainage = each(Drainage.all)
+  layout = each(draining_layouts)
   for seed in 0..town_count {
-    (town, found) = drainage.traced(seed)
+    (town, found) = traced_with_findings(layout.town(seed))
     mended = with_reversals_turned(town, found)
     for reversal in of_kind(found, :reversed_link) {
       expect numbers(reversal.cut_off).all(place => drains(mended, place))
@@ -147,7 +132,7 @@ fn suspects_in(town: Town) -> List<Int> {
     }
   }
 
-  hopeless = Set.of(places_where(town, place => not drains(both_ways, place)))
+  hopeless = Set.of(town.places_where(place => not drains(both_ways, place)))
   for number, way in town.ways {
     if is_turnable(town, way) and not downstream_of(town, way.to).has_any(hopeless) {
       suspects.push(number)
@@ -171,7 +156,7 @@ fn is_blamed_before(town: Town, first: Int, second: Int) -> Bool {
 // Whether the reversals can be made in some order, so that each is the one to blame in its turn
 // and frees just what it says, and no link that would free anything is left.
 fn are_due(town: Town, mended: Town, suspects: [Int], reversals: [Finding]) -> Bool {
-  stranded = places_where(mended, place => not drains(mended, place))
+  stranded = mended.places_where(place => not drains(mended, place))
   useful = suspects.filter(number => {
     stranded.has(town.ways[number].to) and not stranded.has(town.ways[number].from)
   })
@@ -189,10 +174,10 @@ fn are_due(town: Town, mended: Town, suspects: [Int], reversals: [Finding]) -> B
 }
 
 test "each reversal that's due is reported, and the right link is blamed" {
-  drainage = each(Drainage.all)
+  layout = each(draining_layouts)
   var contested = 0
   for seed in 0..town_count {
-    (town, found) = drainage.traced(seed)
+    (town, found) = traced_with_findings(layout.town(seed))
     reversals = of_kind(found, :reversed_link)
     suspects = suspects_in(town)
     expect are_due(town, town, suspects, reversals)
@@ -201,7 +186,7 @@ test "each reversal that's due is reported, and the right link is blamed" {
     }
   }
 
-  expect contested >= if drainage == :stormy { 50 } else { 100 }
+  expect contested >= if layout == :stormy { 50 } else { 100 }
 }
 
 fn stranded_once_turned(town: Town, turned: [Int]) -> List<Int> {
@@ -213,7 +198,7 @@ fn stranded_once_turned(town: Town, turned: [Int]) -> List<Int> {
     }
   }
 
-  places_where(town, place => not is_drained[place])
+  town.places_where(place => not is_drained[place])
 }
 
 // How many places stay stranded, how many level links are blamed, and how many links in all.
@@ -223,9 +208,9 @@ fn cost_of_turning(town: Town, turned: [Int]) -> (Int, Int, Int) {
 }
 
 test "no other choice of links to turn drains more, or as much with fewer blamed" {
-  drainage = each(Drainage.all)
+  layout = each(draining_layouts)
   for seed in 0..town_count {
-    (town, found) = drainage.traced(seed)
+    (town, found) = traced_with_findings(layout.town(seed))
     var choices: List<List<Int>> = [[]]
     for suspect in suspects_in(town) { choices += choices.map(choice => choice + [suspect]) }
     expect cost_of_turning(town, links_named(found, :reversed_link))
@@ -234,9 +219,9 @@ test "no other choice of links to turn drains more, or as much with fewer blamed
 }
 
 test "of channels that were entered backward, each is found and no other link is blamed" {
-  has_branches = each(false, true)
+  layout = each(Layout.sound_tree, Layout.sound_with_branches)
   for seed in 0..500 {
-    var town = sound_town_from(seed, has_branches), rng = random.new(-seed), turned = List<Int>()
+    var town = layout.town(seed), rng = random.new(-seed), turned = List<Int>()
     expect findings_for(town) == []
     for number in 0..town.ways.size {
       if lifts(town.ways[number]) or rng.chance(0.7) { continue }
@@ -248,14 +233,14 @@ test "of channels that were entered backward, each is found and no other link is
     found = findings_for(town)
     expect found.size == turned.size
     expect (links_named(found, :reversed_link) + links_named(found, :uphill)).sorted() == turned
-    if not has_branches { expect links_named(found, :reversed_link) == turned }
+    if layout == :sound_tree { expect links_named(found, :reversed_link) == turned }
   }
 }
 
 test "each climbing channel is reported once, and no pump, siphon or falling channel is" {
   allowed: Size = each(0, 1, 400)
   for seed in 0..town_count {
-    var town = town_from(seed)
+    var town = Layout.tangle.town(seed)
     town.thresholds.allowed_rise = allowed
     found = findings_for(town)
     for number, way in town.ways {
@@ -289,9 +274,9 @@ fn step_at(town: Town, at: Int) -> Int? {
 
 test "steps are where the plain rule puts them, with their height and their two channels" {
   for seed in 0..town_count {
-    found = findings_for(town_from(seed))
-    town = with_reversals_turned(town_from(seed), found)
-    expect junctions_named(found, :uphill_step) == places_where(town, at => {
+    found = findings_for(Layout.tangle.town(seed))
+    town = with_reversals_turned(Layout.tangle.town(seed), found)
+    expect junctions_named(found, :uphill_step) == town.places_where(at => {
       step_at(town, at) is some(rise) and rise > town.thresholds.allowed_rise
     })
 
@@ -311,7 +296,7 @@ fn heights_in(line: Str) -> List<Int> {
 
 test "a step's height can be worked out from the heights in its evidence" {
   for seed in 0..town_count {
-    for step in of_kind(findings_for(town_from(seed)), :uphill_step) {
+    for step in of_kind(findings_for(Layout.tangle.town(seed)), :uphill_step) {
       [entry, entry_floor, exit, exit_floor] =
         step.evidence.flat_map(line => heights_in(line)) else panic("a step quotes four heights")
       expect step.millimeters == (exit - exit_floor) - (entry - entry_floor)
@@ -338,13 +323,13 @@ fn ways_out(town: Town, at: Int) -> List<Way> {
 }
 
 test "bottlenecks are where the plain rule puts them, with the largest way in and each way out" {
-  has_loops = each(false, true)
+  layout = each(Layout.tangle, Layout.looped)
   var beside_loops = 0
   for seed in 0..town_count {
-    entered = if has_loops { looped_town_from(seed) } else { town_from(seed) }
+    entered = layout.town(seed)
     found = findings_for(entered)
     town = with_reversals_turned(entered, found)
-    expect junctions_named(found, :bottleneck) == places_where(town, at => {
+    expect junctions_named(found, :bottleneck) == town.places_where(at => {
       outs = ways_out(town, at)
       if town.places[at].is_outlet or outs.is_empty() { return false }
       outs.all(out => out.kind != "pump")
@@ -361,12 +346,12 @@ test "bottlenecks are where the plain rule puts them, with the largest way in an
     }
   }
 
-  expect beside_loops >= if has_loops { 300 } else { 1 }
+  expect beside_loops >= if layout == :looped { 300 } else { 1 }
 }
 
 test "no loop that leaves a bottleneck and comes back to it hides it, or is named as a way out" {
   for seed in 0..town_count {
-    var town = town_from(seed), rng = random.new(-seed)
+    var town = Layout.tangle.town(seed), rng = random.new(-seed)
     choke = of_kind(findings_for(town), :bottleneck).first() else continue
     at = numbers(choke.junctions)[0]
     if not drains(town, at) { continue }
@@ -380,7 +365,7 @@ test "no loop that leaves a bottleneck and comes back to it hides it, or is name
 
 test "each channel that's too far below a junction is reported once, in order, at its deeper end" {
   for seed in 0..town_count {
-    town = town_from(seed)
+    town = Layout.tangle.town(seed)
     var due = List<(List<Int>, List<Int>, Int?)>()
     for number, way in town.ways {
       (at, height) = if way.end < way.start { (way.to, way.end) } else { (way.from, way.start) }
@@ -413,18 +398,10 @@ fn spread_at(town: Town, at: Int) -> Int {
   bottoms[bottoms.size - 1] - bottoms[0]
 }
 
-type Layout = tangle | patchwork | districts
-
-fn Layout.town(self, seed: Int) -> Town {
-  match self {
-    :tangle => town_from(seed)
-    :patchwork => patchwork_from(seed)
-    :districts => districts_from(seed)
-  }
-}
+const surveyed_layouts: List<Layout> = [:tangle, :patchwork, :districts]
 
 test "each offset has enough junctions apart that it mends, and what's left is a mismatch" {
-  layout = each(Layout.all)
+  layout = each(surveyed_layouts)
   has_trust = each(false, true)
   for seed in 0..town_count {
     var town = layout.town(seed)
@@ -440,7 +417,7 @@ test "each offset has enough junctions apart that it mends, and what's left is a
     }
 
     expect junctions_named(found, :height_mismatch)
-      == places_where(town, at => spread_at(town, at) > tolerance)
+      == town.places_where(at => spread_at(town, at) > tolerance)
     for mismatch in of_kind(found, :height_mismatch) {
       expect mismatch.millimeters == spread_at(town, numbers(mismatch.junctions)[0])
     }
@@ -462,12 +439,8 @@ fn blames_in(found: [Finding]) -> List<Blame> {
   })
 }
 
-fn surveys_of(town: Town) -> List<Int> {
-  List.filled_by(town.places[0].bottoms.size, survey => Int(survey))
-}
-
 fn listed_by(town: Town, surveys: [Int]) -> List<Int> {
-  places_where(town, at => surveys.any(survey => town.places[at].bottoms[survey] is not none))
+  town.places_where(at => surveys.any(survey => town.places[at].bottoms[survey] is not none))
 }
 
 fn is_match(town: Town, a: Int, b: Int) -> Bool {
@@ -477,7 +450,7 @@ fn is_match(town: Town, a: Int, b: Int) -> Bool {
 
 fn groups_in(town: Town) -> List<List<Int>> {
   var groups = List<List<Int>>()
-  for survey in surveys_of(town) {
+  for survey in town.surveys() {
     joined = groups.filter(group => group.any(member => is_match(town, member, survey)))
     groups.retain(group => not joined.has(group))
     groups.push(joined.flat_map(group => copy group).sorted() + [survey])
@@ -514,7 +487,7 @@ fn gap_at(town: Town, at: Int, members: [Int]) -> Int? { (try closest_at(town, a
 // Tries each cluster of similar differences that's not part of a larger one, largest first.
 fn due_blame(town: Town, surveys: [Int]) -> Blame? {
   tolerance = town.thresholds.tolerance
-  boundary = places_where(town, _ => true).filter_map(at => (try gap_at(town, at, surveys), at))
+  boundary = town.places_where(_ => true).filter_map(at => (try gap_at(town, at, surveys), at))
   agreeing = boundary.count(((gap, _)) => gap.abs() <= tolerance)
   clusters = boundary.sorted().map(((lowest, _)) => {
     boundary.filter(((gap, _)) => gap.abs() > tolerance and lowest <= gap <= lowest + 2 * tolerance)
@@ -603,7 +576,7 @@ fn due_outward(edit town: Town, groups: [List<Int>]) -> List<Blame> {
 fn due_blames(take town: Town) -> List<Blame> {
   groups = groups_in(town)
   var blames = due_outward(edit town, groups)
-  var left = groups + surveys_of(town).map(survey => List.filled(1, survey))
+  var left = groups + town.surveys().map(survey => List.filled(1, survey))
   loop {
     spared = town.trusted + blames.flat_map(blame => copy blame.surveys)
     left.retain(surveys => not surveys.any(survey => spared.has(survey)))
@@ -620,7 +593,7 @@ fn due_blames(take town: Town) -> List<Blame> {
 test "each offset that's due is reported, and the right survey or group is blamed" {
   var with_several = 0, with_group = 0
   for seed in 0..town_count {
-    for layout in Layout.all {
+    for layout in surveyed_layouts {
       town = layout.town(seed)
       blames = blames_in(findings_for(town))
       expect blames == due_blames(town)
@@ -635,7 +608,7 @@ test "each offset that's due is reported, and the right survey or group is blame
 test "with trusted surveys, each offset that's due is reported, outward from them first" {
   var changed = 0
   for seed in 0..town_count {
-    for layout in Layout.all {
+    for layout in surveyed_layouts {
       var town = layout.town(seed)
       untrusting = blames_in(findings_for(town))
       town.trust_some(seed)
@@ -651,14 +624,14 @@ test "with trusted surveys, each offset that's due is reported, outward from the
 test "where one survey is moved, only it or a smaller group is blamed, for just that height" {
   var found_count = 0
   for seed in 0..town_count {
-    var town = patchwork_from(seed, has_faults: false)
-    survey = seed % town.places[0].bottoms.size
+    var town = Layout.sound_patchwork.town(seed)
+    survey = seed % town.surveys().size
     millimeters = [town.thresholds.tolerance + 1, -1850, 900_000][seed / 7 % 3]
     town.raise(survey, millimeters)
 
     // If one neighbor lists the whole boundary, nothing shows which of the two has moved.
-    places = places_where(town, at => gap_at(town, at, [survey]) is not none)
-    surveys = List.filled_by(town.places[0].bottoms.size, other => other)
+    places = town.places_where(at => gap_at(town, at, [survey]) is not none)
+    surveys = town.surveys()
     if surveys.count(other => places.all(at => town.places[at].bottoms[other] is not none)) > 1 {
       continue
     }
@@ -697,20 +670,20 @@ test "where one survey is moved, only it or a smaller group is blamed, for just 
 test "where surveys that agreed are moved together, that's one finding, however many meet" {
   has_trust = each(false, true)
   for seed in 0..town_count {
-    var town = crowded_town_from(seed), rng = random.new(-seed)
+    var town = Layout.crowded.town(seed), rng = random.new(-seed)
     expect findings_for(town) == []
 
     millimeters = [1850, -300][rng.below(2)]
-    for survey in 0..=rng.below(surveys_of(town).size - 1) { town.raise(survey, millimeters) }
-    if has_trust { town.trusted = [rng.below(surveys_of(town).size)] }
+    for survey in 0..=rng.below(town.surveys().size - 1) { town.raise(survey, millimeters) }
+    if has_trust { town.trusted = [rng.below(town.surveys().size)] }
     expect findings_for(town).map(one => one.kind) == [:reference_error]
   }
 }
 
 test "raising or lowering the whole town changes no finding" (seed: Int, shift: i16) {
-  var moved = town_from(seed)
-  for survey in 0..survey_count { moved.raise(survey, shift) }
-  expect without_words(findings_for(moved)) == without_words(findings_for(town_from(seed)))
+  var moved = Layout.tangle.town(seed)
+  for survey in moved.surveys() { moved.raise(survey, shift) }
+  expect without_words(findings_for(moved)) == without_words(findings_for(Layout.tangle.town(seed)))
 }
 
 fn flow_findings(town: Town) -> List<Finding> {
@@ -719,33 +692,21 @@ fn flow_findings(town: Town) -> List<Finding> {
 }
 
 test "a wrong reference level sets off no finding about the flow" (seed: Int, shift: i16) {
-  var moved = town_from(seed)
-  moved.raise(each(0..survey_count), shift)
-  expect flow_findings(moved) == flow_findings(town_from(seed))
+  var moved = Layout.tangle.town(seed)
+  moved.raise(each(moved.surveys()), shift)
+  expect flow_findings(moved) == flow_findings(Layout.tangle.town(seed))
 }
 
 test "trusting a survey changes no finding about the flow" (seed: Int) {
-  var trusting = town_from(seed)
+  var trusting = Layout.tangle.town(seed)
   trusting.trust_some(seed)
-  expect flow_findings(trusting) == flow_findings(town_from(seed))
+  expect flow_findings(trusting) == flow_findings(Layout.tangle.town(seed))
 }
 
 test "the order of the rows changes no finding" (seed: Int, row_order: Int) {
-  town = town_from(seed)
+  town = Layout.tangle.town(seed)
   expect without_words(findings_for(town, row_order: row_order))
     == without_words(findings_for(town))
-}
-
-// A tangled town, a maze or a town full of loops, with some gates closed.
-fn stormy_town_from(seed: Int) -> Town {
-  var town = match seed % 3 {
-    0 => town_from(seed)
-    1 => maze_from(seed)
-    else => looped_town_from(seed)
-  }
-
-  town.close_some(seed)
-  town
 }
 
 // Leaves out the findings about the surveys' levels, and about a closed gate's own heights.
@@ -771,7 +732,7 @@ fn without_gates(one: Finding) -> Finding {
 test "closing gates never adds a reversed link" {
   var kept = 0
   for seed in 0..town_count {
-    town = stormy_town_from(seed)
+    town = Layout.stormy.town(seed)
     reversed = links_named(findings_for(town), :reversed_link)
     while_open = links_named(findings_for(Town { ..town, closed: [] }), :reversed_link)
     expect reversed.all(number => while_open.has(number))
@@ -784,7 +745,7 @@ test "closing gates never adds a reversed link" {
 test "water is followed as if the closed gates weren't there, unless that would turn other links" {
   var changed = 0
   for seed in 0..town_count {
-    town = stormy_town_from(seed)
+    town = Layout.stormy.town(seed)
     opened = Town { ..town, closed: [] }
     var gateless = opened.network()
     gateless.links.retain(link => not town.closed.has(numbers([link.id])[0]))
@@ -801,7 +762,7 @@ test "water is followed as if the closed gates weren't there, unless that would 
 
 test "a closed gate that climbs is uphill, and closing it changes no other finding about heights" {
   for seed in 0..town_count {
-    town = stormy_town_from(seed)
+    town = Layout.stormy.town(seed)
     found = findings_for(town)
     expect links_named(found, :uphill).filter(number => town.closed.has(number))
       == town.closed.filter(number => climb(town, town.ways[number]) > town.thresholds.allowed_rise)
@@ -816,7 +777,7 @@ test "a closed gate that climbs is uphill, and closing it changes no other findi
 test "a dead end names just the closed gates that start in it and end outside, in order" {
   var with_several = 0, with_one_inside = 0
   for seed in 0..town_count {
-    town = stormy_town_from(seed)
+    town = Layout.stormy.town(seed)
     for one in of_kind(findings_for(town), :dead_end) {
       trap = numbers(one.junctions)
       starting = town.closed.filter(number => trap.has(town.ways[number].from))

@@ -6,8 +6,6 @@ import ./heights { in_meters }
 import ./network { Network, Section }
 import ./samples { network_of }
 
-pub const survey_count = 3
-
 // `bottoms` has a height for each survey that lists the junction.
 pub data Place { is_outlet: Bool, bottoms: List<Int?> }
 
@@ -22,6 +20,36 @@ pub data Town {
   thresholds: Thresholds,
   trusted: List<Int> = [],
   closed: List<Int> = [],
+}
+
+// The kinds of town. Each is described at the function that makes it.
+pub type Layout =
+  | tangle
+  | maze
+  | gated_maze
+  | looped
+  | stormy
+  | patchwork
+  | districts
+  | crowded
+  | sound_patchwork
+  | sound_tree
+  | sound_with_branches
+
+pub fn Layout.town(self, seed: Int) -> Town {
+  match self {
+    :tangle => tangle_from(seed)
+    :maze => maze_from(seed)
+    :gated_maze => gated_maze_from(seed)
+    :looped => looped_town_from(seed)
+    :stormy => stormy_town_from(seed)
+    :patchwork => patchwork_from(seed, has_faults: true)
+    :districts => districts_from(seed)
+    :crowded => crowded_town_from(seed)
+    :sound_patchwork => patchwork_from(seed, has_faults: false)
+    :sound_tree => sound_town_from(seed, has_branches: false)
+    :sound_with_branches => sound_town_from(seed, has_branches: true)
+  }
 }
 
 const kinds: List<Text> = ["pipe", "pipe", "pipe", "canal", "gate", "siphon", "pump"]
@@ -62,7 +90,9 @@ fn some_thresholds(edit rng: random.Rng) -> Thresholds {
   }
 }
 
-pub fn town_from(seed: Int) -> Town {
+// A town of three surveys, which may have faults of every kind.
+fn tangle_from(seed: Int) -> Town {
+  survey_count = 3
   var rng = random.new(seed)
   var town = Town { places: [], ways: [], thresholds: some_thresholds(edit rng) }
   errors = List.filled_by(survey_count, _ => [0, 0, 0, 60, -2000][rng.below(5)])
@@ -102,7 +132,7 @@ fn plain_way(kind: Str, from: Int, to: Int) -> Way {
 }
 
 // A town with one survey and one outlet, where several links could often be blamed.
-pub fn maze_from(seed: Int) -> Town {
+fn maze_from(seed: Int) -> Town {
   var rng = random.new(seed)
   var town = Town { places: [], ways: [], thresholds: some_thresholds(edit rng) }
   for at in 0..(4 + rng.below(6)) {
@@ -120,8 +150,27 @@ pub fn maze_from(seed: Int) -> Town {
   town
 }
 
+// A maze with so few gates closed that several links can often still be turned.
+fn gated_maze_from(seed: Int) -> Town {
+  var town = maze_from(seed)
+  town.close_some(seed, share: 0.15)
+  town
+}
+
+// A tangle, a maze or a town full of loops, with many gates closed.
+fn stormy_town_from(seed: Int) -> Town {
+  var town = match seed % 3 {
+    0 => tangle_from(seed)
+    1 => maze_from(seed)
+    else => looped_town_from(seed)
+  }
+
+  town.close_some(seed, share: 0.3)
+  town
+}
+
 // A level town with one or two outlets, whose loops nest in each other and cross.
-pub fn looped_town_from(seed: Int) -> Town {
+fn looped_town_from(seed: Int) -> Town {
   var rng = random.new(seed)
   var town = Town { places: [], ways: [], thresholds: some_thresholds(edit rng) }
   outlet_count = 1 + rng.below(2)
@@ -161,7 +210,7 @@ fn Town.add_way(edit self, from: Int, to: Int, survey: Int, edit rng: random.Rng
 
 // A town of two to five surveys with long boundaries, whose slips are about the size of the
 // tolerance. With `has_faults` false, its surveys all agree exactly.
-pub fn patchwork_from(seed: Int, has_faults: Bool = true) -> Town {
+fn patchwork_from(seed: Int, has_faults: Bool) -> Town {
   var rng = random.new(seed)
   var town = Town { places: [], ways: [], thresholds: some_thresholds(edit rng) }
   tolerance = Int(town.thresholds.tolerance)
@@ -187,7 +236,7 @@ pub fn patchwork_from(seed: Int, has_faults: Bool = true) -> Town {
 }
 
 // A town of three to eight surveys in a rough row, where neighbors often share a level.
-pub fn districts_from(seed: Int) -> Town {
+fn districts_from(seed: Int) -> Town {
   var rng = random.new(seed)
   var town = Town { places: [], ways: [], thresholds: some_thresholds(edit rng) }
   tolerance = Int(town.thresholds.tolerance)
@@ -221,7 +270,7 @@ pub fn districts_from(seed: Int) -> Town {
 }
 
 // A town of three to six surveys that all list every place, and agree only within the tolerance.
-pub fn crowded_town_from(seed: Int) -> Town {
+fn crowded_town_from(seed: Int) -> Town {
   var rng = random.new(seed)
   listers = 3 + rng.below(4)
   places = List.filled_by(3 + rng.below(6), _ => {
@@ -232,7 +281,7 @@ pub fn crowded_town_from(seed: Int) -> Town {
 }
 
 // A town with no faults. Each place falls to a lower one, or with `has_branches` perhaps to two.
-pub fn sound_town_from(seed: Int, has_branches: Bool) -> Town {
+fn sound_town_from(seed: Int, has_branches: Bool) -> Town {
   var rng = random.new(seed)
   var town = Town { places: [], ways: [], thresholds: some_thresholds(edit rng) }
   var lowest_first = List.filled_by(2 + rng.below(12), at => Int(at))
@@ -261,7 +310,7 @@ pub fn Town.trust_some(edit self, seed: Int) {
 }
 
 // Makes about that share of the channels into closed gates.
-pub fn Town.close_some(edit self, seed: Int, share: F64 = 0.3) {
+fn Town.close_some(edit self, seed: Int, share: F64) {
   var rng = random.new(~seed)
   for number, edit way in @ways {
     if way.kind != "pump" and way.kind != "siphon" and rng.chance(share) {
@@ -274,6 +323,14 @@ pub fn Town.close_some(edit self, seed: Int, share: F64 = 0.3) {
 pub fn Town.turn(edit self, number: Int) {
   way = @ways[number]
   @ways[number] = Way { ..way, from: way.to, to: way.from, start: way.end, end: way.start }
+}
+
+pub fn Town.surveys(self) -> List<Int> {
+  List.filled_by(@places[0].bottoms.size, survey => Int(survey))
+}
+
+pub fn Town.places_where(self, is_wanted: fn(Int) -> Bool) -> List<Int> {
+  List.filled_by(@places.size, place => Int(place)).filter(place => is_wanted(place))
 }
 
 pub fn Town.bottom(self, place: Int, survey: Int) -> Int {
