@@ -1,32 +1,33 @@
-// Checks the findings for made-up towns against slow, plain readings of the rules, which call none
-// of the checks' code.
+// Runs the whole checker on made-up towns.
 import random
-import ./checks
+import ./findings { Finding, Kind }
 import ./towns { Layout, Town, Way }
 
-const town_count = 3000
+pub const town_count = 3000
 
-fn findings_for(town: Town, row_order: Int = 0) -> List<Finding> {
+pub fn findings_for(town: Town, row_order: Int = 0) -> List<Finding> {
   findings_in(town.network(row_order), town)
 }
 
 // Checks the city with the town's options.
-fn findings_in(city: Network, town: Town) -> List<Finding> {
+pub fn findings_in(city: Network, town: Town) -> List<Finding> {
   trusted = Set.of(town.trusted.filter_map(survey => city.survey_named("s{survey}")))
-  describe(city, checks.check(city, town.thresholds, trusted), trusted)
+  findings.describe(city, check(city, town.thresholds, trusted), trusted)
 }
 
-fn of_kind(found: [Finding], kind: Kind) -> List<Finding> { found.filter(one => one.kind == kind) }
+pub fn of_kind(found: [Finding], kind: Kind) -> List<Finding> {
+  found.filter(one => one.kind == kind)
+}
 
-fn numbers(names: [Text]) -> List<Int> {
+pub fn numbers(names: [Text]) -> List<Int> {
   names.map(id => id[1..].to_int() else panic("a name is a letter and a number")).sorted()
 }
 
-fn links_named(found: [Finding], kind: Kind) -> List<Int> {
+pub fn links_named(found: [Finding], kind: Kind) -> List<Int> {
   numbers(of_kind(found, kind).flat_map(one => copy one.links))
 }
 
-fn junctions_named(found: [Finding], kind: Kind) -> List<Int> {
+pub fn junctions_named(found: [Finding], kind: Kind) -> List<Int> {
   numbers(of_kind(found, kind).flat_map(one => copy one.junctions))
 }
 
