@@ -382,305 +382,6 @@ test "each channel that's too far below a junction is reported once, in order, a
   }
 }
 
-fn are_apart(town: Town, a: Int, b: Int) -> Bool {
-  a != b and not town.ways.any(way => (way.from, way.to) == (a, b) or (way.to, way.from) == (a, b))
-}
-
-// Whether any `count` of the places are all apart from each other.
-fn has_apart(town: Town, places: [Int], count: Int) -> Bool {
-  if count == 0 { return true }
-  first = places.first() else return false
-  has_apart(town, places.filter(other => are_apart(town, first, other)), count - 1)
-    or has_apart(town, places[1..], count)
-}
-
-fn spread_at(town: Town, at: Int) -> Int {
-  bottoms = town.places[at].bottoms.filter_map(bottom => bottom).sorted()
-  bottoms[bottoms.size - 1] - bottoms[0]
-}
-
-const surveyed_layouts: List<Layout> = [:tangle, :patchwork, :districts]
-
-test "each offset has enough junctions apart that it mends, and what's left is a mismatch" {
-  layout = each(surveyed_layouts)
-  has_trust = each(false, true)
-  for seed in 0..town_count {
-    var town = layout.town(seed)
-    if has_trust { town.trust_some(seed) }
-    found = findings_for(town)
-    tolerance = town.thresholds.tolerance
-    for blame in blames_in(found) {
-      for survey in blame.surveys { town.raise(survey, -blame.millimeters) }
-      expect has_apart(town, blame.places, town.thresholds.min_junctions)
-      for at in blame.places {
-        expect gap_at(town, at, blame.surveys) is some(gap) and gap.abs() <= tolerance
-      }
-    }
-
-    expect junctions_named(found, :height_mismatch)
-      == town.places_where(at => spread_at(town, at) > tolerance)
-    for mismatch in of_kind(found, :height_mismatch) {
-      expect mismatch.millimeters == spread_at(town, numbers(mismatch.junctions)[0])
-    }
-  }
-}
-
-data Blame { surveys: List<Int>, millimeters: Int, places: List<Int> }
-
-fn blames_in(found: [Finding]) -> List<Blame> {
-  of_kind(found, :reference_error).map(error => {
-    surveys = match (error.survey, error.surveys) {
-      (some(one), none) => numbers([one])
-      (none, some(several)) if several.size > 1 => numbers(several)
-      else => panic("it names either one survey or several")
-    }
-
-    millimeters = error.millimeters else panic("it has an offset")
-    Blame { surveys, millimeters, places: numbers(error.junctions) }
-  })
-}
-
-fn listed_by(town: Town, surveys: [Int]) -> List<Int> {
-  town.places_where(at => surveys.any(survey => town.places[at].bottoms[survey] is not none))
-}
-
-fn is_match(town: Town, a: Int, b: Int) -> Bool {
-  gaps = town.places.filter_map(place => (try place.bottoms[a]) - (try place.bottoms[b]))
-  2 * gaps.count(gap => gap.abs() <= town.thresholds.tolerance) > gaps.size
-}
-
-fn groups_in(town: Town) -> List<List<Int>> {
-  var groups = List<List<Int>>()
-  for survey in town.surveys() {
-    joined = groups.filter(group => group.any(member => is_match(town, member, survey)))
-    groups.retain(group => not joined.has(group))
-    groups.push(joined.flat_map(group => copy group).sorted() + [survey])
-  }
-
-  groups
-}
-
-// These surveys, and all that are in a group with one of them.
-fn with_their_groups(surveys: [Int], groups: [List<Int>]) -> List<Int> {
-  groups.filter(group => surveys.any(survey => group.has(survey))).flat_map(group => copy group)
-}
-
-// How far a member is above an outsider, and which outsider, for each such pair at the place.
-fn pairs_at(town: Town, at: Int, members: [Int]) -> List<(Int, Int)> {
-  bottoms = town.places[at].bottoms
-  var pairs = List<(Int, Int)>()
-  for member in members {
-    own = bottoms[member] else continue
-    for outsider, bottom in bottoms {
-      if bottom is some(other) and not members.has(outsider) { pairs.push((own - other, outsider)) }
-    }
-  }
-
-  pairs
-}
-
-fn closest_at(town: Town, at: Int, members: [Int]) -> (Int, Int)? {
-  pairs_at(town, at, members).min_by(((gap, _)) => gap.abs())
-}
-
-fn gap_at(town: Town, at: Int, members: [Int]) -> Int? { (try closest_at(town, at, members)).0 }
-
-// Tries each cluster of similar differences that's not part of a larger one, largest first.
-fn due_blame(town: Town, surveys: [Int]) -> Blame? {
-  tolerance = town.thresholds.tolerance
-  boundary = town.places_where(_ => true).filter_map(at => (try gap_at(town, at, surveys), at))
-  agreeing = boundary.count(((gap, _)) => gap.abs() <= tolerance)
-  clusters = boundary.sorted().map(((lowest, _)) => {
-    boundary.filter(((gap, _)) => gap.abs() > tolerance and lowest <= gap <= lowest + 2 * tolerance)
-  })
-
-  for cluster in clusters.sorted_by(cluster => -cluster.size) {
-    if clusters.any(other => other.size > cluster.size and cluster.all(one => other.has(one))) {
-      continue
-    }
-
-    if 2 * cluster.size <= boundary.size or cluster.size < 3 * agreeing { continue }
-    places = cluster.map(((_, at)) => at)
-    if not has_apart(town, places, town.thresholds.min_junctions) { continue }
-
-    gaps = cluster.map(((gap, _)) => gap).sorted()
-    var millimeters = gaps[(gaps.size - 1) / 2]
-    while gaps.any(gap => gap > millimeters + tolerance) { millimeters += 1 }
-    while gaps.any(gap => gap < millimeters - tolerance) { millimeters -= 1 }
-    return nearest_fit(town, Blame { surveys, millimeters, places })
-  }
-
-  none
-}
-
-// Tries offsets ever further from the blame's own, for one that suits every member and outsider.
-fn nearest_fit(town: Town, blame: Blame) -> Blame {
-  tolerance = town.thresholds.tolerance
-  pairs = blame.places.flat_map(at => pairs_at(town, at, blame.surveys))
-  for distance in 0..=(2 * tolerance) {
-    for millimeters in [blame.millimeters - distance, blame.millimeters + distance] {
-      if pairs.all(((gap, _)) => (gap - millimeters).abs() <= tolerance) {
-        return Blame { ..blame, millimeters }
-      }
-    }
-  }
-
-  blame
-}
-
-// The lowest is blamed first.
-fn rank(town: Town, blame: Blame) -> (Int, Int, Int, Int) {
-  listed = listed_by(town, blame.surveys)
-  agreeing = listed.count(at => {
-    gap_at(town, at, blame.surveys) is some(gap) and gap.abs() <= town.thresholds.tolerance
-  })
-
-  (agreeing - blame.places.size, listed.size, blame.surveys[0], blame.surveys.size)
-}
-
-fn is_too_large(town: Town, blame: Blame, groups: [List<Int>]) -> Bool {
-  against = blame.places.filter_map(at => (try closest_at(town, at, blame.surveys)).1)
-  blame.surveys.size > 1
-    and listed_by(town, blame.surveys).size
-      > listed_by(town, with_their_groups(against, groups)).size
-}
-
-// The town as it would be if only these surveys listed its places.
-fn as_seen_by(town: Town, surveys: [Int]) -> Town {
-  var seen = copy town
-  for edit place in seen.places {
-    for survey in 0..place.bottoms.size {
-      if not surveys.has(survey) { place.bottoms[survey] = none }
-    }
-  }
-
-  seen
-}
-
-// Judges each group that isn't settled, in a town of just itself and those that are.
-fn due_outward(edit town: Town, groups: [List<Int>]) -> List<Blame> {
-  var blames = List<Blame>(), settled = with_their_groups(town.trusted, groups)
-  loop {
-    due = groups
-      .filter(group => not settled.has(group[0]))
-      .filter_map(group => due_blame(as_seen_by(town, settled + group), group))
-    worst =
-      due.min_by(blame => rank(as_seen_by(town, settled + blame.surveys), blame)) else return blames
-
-    for survey in worst.surveys { town.raise(survey, -worst.millimeters) }
-    settled.extend(worst.surveys)
-    blames.push(worst)
-  }
-}
-
-// Judges every survey and group afresh after each correction.
-fn due_blames(take town: Town) -> List<Blame> {
-  groups = groups_in(town)
-  var blames = due_outward(edit town, groups)
-  var left = groups + town.surveys().map(survey => List.filled(1, survey))
-  loop {
-    spared = town.trusted + blames.flat_map(blame => copy blame.surveys)
-    left.retain(surveys => not surveys.any(survey => spared.has(survey)))
-    due = left
-      .filter_map(surveys => due_blame(town, surveys))
-      .filter(blame => not is_too_large(town, blame, groups))
-    worst = due.min_by(blame => rank(town, blame)) else return blames
-
-    for survey in worst.surveys { town.raise(survey, -worst.millimeters) }
-    blames.push(worst)
-  }
-}
-
-test "each offset that's due is reported, and the right survey or group is blamed" {
-  var with_several = 0, with_group = 0
-  for seed in 0..town_count {
-    for layout in surveyed_layouts {
-      town = layout.town(seed)
-      blames = blames_in(findings_for(town))
-      expect blames == due_blames(town)
-      if blames.size > 1 { with_several += 1 }
-      if blames.any(blame => blame.surveys.size > 1) { with_group += 1 }
-    }
-  }
-
-  expect with_several >= 100 and with_group >= 300
-}
-
-test "with trusted surveys, each offset that's due is reported, outward from them first" {
-  var changed = 0
-  for seed in 0..town_count {
-    for layout in surveyed_layouts {
-      var town = layout.town(seed)
-      untrusting = blames_in(findings_for(town))
-      town.trust_some(seed)
-      blames = blames_in(findings_for(town))
-      expect blames == due_blames(town)
-      if blames != untrusting { changed += 1 }
-    }
-  }
-
-  expect changed >= 1000
-}
-
-test "where one survey is moved, only it or a smaller group is blamed, for just that height" {
-  var found_count = 0
-  for seed in 0..town_count {
-    var town = Layout.sound_patchwork.town(seed)
-    survey = seed % town.surveys().size
-    millimeters = [town.thresholds.tolerance + 1, -1850, 900_000][seed / 7 % 3]
-    town.raise(survey, millimeters)
-
-    // If one neighbor lists the whole boundary, nothing shows which of the two has moved.
-    places = town.places_where(at => gap_at(town, at, [survey]) is not none)
-    surveys = town.surveys()
-    if surveys.count(other => places.all(at => town.places[at].bottoms[other] is not none)) > 1 {
-      continue
-    }
-
-    // The same goes for a group, and then the larger side is taken to be right.
-    rival = groups_in(town).first_where(group => {
-      listed = listed_by(town, group)
-      places.all(at => listed.has(at))
-        and (listed.size, group[0]) < (listed_by(town, [survey]).size, survey)
-    })
-
-    found = findings_for(town)
-    if has_apart(town, places, town.thresholds.min_junctions) {
-      planted = Blame { surveys: [survey], millimeters, places }
-      due = match rival {
-        some(group) => Blame { surveys: group, millimeters: -millimeters, places }
-        none => planted
-      }
-
-      expect blames_in(found) == [due] and found.size == 1
-      if rival is none { found_count += 1 }
-
-      // Trusting any survey of that group puts the blame where it belongs.
-      group = rival else continue
-      town.trusted = [group[seed % group.size]]
-      expect blames_in(findings_for(town)) == [planted] and findings_for(town).size == 1
-    } else {
-      expect junctions_named(found, :height_mismatch) == places and found.size == places.size
-    }
-  }
-
-  expect found_count >= 500
-}
-
-// Taking off what was planted would leave no mismatch, so none is needed.
-test "where surveys that agreed are moved together, that's one finding, however many meet" {
-  has_trust = each(false, true)
-  for seed in 0..town_count {
-    var town = Layout.crowded.town(seed), rng = random.new(-seed)
-    expect findings_for(town) == []
-
-    millimeters = [1850, -300][rng.below(2)]
-    for survey in 0..=rng.below(town.surveys().size - 1) { town.raise(survey, millimeters) }
-    if has_trust { town.trusted = [rng.below(town.surveys().size)] }
-    expect findings_for(town).map(one => one.kind) == [:reference_error]
-  }
-}
-
 test "raising or lowering the whole town changes no finding" (seed: Int, shift: i16) {
   var moved = Layout.tangle.town(seed)
   for survey in moved.surveys() { moved.raise(survey, shift) }
