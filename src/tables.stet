@@ -1,7 +1,6 @@
-// Reads the surveys' CSV files into rows. Each row is checked alone here, and src/assembly.stet
-// checks how they fit together.
-import csv
-import unicode
+// Reads the surveys' tables into rows of junctions and links. Each row is checked alone here, and
+// src/assembly.stet checks how they fit together.
+import ./cells { Unreadable, each_row, trimmed }
 import ./heights { Height }
 import ./network { Length, Section, Source }
 
@@ -45,8 +44,8 @@ pub data BadRow { message: Text }
 // A row's cells, and the names of their columns.
 type Row { names: [Text], cells: [Text] }
 
-// `end` is the offset just past the quote, and `row_line` is the line where its row starts.
-type OpeningQuote { end: Size, row_line: Int }
+// The names of a file's columns, in lower case.
+type Header { names: List<Text>, holds_links: Bool }
 
 // Adds a file's rows, or a problem for each one that can't be read. Its header says whether it
 // holds junctions or links.
@@ -56,143 +55,66 @@ pub fn Tables.add_file(edit self, file: Str, contents: [u8]) {
     return
   }
 
-  // A file with no quotes is spared the search for a ditto mark, and the copy that drops the spaces
-  // around quoted cells.
-  has_quotes = text.has('"')
-  ditto = if has_quotes { first_ditto_mark(text) } else { none }
-
-  // Reading stops at a ditto mark, so that no later quote can close it.
-  readable = text[..ditto?.end else text.size]
-  {
-    if has_quotes {
-      @add_rows(file, trim_around_quotes(readable))
-    } else {
-      @add_rows(file, readable)
-    }
-  } catch e {
-    if e.kind is :unclosed_quote and ditto is some(mark) {
-      message = "a quote stands alone, like a ditto mark, and would hide the lines after it"
-      @problems.push(Problem { source: Source { file, line: mark.row_line }, message })
-    } else {
-      source = Source { file, line: e.line }
-      @problems.push(Problem { source, message: "{e.kind.message()}" })
-    }
-  }
+  @add_rows(file, text) catch e { @refuse(file, e.line, e.message) }
 }
 
-// Finds the first cell that spans lines, and has only spaces between its opening quote and the next
-// comma or the line's end. The reader's cells won't do, since this one may never close properly.
-fn first_ditto_mark(text: Str) -> OpeningQuote? {
-  var line = 1, row_line = 1, is_quoted = false, opening: OpeningQuote? = none
-  for at, byte in text.bytes {
-    if byte == '"' {
-      // The second of a doubled quote goes on with the same cell.
-      if not is_quoted and text.get(at - 1) != '"' {
-        opening = OpeningQuote { end: at + 1, row_line }
-      }
-
-      is_quoted = not is_quoted
-    }
-
-    if byte is '\r' | '\n' and is_quoted and opening.take() is some(quote) {
-      if looks_blank(text[quote.end..at].cut(',').0) { return quote }
-    }
-
-    if byte == '\n' {
-      line += 1
-      if not is_quoted { row_line = line }
-    }
-  }
-
-  none
-}
-
-// Drops what's invisible around each quoted cell, where `csv.repair` would drop only spaces and
-// tabs. A quote that's misplaced stays so, for the reader to refuse.
-fn trim_around_quotes(text: Str) -> Text {
-  var kept = "", start = 0, is_quoted = false
-  for piece in text.split('"') {
-    end = start + piece.size
-    visible = unicode.trim_where(piece, char => char is not '\r' | '\n' and is_invisible(char))
-
-    // Without its space, `"a" "b"` would pass as one cell with a doubled quote.
-    separates_quotes = visible.is_empty() and start > 0 and end < text.size
-    kept.add(if is_quoted or separates_quotes { piece } else { visible })
-    if end < text.size { kept.push('"') }
-    start = end + 1
-    is_quoted = not is_quoted
-  }
-
-  kept
+fn Tables.refuse(edit self, file: Str, line: Int, message: Str) {
+  @problems.push(Problem { source: Source { file, line }, message })
 }
 
 fn Tables.refuse_undecodable_lines(edit self, file: Str, contents: [u8]) {
   var line = 0
   for bytes in contents.split('\n') {
     line += 1
-    if bytes.utf8() is none {
-      @problems.push(Problem { source: Source { file, line }, message: "it isn't UTF-8 text" })
-    }
+    if bytes.utf8() is none { @refuse(file, line, "it isn't UTF-8 text") }
   }
 }
 
 fn Tables.add_rows(edit self, file: Str, text: Str) {
-  // `csv.named_reader` would take a line of spaces for the header, or for a row that's too short.
-  var reader = csv.reader(text, ',')
-  has_header = next_filled_row(edit reader)
-  names: List<Text> = if has_header {
-    reader.row.map(name => trimmed(name).lower_ascii())
-  } else {
-    []
-  }
-
-  holds_links = names.has("from") or names.has("to")
-  @check_header(names, holds_links) catch e {
-    source = Source { file, line: if has_header { reader.line } else { 1 } }
-    @problems.push(Problem { source, message: e.message })
-    return
-  }
-
-  while next_filled_row(edit reader) {
-    source = Source { file, line: reader.line }
-    @add_row(Row { names, cells: reader.row }, holds_links, source) catch e {
-      @problems.push(Problem { source, message: e.message })
+  var header: Header? = none
+  each_row(text, (line, row) => {
+    if header is some(columns) {
+      @add_row(columns, row, Source { file, line }) catch e { @refuse(file, line, e.message) }
+    } else {
+      header = @read_header(line, row)
     }
-  }
+  })
+
+  // An empty file is refused for lacking every column.
+  if header is none { _ = @read_header(1, []) }
 }
 
-// Passes over blank rows, however many cells they have. Returns false at the end of the file.
-fn next_filled_row(edit reader: csv.Reader) -> Bool {
-  while reader.next() {
-    if reader.row.any(text => not looks_blank(text)) { return true }
-  }
-
-  false
-}
-
-fn Tables.check_header(edit self, names: [Text], holds_links: Bool) {
+fn Tables.read_header(edit self, line: Int, row: [Text]) -> Header {
+  names: List<Text> = row.map(name => trimmed(name).lower_ascii())
   named = names.filter(name => not name.is_empty())
-  if Set.of(named).size < named.size { fail BadRow { message: "two columns have the same name" } }
+  if Set.of(named).size < named.size {
+    fail Unreadable { line, message: "two columns have the same name" }
+  }
 
+  holds_links = named.has("from") or named.has("to")
   required = if holds_links { link_columns } else { junction_columns }
   missing = required.filter(name => not named.has(name))
   if not missing.is_empty() {
     contents = if holds_links { "links" } else { "junctions" }
-    fail BadRow { message: "the header of a table of {contents} lacks {missing.join(", ")}" }
+    message = "the header of a table of {contents} lacks {missing.join(", ")}"
+    fail Unreadable { line, message }
   }
 
   for name in named {
     is_read = required.has(name) or (holds_links and optional_link_columns.has(name))
     if not is_read { @unread_columns.add(name) }
   }
+
+  Header { names, holds_links }
 }
 
-fn Tables.add_row(edit self, row: Row, holds_links: Bool, source: Source) {
-  if row.cells.size != row.names.size {
+fn Tables.add_row(edit self, header: Header, texts: [Text], source: Source) {
+  if texts.size != header.names.size {
     fail BadRow { message: "a row has a different number of cells than the header" }
   }
 
-  if holds_links {
+  row = Row { names: header.names, cells: texts }
+  if header.holds_links {
     @links.push(link_row(row, source))
   } else {
     @junctions.push(junction_row(row, source))
@@ -257,14 +179,6 @@ fn cell(row: Row, column: Str) -> Str? {
   text = trimmed(row.cells[try row.names.find_where(name => name == column)])
   if text.is_empty() { none } else { text }
 }
-
-// Pasted text can carry direction marks, soft hyphens and the like. They count as spaces, or two
-// cells that look alike could be read differently.
-fn is_invisible(char: Char) -> Bool { char.is_space() or unicode.is_default_ignorable(char) }
-
-fn looks_blank(text: Str) -> Bool { trimmed(text).is_empty() }
-
-fn trimmed(text: Str) -> Str { unicode.trim_where(text, is_invisible) }
 
 fn required_cell(row: Row, column: Str) -> Text {
   cell(row, column) else fail BadRow { message: "{column} is blank" }

@@ -1,4 +1,5 @@
 import random
+import unicode
 
 const junction_header = "id,survey,kind,bottom_m\n"
 const link_header = "id,survey,kind,from,to,diameter_mm,width_mm,depth_mm,from_bottom_m\n"
