@@ -20,6 +20,10 @@ pub data Offset {
   agreeing_count: Size,
 }
 
+// The `shortfall` is how many junctions the largest cluster lacks to be most of the boundary. Until
+// that many have changed or been added, no offset can be supported.
+pub type Verdict = supported(Offset) | unsupported(shortfall: Int)
+
 pub spec fn lists_both_ends(adjacent: [List<Size>], links: [Link]) -> Bool {
   every link in links {
     link.from < adjacent.size
@@ -49,10 +53,10 @@ pub fn supported_offset(
   adjacent: [List<Size>],
   tolerance: Size,
   needed: Several,
-) -> Offset? {
+) -> Verdict {
   // The evidence is real: each supporter is on the boundary, disagrees with its neighbor, and
   // would agree once the offset is taken off.
-  claim if result is some(offset) {
+  claim if result is :supported(offset) {
     every supporter in offset.supporters {
       boundary.has(supporter)
         and supporter.difference.abs() > tolerance
@@ -61,29 +65,25 @@ pub fn supported_offset(
   }
 
   // Several of the supporters are independent.
-  claim if result is some(offset) {
+  claim if result is :supported(offset) {
     offset.witnesses.size == needed and are_independent(offset.witnesses, adjacent)
   }
 
-  claim if result is some(offset) {
+  claim if result is :supported(offset) {
     every witness in offset.witnesses {
       any supporter in offset.supporters { supporter.junction == witness }
     }
   }
 
   // A party that mostly agrees with its neighbors is never told to move.
-  claim if result is not none {
-    4 * boundary.count(comparison => comparison.difference.abs() <= tolerance) <= boundary.size
-  }
-
-  claim if result is some(offset) { 2 * offset.supporters.size > boundary.size }
-  claim if result is some(offset) {
+  claim if result is :supported(offset) { 2 * offset.supporters.size > boundary.size }
+  claim if result is :supported(offset) {
     offset.supporters.size
       >= 3 * boundary.count(comparison => comparison.difference.abs() <= tolerance)
   }
 
   // No supporter is counted twice or left out.
-  claim if result is some(offset) {
+  claim if result is :supported(offset) {
     offset.boundary_size == boundary.size
       and offset.supporters == boundary.filter(comparison => {
         comparison.difference.abs() > tolerance
@@ -91,38 +91,33 @@ pub fn supported_offset(
       })
   }
 
-  differences = boundary.map(comparison => comparison.difference)
+  apart = boundary.map(comparison => comparison.difference).filter(one => one.abs() > tolerance)
   agreeing_count = boundary.count(comparison => comparison.difference.abs() <= tolerance)
-  for millimeters in cluster_centers(differences.filter(one => one.abs() > tolerance), tolerance) {
+  majority = boundary.size / 2 + 1
+  var most_supporters = 0
+  for millimeters in cluster_centers(apart, tolerance) {
     supporters = boundary.filter(comparison => {
       comparison.difference.abs() > tolerance
         and (comparison.difference - millimeters).abs() <= tolerance
     })
 
+    most_supporters = max(most_supporters, supporters.size)
+
     // A junction that already agrees counts heavily against, since the offset would spoil it.
-    if 2 * supporters.size <= boundary.size or supporters.size < 3 * agreeing_count { break }
+    if supporters.size < majority or supporters.size < 3 * agreeing_count { break }
 
     candidates = least_joined_first(supporters, adjacent)
     witnesses = pick_independent(candidates, adjacent, needed) else continue
-    return Offset {
+    return :supported(Offset {
       millimeters,
       supporters,
       witnesses,
       boundary_size: boundary.size,
       agreeing_count,
-    }
+    })
   }
 
-  none
-}
-
-// How many junctions the largest cluster lacks to be most of the boundary. Until that many have
-// changed or been added, no offset can be supported.
-pub fn shortfall(boundary: [Comparison], tolerance: Size) -> Int {
-  apart = boundary.map(comparison => comparison.difference).filter(one => one.abs() > tolerance)
-  majority = boundary.size / 2 + 1
-  center = cluster_centers(apart, tolerance).first() else return majority
-  majority - apart.count(one => (one - center).abs() <= tolerance)
+  :unsupported(max(majority - most_supporters, 0))
 }
 
 // A cluster is values that are all within `tolerance` of one center, and that no other could join.

@@ -11,11 +11,19 @@ fn boundary_of(differences: [Int]) -> List<Comparison> {
   boundary
 }
 
-fn offset_from(differences: [Int], joined: [(Size, Size)] = [], needed: Several = 3) -> Offset? {
+fn verdict_on(differences: [Int], joined: [(Size, Size)], needed: Several) -> Verdict {
   boundary = boundary_of(differences)
   source = network.Source { file: "", line: 1 }
   links = joined.map(((from, to)) => Link { id: "", survey: 0, from, to, structure: :pump, source })
   supported_offset(boundary, adjacent_junctions(differences.size, links), 50, needed)
+}
+
+fn offset_from(differences: [Int], joined: [(Size, Size)] = [], needed: Several = 3) -> Offset? {
+  if verdict_on(differences, joined, needed) is :supported(offset) { offset } else { none }
+}
+
+fn shortfall_of(differences: [Int]) -> Int {
+  if verdict_on(differences, [], 3) is :unsupported(shortfall) { shortfall } else { 0 }
 }
 
 test "three similar differences make an offset, up or down" {
@@ -62,10 +70,10 @@ test "supporters have to be three for each junction that agrees" {
 }
 
 test "the shortfall is what the largest cluster lacks to be most of the boundary" {
-  expect shortfall(boundary_of([]), 50) == 1
-  expect shortfall(boundary_of([0, 0, 50, -50]), 50) == 3
-  expect shortfall(boundary_of([300, 900, 1950, 2050, 7000, 9000]), 50) == 2
-  expect shortfall(boundary_of([300, 1950, 2000, 2050, 7000]), 50) == 0
+  expect shortfall_of([]) == 1
+  expect shortfall_of([0, 0, 50, -50]) == 3
+  expect shortfall_of([300, 900, 1950, 2050, 7000, 9000]) == 2
+  expect shortfall_of([300, 1950, 2000, 2050, 7000]) == 0
 }
 
 test "no offset appears until as many junctions have changed as were lacking" {
@@ -74,7 +82,7 @@ test "no offset appears until as many junctions have changed as were lacking" {
     var rng = random.new(seed)
     heights = [0, 51, 1900, 1950, 2000, 2050, 2051, 7000]
     var differences = List.filled_by(rng.below(12), _ => heights[rng.below(heights.size)])
-    lacking = shortfall(boundary_of(differences), 50)
+    lacking = shortfall_of(differences)
     changes = rng.below(4)
     for _ in 0..changes {
       at = rng.below(differences.size + 1)

@@ -406,8 +406,14 @@ fn judge(
 
   if shortfall > 0 or party.members.any(member => offsets[member] != 0) { return none }
   boundary = boundaries.compare(city, party, outsiders, offsets)
-  shortfall = evidence.shortfall(boundary, tolerance)
-  offset = try evidence.supported_offset(boundary, adjacent, tolerance, needed)
+  offset = match take evidence.supported_offset(boundary, adjacent, tolerance, needed) {
+    :supported(found) => found
+    :unsupported(lacking) => {
+      shortfall = lacking
+      return none
+    }
+  }
+
   proof boundary_is_counted(
     city.junctions,
     boundary,
