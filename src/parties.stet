@@ -1,8 +1,13 @@
 // A party is the surveys that are judged as one: a survey alone, or a group of several.
 import ./network { Junction, Network }
 
-// `junctions` are all that its members list, each once. `border` is those that another survey lists
-// too. All three lists are in order.
+// A party has three sets of junctions, each within the last:
+// - Its `junctions` are all that its members list, each once.
+// - Its `border` is those that any other survey lists too. That never changes.
+// - Its boundary is those that one of its outsiders lists, so `boundaries.compare` finds it afresh.
+//   It's the whole border, except while only the settled surveys are outsiders.
+//
+// All of the lists are in order.
 pub data Party { members: List<Size>, junctions: List<Size>, border: List<Size> }
   where members.is_sorted()
 
