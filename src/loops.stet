@@ -15,25 +15,25 @@ pub spec fn only_leads_back(junctions: [Junction], links: [Link], link: Link) ->
     and not drains_without(junctions, links, link.to, [link.from])
 }
 
-// Whether a route leads from `start` to an outlet through none of the `closed` junctions.
-spec fn drains_without(junctions: [Junction], links: [Link], start: Size, closed: [Size]) -> Bool {
-  any steps: Steps { drains_within(junctions, links, start, closed, steps.count) }
+// Whether a route leads from `start` to an outlet through none of the `avoided` junctions.
+spec fn drains_without(junctions: [Junction], links: [Link], start: Size, avoided: [Size]) -> Bool {
+  any steps: Steps { drains_within(junctions, links, start, avoided, steps.count) }
 }
 
 spec fn drains_within(
   junctions: [Junction],
   links: [Link],
   start: Size,
-  closed: [Size],
+  avoided: [Size],
   steps: Int,
 ) -> Bool {
   decreases steps
 
-  if start >= junctions.size or closed.has(start) { return false }
+  if start >= junctions.size or avoided.has(start) { return false }
   if junctions[start].is_outlet { return true }
   if steps <= 0 { return false }
   any link in links {
-    link.leaves(start) and drains_within(junctions, links, link.to, closed, steps - 1)
+    link.leaves(start) and drains_within(junctions, links, link.to, avoided, steps - 1)
   }
 }
 

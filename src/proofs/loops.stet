@@ -54,7 +54,7 @@ spec fn Ranking.between(self, first: Int, last: Int) -> [Size] {
   if 0 <= first <= last < @order.size { @order[first..last + 1] } else { [] }
 }
 
-// Whether that rank still drains when those from `first` to `last` are closed.
+// Whether that rank still drains when those from `first` to `last` are avoided.
 spec fn gets_past(city: Network, ranking: Ranking, rank: Int, first: Int, last: Int) -> Bool {
   rank < 0
     or (rank < ranking.order.size
@@ -70,7 +70,7 @@ spec fn link_gets_past(city: Network, ranking: Ranking, link: Link, first: Int, 
   ranking.of(link.to) is some(rank) and gets_past(city, ranking, rank, first, last)
 }
 
-// Whichever ranks up to `limit` are closed, the shortcut says whether `rank` gets past them.
+// Whichever ranks up to `limit` are avoided, the shortcut says whether `rank` gets past them.
 spec fn is_sound(
   city: Network,
   ranking: Ranking,
@@ -121,57 +121,57 @@ spec fn any_gets_past(
   }
 }
 
-proof fn drains_by_link(city: Network, link: Link, closed: [Size]) {
+proof fn drains_by_link(city: Network, link: Link, avoided: [Size]) {
   require city.links.has(link) and link.is_open
-  require link.from < city.junctions.size and not closed.has(link.from)
-  require drains_without(city.junctions, city.links, link.to, closed)
-  claim drains_without(city.junctions, city.links, link.from, closed)
+  require link.from < city.junctions.size and not avoided.has(link.from)
+  require drains_without(city.junctions, city.links, link.to, avoided)
+  claim drains_without(city.junctions, city.links, link.from, avoided)
 
   prove every steps: Steps {
-    if drains_within(city.junctions, city.links, link.to, closed, steps.count) {
+    if drains_within(city.junctions, city.links, link.to, avoided, steps.count) {
       drains_within(
         city.junctions,
         city.links,
         link.from,
-        closed,
+        avoided,
         Steps { count: max(steps.count, 0) + 1 }.count,
       )
     }
   }
 }
 
-proof fn opening_keeps_routes(
+proof fn avoiding_fewer_keeps_routes(
   city: Network,
   start: Size,
-  closed: [Size],
+  avoided: [Size],
   fewer: [Size],
   steps: Int,
 ) {
-  require every junction in fewer { closed.has(junction) }
-  require drains_within(city.junctions, city.links, start, closed, steps)
+  require every junction in fewer { avoided.has(junction) }
+  require drains_within(city.junctions, city.links, start, avoided, steps)
   decreases steps
   claim drains_within(city.junctions, city.links, start, fewer, steps)
 
   if steps > 0
       and city.links.first_where(
         link => link.leaves(start)
-          and drains_within(city.junctions, city.links, link.to, closed, steps - 1)
+          and drains_within(city.junctions, city.links, link.to, avoided, steps - 1)
       ) is some(exit) {
-    opening_keeps_routes(city, exit.to, closed, fewer, steps - 1)
+    avoiding_fewer_keeps_routes(city, exit.to, avoided, fewer, steps - 1)
   }
 }
 
-proof fn still_drains(city: Network, start: Size, closed: [Size], fewer: [Size]) {
-  require every junction in fewer { closed.has(junction) }
-  require drains_without(city.junctions, city.links, start, closed)
+proof fn still_drains(city: Network, start: Size, avoided: [Size], fewer: [Size]) {
+  require every junction in fewer { avoided.has(junction) }
+  require drains_without(city.junctions, city.links, start, avoided)
   claim drains_without(city.junctions, city.links, start, fewer)
 
   prove every steps: Steps {
-    if drains_within(city.junctions, city.links, start, closed, steps.count) {
+    if drains_within(city.junctions, city.links, start, avoided, steps.count) {
       drains_within(city.junctions, city.links, start, fewer, steps.count)
     }
   } by {
-    opening_keeps_routes(city, start, closed, fewer, steps.count)
+    avoiding_fewer_keeps_routes(city, start, avoided, fewer, steps.count)
   }
 }
 
@@ -179,59 +179,59 @@ proof fn all_that_drain_are_ranked(
   city: Network,
   ranking: Ranking,
   start: Size,
-  closed: [Size],
+  avoided: [Size],
   steps: Int,
 ) {
-  require ranking.is_of(city) and drains_within(city.junctions, city.links, start, closed, steps)
+  require ranking.is_of(city) and drains_within(city.junctions, city.links, start, avoided, steps)
   decreases steps
   claim ranking.of(start) is not none
 
   if steps > 0
       and city.links.first_where(
         link => link.leaves(start)
-          and drains_within(city.junctions, city.links, link.to, closed, steps - 1)
+          and drains_within(city.junctions, city.links, link.to, avoided, steps - 1)
       ) is some(exit) {
-    all_that_drain_are_ranked(city, ranking, exit.to, closed, steps - 1)
+    all_that_drain_are_ranked(city, ranking, exit.to, avoided, steps - 1)
   }
 }
 
-proof fn drains_by_parent(city: Network, ranking: Ranking, rank: Int, closed: [Size]) {
+proof fn drains_by_parent(city: Network, ranking: Ranking, rank: Int, avoided: [Size]) {
   require ranking.is_tree_in(city) and 0 <= rank < ranking.order.size
-  require every junction in closed { ranking.of(junction) is some(at) and at >= 0 and at != rank }
+  require every junction in avoided { ranking.of(junction) is some(at) and at >= 0 and at != rank }
   require ranking.parents[rank] < 0
-    or drains_without(city.junctions, city.links, ranking.order[ranking.parents[rank]], closed)
-  claim drains_without(city.junctions, city.links, ranking.order[rank], closed)
+    or drains_without(city.junctions, city.links, ranking.order[ranking.parents[rank]], avoided)
+  claim drains_without(city.junctions, city.links, ranking.order[rank], avoided)
 
   parent = ranking.parents[rank]
   if city.links.first_where(
     link => link.leaves(ranking.order[rank]) and ranking.of(link.to) == parent
   ) is some(exit) {
-    drains_by_link(city, exit, closed)
+    drains_by_link(city, exit, avoided)
   }
 }
 
-// Water can follow the chain of parents to an ancestor that drains, if none between is closed.
+// Water can follow the chain of parents to an ancestor that drains, if none between is avoided.
 proof fn drains_by_parents(
   city: Network,
   ranking: Ranking,
   rank: Int,
   ancestor: Int,
-  closed: [Size],
+  avoided: [Size],
 ) {
   require ranking.is_tree_in(city) and outlet_rank <= ancestor <= rank < ranking.order.size
   require descends(ranking.parents, rank, ancestor)
-  require every junction in closed {
+  require every junction in avoided {
     ranking.of(junction) is some(at) and at >= 0 and not ancestor < at <= rank
   }
 
   require ancestor < 0
-    or drains_without(city.junctions, city.links, ranking.order[ancestor], closed)
+    or drains_without(city.junctions, city.links, ranking.order[ancestor], avoided)
   decreases rank + 1
-  claim rank < 0 or drains_without(city.junctions, city.links, ranking.order[rank], closed)
+  claim rank < 0 or drains_without(city.junctions, city.links, ranking.order[rank], avoided)
 
   if rank > ancestor {
-    drains_by_parents(city, ranking, ranking.parents[rank], ancestor, closed)
-    drains_by_parent(city, ranking, rank, closed)
+    drains_by_parents(city, ranking, ranking.parents[rank], ancestor, avoided)
+    drains_by_parent(city, ranking, rank, avoided)
   }
 }
 
@@ -258,7 +258,7 @@ proof fn leads_back_unless_past(city: Network, ranking: Ranking, link: Link, ran
   if ranking.of(link.to) is some(next) { drains_by_parents(city, ranking, next, outlet_rank, []) }
 }
 
-// A route from `rank` or above first goes below it either under the closed ranks, or at an
+// A route from `rank` or above first goes below it either under the avoided ranks, or at an
 // ancestor.
 proof fn routes_turn_off_or_descend(
   city: Network,
@@ -280,17 +280,17 @@ proof fn routes_turn_off_or_descend(
   decreases steps
   claim drains_without(city.junctions, city.links, start, ranking.between(first, rank))
 
-  closed = ranking.between(first, last)
+  avoided = ranking.between(first, last)
   if city.links.first_where(
     link => link.leaves(start)
-      and drains_within(city.junctions, city.links, link.to, closed, steps - 1)
+      and drains_within(city.junctions, city.links, link.to, avoided, steps - 1)
   ) is some(exit) {
-    all_that_drain_are_ranked(city, ranking, exit.to, closed, steps - 1)
+    all_that_drain_are_ranked(city, ranking, exit.to, avoided, steps - 1)
     if ranking.of(exit.to) is some(next) {
       if next >= rank {
         routes_turn_off_or_descend(city, ranking, rank, first, last, exit.to, steps - 1)
       } else if next > last {
-        drains_by_parents(city, ranking, ranking.parents[rank], next, closed)
+        drains_by_parents(city, ranking, ranking.parents[rank], next, avoided)
       } else {
         drains_by_parents(city, ranking, next, outlet_rank, ranking.between(first, rank))
       }
@@ -315,19 +315,19 @@ proof fn gets_past_by_link_or_parent(
       link.leaves(ranking.order[rank]) and link_gets_past(city, ranking, link, first, rank)
     })
 
-  closed = ranking.between(first, last)
+  avoided = ranking.between(first, last)
   if gets_past(city, ranking, ranking.parents[rank], first, last) {
-    drains_by_parent(city, ranking, rank, closed)
+    drains_by_parent(city, ranking, rank, avoided)
   } else if city.links.first_where(
     link => link.leaves(ranking.order[rank]) and link_gets_past(city, ranking, link, first, rank)
   ) is some(exit) {
-    still_drains(city, exit.to, ranking.between(first, rank), closed)
-    drains_by_link(city, exit, closed)
+    still_drains(city, exit.to, ranking.between(first, rank), avoided)
+    drains_by_link(city, exit, avoided)
   } else {
     prove every steps: Steps {
-      not drains_within(city.junctions, city.links, ranking.order[rank], closed, steps.count)
+      not drains_within(city.junctions, city.links, ranking.order[rank], avoided, steps.count)
     } by {
-      if drains_within(city.junctions, city.links, ranking.order[rank], closed, steps.count) {
+      if drains_within(city.junctions, city.links, ranking.order[rank], avoided, steps.count) {
         routes_turn_off_or_descend(
           city,
           ranking,
