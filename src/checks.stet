@@ -57,11 +57,7 @@ pub fn check(city: Network, thresholds: Thresholds, trusted: Set<Size>) -> Fault
   }
 
   // Nor one that isn't reversed with every gate open.
-  spec while_open = tracing.reversals_of_open(
-    city.junctions.map(junction => junction.is_outlet),
-    tracing.with_gates_open(city.links),
-    thresholds.allowed_rise,
-  )
+  spec while_open = tracing.reversals_with_gates_open(city, thresholds.allowed_rise)
   claim every reversal in result.reversals { tracing.is_reversed(while_open, reversal.link) }
   claim if every link in city.links { link.is_open } { result.reversals == while_open }
 
