@@ -7,13 +7,14 @@ pub spec fn level(reading: Reading, offsets: [Int]) -> Int {
   reading.bottom - (offsets.get(reading.survey) else 0)
 }
 
-// The surveys that a party is compared with, apart from its own members. The settled ones are those
-// in the trusted surveys' groups, and any that has been corrected.
-pub type Outsiders = everyone | settled(trusted_groups: Set<Size>)
+// The surveys that a party is compared with, apart from its own members. A survey starts settled if
+// it's in a group with a trusted one, and any other is settled once it has been corrected. The list
+// is frozen so that each reference error can keep its outsiders without a copy.
+pub type Outsiders = everyone | settled(starts_settled: Frozen<List<Bool>>)
 
 pub spec fn is_among(survey: Size, outsiders: Outsiders, offsets: [Int]) -> Bool {
-  if outsiders is :settled(trusted_groups) {
-    trusted_groups.has(survey) or (offsets.get(survey) else 0) != 0
+  if outsiders is :settled(starts_settled) {
+    (starts_settled.get(survey) else false) or (offsets.get(survey) else 0) != 0
   } else {
     true
   }
@@ -22,7 +23,7 @@ pub spec fn is_among(survey: Size, outsiders: Outsiders, offsets: [Int]) -> Bool
 fn Outsiders.has(self, survey: Size, offsets: [Int]) -> Bool {
   match self {
     :everyone => true
-    :settled(trusted_groups) => offsets[survey] != 0 or trusted_groups.has(survey)
+    :settled(starts_settled) => offsets[survey] != 0 or starts_settled[survey]
   }
 }
 

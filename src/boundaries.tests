@@ -39,9 +39,10 @@ test "ties go to the first member, and then the first outsider" {
 
 test "the settled outsiders are the trusted groups, and the surveys that have been corrected" {
   party = parties.lone_surveys(three_surveys())[0]
-  expect compare_at(three_surveys(), 2, party, :settled(Set()), [0, 0, 0]) is none
+  nobody = Outsiders.settled(Frozen.of([false, false, false]))
+  expect compare_at(three_surveys(), 2, party, nobody, [0, 0, 0]) is none
 
-  settled = Outsiders.settled(Set.of([Size(1)]))
+  settled = Outsiders.settled(Frozen.of([false, true, false]))
   expect compare_at(three_surveys(), 2, party, settled, [0, 0, 0])?.neighbor == 1
   expect compare_at(three_surveys(), 2, party, settled, [0, 0, 7])?.neighbor == 2
 }

@@ -83,18 +83,17 @@ pub fn check(city: Network, thresholds: Thresholds, trusted: Set<Size>) -> Fault
 
   // An offset is suggested only if the city's own readings and links support it, and just once.
   claim references.are_supported(
-    city, result.references.errors, result.references.trusted_groups, thresholds.tolerance,
-    thresholds.min_junctions,
+    city, result.references.errors, thresholds.tolerance, thresholds.min_junctions,
   )
   claim references.blames_each_once(result.references.errors)
 
   // No offset leaves a disagreement with an outsider at its junctions, if another leaves none.
-  claim references.are_fitted(
-    city, result.references.errors, result.references.trusted_groups, thresholds.tolerance,
-  )
+  claim references.are_fitted(city, result.references.errors, thresholds.tolerance)
 
   // Unless a survey is trusted, that evidence takes in all of the outsiders.
-  claim every error in result.references.errors { not (error.is_outward and trusted.is_empty()) }
+  claim every error in result.references.errors {
+    error.outsiders is :everyone or not trusted.is_empty()
+  }
 
   // A trusted survey is never blamed, alone or in a group.
   claim every error in result.references.errors {

@@ -55,6 +55,12 @@ fn later_matches(
   matches
 }
 
+// Says for each survey whether it's in a group with one of these.
+pub fn Groups.grouped_with(self, surveys: Set<Size>) -> List<Bool> {
+  has_one = @all.map(group => group.has_any(surveys))
+  @numbers.map(number => has_one[number])
+}
+
 // Whether the party has more junctions than the groups of these surveys have together.
 pub fn Groups.are_smaller_than(self, party: Party, surveys: [Size]) -> Bool {
   var together = Set<Size>()

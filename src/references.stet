@@ -11,13 +11,11 @@ import ./groups { Groups }
 import ./network { Junction, Link, Network }
 import ./parties { Party }
 
-// `offset` says by how much the surveys are too high. `is_outward` says that it was found while
-// checking outward from the trusted surveys, with only the settled ones as outsiders.
-pub data ReferenceError { surveys: List<Size>, offset: Offset, is_outward: Bool }
+// `offset` says by how much the surveys are too high, compared with those `outsiders`.
+pub data ReferenceError { surveys: List<Size>, offset: Offset, outsiders: Outsiders }
 
 // `offsets` has the millimeters for every survey, which are 0 for one that has no error.
-// `trusted_groups` has each survey that's in a group with a trusted one.
-pub data References { errors: List<ReferenceError>, offsets: List<Int>, trusted_groups: Set<Size> }
+pub data References { errors: List<ReferenceError>, offsets: List<Int> }
 
 // Whether an outsider is within the tolerance of a member, once the members are lowered by `drop`.
 spec fn agrees(
@@ -132,7 +130,6 @@ pub spec fn offsets_after(errors: [ReferenceError], survey_count: Int) -> [Int] 
 pub spec fn are_supported(
   city: Network,
   errors: [ReferenceError],
-  trusted_groups: Set<Size>,
   tolerance: Int,
   needed: Int,
 ) -> Bool {
@@ -141,7 +138,7 @@ pub spec fn are_supported(
       city,
       error.surveys,
       error.offset,
-      if error.is_outward { :settled(trusted_groups) } else { :everyone },
+      error.outsiders,
       offsets_after(errors[..at], city.surveys.size),
       tolerance,
       needed,
@@ -181,18 +178,13 @@ spec fn fits_if_any_does(
 }
 
 // Each offset fits if any would, once the errors that are reported before it have been corrected.
-pub spec fn are_fitted(
-  city: Network,
-  errors: [ReferenceError],
-  trusted_groups: Set<Size>,
-  tolerance: Int,
-) -> Bool {
+pub spec fn are_fitted(city: Network, errors: [ReferenceError], tolerance: Int) -> Bool {
   every at, error in errors {
     fits_if_any_does(
       city.junctions,
       error.surveys,
       error.offset,
-      if error.is_outward { :settled(trusted_groups) } else { :everyone },
+      error.outsiders,
       offsets_after(errors[..at], city.surveys.size),
       tolerance,
     )
@@ -213,30 +205,27 @@ pub fn find_reference_errors(
   tolerance: Size,
   needed: Several,
 ) -> References {
-  claim are_supported(city, result.errors, result.trusted_groups, tolerance, needed)
-  claim are_fitted(city, result.errors, result.trusted_groups, tolerance)
+  claim are_supported(city, result.errors, tolerance, needed)
+  claim are_fitted(city, result.errors, tolerance)
   claim blames_each_once(result.errors)
   claim result.offsets == offsets_after(result.errors, city.surveys.size)
   claim every error in result.errors {
     every survey in error.surveys { not trusted.has(survey) }
   }
 
-  claim every error in result.errors { not (error.is_outward and trusted.is_empty()) }
+  claim every error in result.errors { error.outsiders is :everyone or not trusted.is_empty() }
 
   alone = parties.lone_surveys(city)
   grouped = groups.groups_of(city, alone, tolerance)
   adjacent = evidence.adjacent_junctions(city.junctions.size, city.links)
-  trusted_groups = Set.of(
-    grouped.all.filter(group => group.has_any(trusted)).flat_map(group => copy group.members)
-  )
-  var found = References { errors: [], offsets: List.filled(city.surveys.size, 0), trusted_groups }
+  var found = References { errors: [], offsets: List.filled(city.surveys.size, 0) }
 
   other_groups = grouped.all.filter(group => not group.has_any(trusted))
   if not trusted.is_empty() {
     found.blame_in_turn(
       city,
       other_groups,
-      :settled(trusted_groups),
+      :settled(Frozen.of(grouped.grouped_with(trusted))),
       grouped,
       adjacent,
       tolerance,
@@ -267,13 +256,11 @@ fn References.blame_in_turn(
 ) {
   proved require every party in judged { party.is_of(city.junctions) }
   proved require evidence.lists_both_ends(adjacent, city.links)
-  proved require if outsiders is :settled(surveys) { identical(surveys, @trusted_groups) }
   proved require @are_sound(city, tolerance, needed)
 
   claim @are_sound(city, tolerance, needed)
   claim are_added(old @errors, @errors, judged, outsiders)
 
-  is_outward = outsiders is :settled(_)
   parties_with = parties_by_survey(city.surveys.size, judged)
   var suspects = Map<Size, Offset>(), to_judge = Set<Size>()
   for number, _ in judged { to_judge.add(number) }
@@ -326,7 +313,7 @@ fn References.blame_in_turn(
         needed,
         edit shortfalls[number],
       ) {
-        some(offset) if is_outward or not is_larger_side(party, offset, grouped) =>
+        some(offset) if outsiders is :settled(_) or not is_larger_side(party, offset, grouped) =>
           suspects[number] = offset
         else => _ = suspects.swap_remove(number)
       }
@@ -348,7 +335,7 @@ fn References.blame_in_turn(
 
     offset = Offset { ..suspected, millimeters }
     spec before = self
-    error = ReferenceError { surveys: culprit.members, offset, is_outward }
+    error = ReferenceError { surveys: culprit.members, offset, outsiders }
     @add(error)
     proof stays_sound(city, before, self, error, tolerance, needed)
 

@@ -36,8 +36,8 @@ proof fn boundary_is_counted(
 // What holds of the errors after each correction.
 spec fn References.are_sound(self, city: Network, tolerance: Int, needed: Int) -> Bool {
   @offsets == offsets_after(@errors, city.surveys.size)
-    and are_supported(city, @errors, @trusted_groups, tolerance, needed)
-    and are_fitted(city, @errors, @trusted_groups, tolerance)
+    and are_supported(city, @errors, tolerance, needed)
+    and are_fitted(city, @errors, tolerance)
     and blames_each_once(@errors)
     and every error in @errors {
       every survey in error.surveys { survey < @offsets.size and @offsets[survey] != 0 }
@@ -53,8 +53,7 @@ spec fn are_added(
 ) -> Bool {
   every error in after {
     before.has(error)
-      or (error.is_outward == (outsiders is :settled(_))
-        and any party in judged { party.members == error.surveys })
+      or (error.outsiders == outsiders and any party in judged { party.members == error.surveys })
   }
 }
 
@@ -101,7 +100,6 @@ proof fn fit_is_supported(
 
 spec fn is_corrected(before: References, after: References, error: ReferenceError) -> Bool {
   after.errors == before.errors + [error]
-    and identical(after.trusted_groups, before.trusted_groups)
     and after.offsets.size == before.offsets.size
     and every survey, offset in after.offsets {
       offset
@@ -119,21 +117,10 @@ proof fn stays_sound(
 ) {
   require before.are_sound(city, tolerance, needed), is_corrected(before, after, error)
   require may_blame(
-    city,
-    error.surveys,
-    error.offset,
-    if error.is_outward { :settled(before.trusted_groups) } else { :everyone },
-    before.offsets,
-    tolerance,
-    needed,
+    city, error.surveys, error.offset, error.outsiders, before.offsets, tolerance, needed,
   )
   require fits_if_any_does(
-    city.junctions,
-    error.surveys,
-    error.offset,
-    if error.is_outward { :settled(before.trusted_groups) } else { :everyone },
-    before.offsets,
-    tolerance,
+    city.junctions, error.surveys, error.offset, error.outsiders, before.offsets, tolerance,
   )
 
   claim after.are_sound(city, tolerance, needed)
