@@ -12,42 +12,33 @@ pub spec fn level(reading: Reading, offsets: [Int]) -> Int {
 // is frozen so that each reference error can keep its outsiders without a copy.
 pub type Outsiders = everyone | settled(starts_settled: Frozen<List<Bool>>)
 
-pub spec fn is_among(survey: Size, outsiders: Outsiders, offsets: [Int]) -> Bool {
-  if outsiders is :settled(starts_settled) {
-    (starts_settled.get(survey) else false) or (offsets.get(survey) else 0) != 0
+// What a party is measured against: the heights of its outsiders, less each survey's offset so far,
+// to within the tolerance.
+pub data Baseline { outsiders: read Outsiders, offsets: [Int], tolerance: Size }
+
+pub spec fn is_among(survey: Size, baseline: Baseline) -> Bool {
+  if baseline.outsiders is :settled(starts_settled) {
+    (starts_settled.get(survey) else false) or (baseline.offsets.get(survey) else 0) != 0
   } else {
     true
   }
 }
 
-fn Outsiders.has(self, survey: Size, offsets: [Int]) -> Bool {
-  match self {
+fn Baseline.has(self, survey: Size) -> Bool {
+  match @outsiders {
     :everyone => true
-    :settled(starts_settled) => offsets[survey] != 0 or starts_settled[survey]
+    :settled(starts_settled) => @offsets[survey] != 0 or starts_settled[survey]
   }
 }
 
 // Whether one reading is a member's, and the other an outsider's.
-pub spec fn are_opposed(
-  own: Reading,
-  other: Reading,
-  members: [Size],
-  outsiders: Outsiders,
-  offsets: [Int],
-) -> Bool {
-  members.has(own.survey)
-    and not members.has(other.survey)
-    and is_among(other.survey, outsiders, offsets)
+pub spec fn are_opposed(own: Reading, other: Reading, members: [Size], baseline: Baseline) -> Bool {
+  members.has(own.survey) and not members.has(other.survey) and is_among(other.survey, baseline)
 }
 
-pub spec fn is_on_boundary(
-  junction: Junction,
-  members: [Size],
-  outsiders: Outsiders,
-  offsets: [Int],
-) -> Bool {
+pub spec fn is_on_boundary(junction: Junction, members: [Size], baseline: Baseline) -> Bool {
   any own in junction.readings {
-    any other in junction.readings { are_opposed(own, other, members, outsiders, offsets) }
+    any other in junction.readings { are_opposed(own, other, members, baseline) }
   }
 }
 
@@ -101,15 +92,14 @@ pub spec fn is_made_at(
   comparison: Comparison,
   junction: Junction,
   members: [Size],
-  outsiders: Outsiders,
-  offsets: [Int],
+  baseline: Baseline,
 ) -> Bool {
   any own in junction.readings {
     any other in junction.readings {
-      are_opposed(own, other, members, outsiders, offsets)
+      are_opposed(own, other, members, baseline)
         and own.survey == comparison.member
         and other.survey == comparison.neighbor
-        and comparison.difference == level(own, offsets) - level(other, offsets)
+        and comparison.difference == level(own, baseline.offsets) - level(other, baseline.offsets)
     }
   }
 }
@@ -119,13 +109,13 @@ pub spec fn is_closest(
   comparison: Comparison,
   junction: Junction,
   members: [Size],
-  outsiders: Outsiders,
-  offsets: [Int],
+  baseline: Baseline,
 ) -> Bool {
-  is_made_at(comparison, junction, members, outsiders, offsets) and every own in junction.readings {
+  is_made_at(comparison, junction, members, baseline) and every own in junction.readings {
     every other in junction.readings {
-      if are_opposed(own, other, members, outsiders, offsets) {
-        comparison.difference.abs() <= (level(own, offsets) - level(other, offsets)).abs()
+      if are_opposed(own, other, members, baseline) {
+        comparison.difference.abs()
+          <= (level(own, baseline.offsets) - level(other, baseline.offsets)).abs()
       }
     }
   }
@@ -139,19 +129,12 @@ spec fn is_as_close(closest: Comparison?, own: Reading, other: Reading, offsets:
 // Compares the closest member and outsider, if the junction has both. So a junction is one piece of
 // evidence however many surveys meet there, and isn't against a party that any outsider agrees
 // with. Ties go to the first member, and then the first outsider.
-fn compare_at(
-  city: Network,
-  junction: Size,
-  party: Party,
-  outsiders: Outsiders,
-  offsets: [Int],
-) -> Comparison? {
+fn compare_at(city: Network, junction: Size, party: Party, baseline: Baseline) -> Comparison? {
   claim junction < city.junctions.size
-  claim (result is not none)
-    == is_on_boundary(city.junctions[junction], party.members, outsiders, offsets)
+  claim (result is not none) == is_on_boundary(city.junctions[junction], party.members, baseline)
   claim if result is some(found) {
     found.junction == junction
-      and is_closest(found, city.junctions[junction], party.members, outsiders, offsets)
+      and is_closest(found, city.junctions[junction], party.members, baseline)
   }
 
   readings = city.junctions[junction].readings
@@ -159,42 +142,42 @@ fn compare_at(
   for owns_done, own in readings {
     invariant if closest is some(best) {
       best.junction == junction
-        and is_made_at(best, city.junctions[junction], party.members, outsiders, offsets)
+        and is_made_at(best, city.junctions[junction], party.members, baseline)
     }
 
     invariant every earlier in readings[..owns_done] {
       every reading in readings {
-        if are_opposed(earlier, reading, party.members, outsiders, offsets) {
-          is_as_close(closest, earlier, reading, offsets)
+        if are_opposed(earlier, reading, party.members, baseline) {
+          is_as_close(closest, earlier, reading, baseline.offsets)
         }
       }
     }
 
     if not party.has(own.survey) { continue }
-    bottom = corrected(own, offsets)
+    bottom = corrected(own, baseline.offsets)
     for others_done, other in readings {
       invariant if closest is some(best) {
         best.junction == junction
-          and is_made_at(best, city.junctions[junction], party.members, outsiders, offsets)
+          and is_made_at(best, city.junctions[junction], party.members, baseline)
       }
 
       invariant every earlier in readings[..owns_done] {
         every reading in readings {
-          if are_opposed(earlier, reading, party.members, outsiders, offsets) {
-            is_as_close(closest, earlier, reading, offsets)
+          if are_opposed(earlier, reading, party.members, baseline) {
+            is_as_close(closest, earlier, reading, baseline.offsets)
           }
         }
       }
 
       invariant every reading in readings[..others_done] {
-        if are_opposed(own, reading, party.members, outsiders, offsets) {
-          is_as_close(closest, own, reading, offsets)
+        if are_opposed(own, reading, party.members, baseline) {
+          is_as_close(closest, own, reading, baseline.offsets)
         }
       }
 
-      difference = bottom - corrected(other, offsets)
+      difference = bottom - corrected(other, baseline.offsets)
       if closest is some(best) and best.difference.abs() <= difference.abs() { continue }
-      if party.has(other.survey) or not outsiders.has(other.survey, offsets) { continue }
+      if party.has(other.survey) or not baseline.has(other.survey) { continue }
       closest = Comparison { junction, member: own.survey, neighbor: other.survey, difference }
       if difference == 0 { return closest }
     }
@@ -204,27 +187,16 @@ fn compare_at(
 }
 
 // Makes one comparison at each of the party's boundary junctions, in order.
-pub fn compare(
-  city: Network,
-  party: Party,
-  outsiders: Outsiders,
-  offsets: [Int],
-) -> List<Comparison> {
+pub fn compare(city: Network, party: Party, baseline: Baseline) -> List<Comparison> {
   proved require party.is_of(city.junctions)
 
   claim every comparison in result {
     comparison.junction < city.junctions.size
-      and is_closest(
-        comparison,
-        city.junctions[comparison.junction],
-        party.members,
-        outsiders,
-        offsets,
-      )
+      and is_closest(comparison, city.junctions[comparison.junction], party.members, baseline)
   }
 
   claim every at, junction in city.junctions {
-    if is_on_boundary(junction, party.members, outsiders, offsets) {
+    if is_on_boundary(junction, party.members, baseline) {
       any comparison in result { comparison.junction == at }
     }
   }
@@ -233,66 +205,56 @@ pub fn compare(
     every earlier in 0..later { result[earlier].junction < result[later].junction }
   }
 
-  party.border.filter_map(at => compare_at(city, at, party, outsiders, offsets))
+  party.border.filter_map(at => compare_at(city, at, party, baseline))
 }
 
 // The offsets from `least` to `most`. There are none if `least` is the greater.
 pub data Leeway { least: Int, most: Int }
 
 // Whether each member is within the tolerance of every outsider, once lowered by `drop`.
-pub spec fn all_agree(
-  junction: Junction,
-  members: [Size],
-  drop: Int,
-  outsiders: Outsiders,
-  offsets: [Int],
-  tolerance: Int,
-) -> Bool {
+pub spec fn all_agree(junction: Junction, members: [Size], drop: Int, baseline: Baseline) -> Bool {
   every own in junction.readings {
     every other in junction.readings {
-      if are_opposed(own, other, members, outsiders, offsets) {
-        (level(own, offsets) - drop - level(other, offsets)).abs() <= tolerance
+      if are_opposed(own, other, members, baseline) {
+        (level(own, baseline.offsets) - drop - level(other, baseline.offsets)).abs()
+          <= baseline.tolerance
       }
     }
   }
 }
 
 // The party's offsets that would leave no disagreement with an outsider at a boundary junction.
-pub fn leeway_at(
-  junction: Junction,
-  party: Party,
-  outsiders: Outsiders,
-  offsets: [Int],
-  tolerance: Size,
-) -> Leeway {
+pub fn leeway_at(junction: Junction, party: Party, baseline: Baseline) -> Leeway {
   claim every drop: Int {
-    all_agree(junction, party.members, drop, outsiders, offsets, tolerance)
-      == (result.least <= drop <= result.most)
+    all_agree(junction, party.members, drop, baseline) == (result.least <= drop <= result.most)
   }
 
   owns = junction.readings.filter(own => party.has(own.survey))
   others = junction.readings.filter(other => {
-    not party.has(other.survey) and outsiders.has(other.survey, offsets)
+    not party.has(other.survey) and baseline.has(other.survey)
   })
 
-  (own_low, own_high) = lowest_and_highest(owns, offsets)
-  (other_low, other_high) = lowest_and_highest(others, offsets)
+  (own_low, own_high) = lowest_and_highest(owns, baseline.offsets)
+  (other_low, other_high) = lowest_and_highest(others, baseline.offsets)
   prove every own in junction.readings {
     every other in junction.readings {
-      are_opposed(own, other, party.members, outsiders, offsets)
-        == (owns.has(own) and others.has(other))
+      are_opposed(own, other, party.members, baseline) == (owns.has(own) and others.has(other))
     }
   }
 
   prove every drop: Int {
-    if all_agree(junction, party.members, drop, outsiders, offsets, tolerance) {
+    if all_agree(junction, party.members, drop, baseline) {
       every own in owns {
         every other in others {
-          (level(own, offsets) - drop - level(other, offsets)).abs() <= tolerance
+          (level(own, baseline.offsets) - drop - level(other, baseline.offsets)).abs()
+            <= baseline.tolerance
         }
       }
     }
   }
 
-  Leeway { least: own_high - other_low - tolerance, most: own_low - other_high + tolerance }
+  Leeway {
+    least: own_high - other_low - baseline.tolerance,
+    most: own_low - other_high + baseline.tolerance,
+  }
 }

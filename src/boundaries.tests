@@ -14,8 +14,15 @@ test "an offset explains some mismatches, and reveals others" {
     == [Mismatch { junction: 1, spread: 1950 }]
 }
 
-fn compared(city: Network, junction: Size, members: [Size], offsets: [Int]) -> Comparison? {
-  compare_at(city, junction, parties.parties_of(city, [copy members])[0], :everyone, offsets)
+fn compared(
+  city: Network,
+  junction: Size,
+  members: [Size],
+  offsets: [Int],
+  outsiders: Outsiders = :everyone,
+) -> Comparison? {
+  baseline = Baseline { outsiders, offsets, tolerance: 50 }
+  compare_at(city, junction, parties.parties_of(city, [copy members])[0], baseline)
 }
 
 test "where three surveys meet, each is compared with the closest" {
@@ -38,11 +45,10 @@ test "ties go to the first member, and then the first outsider" {
 }
 
 test "the settled outsiders are the trusted groups, and the surveys that have been corrected" {
-  party = parties.lone_surveys(three_surveys())[0]
   nobody = Outsiders.settled(Frozen.of([false, false, false]))
-  expect compare_at(three_surveys(), 2, party, nobody, [0, 0, 0]) is none
+  expect compared(three_surveys(), 2, [0], [0, 0, 0], nobody) is none
 
   settled = Outsiders.settled(Frozen.of([false, true, false]))
-  expect compare_at(three_surveys(), 2, party, settled, [0, 0, 0])?.neighbor == 1
-  expect compare_at(three_surveys(), 2, party, settled, [0, 0, 7])?.neighbor == 2
+  expect compared(three_surveys(), 2, [0], [0, 0, 0], settled)?.neighbor == 1
+  expect compared(three_surveys(), 2, [0], [0, 0, 7], settled)?.neighbor == 2
 }

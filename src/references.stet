@@ -5,7 +5,9 @@
 // correction.
 part proofs/references
 
-import ./boundaries { Comparison, Outsiders, all_agree, are_opposed, is_on_boundary, level }
+import ./boundaries {
+  Baseline, Comparison, Outsiders, all_agree, are_opposed, is_on_boundary, level,
+}
 import ./evidence { Offset, Several }
 import ./groups { Groups }
 import ./network { Junction, Link, Network }
@@ -18,18 +20,12 @@ pub data ReferenceError { surveys: List<Size>, offset: Offset, outsiders: Outsid
 pub data References { errors: List<ReferenceError>, offsets: List<Int> }
 
 // Whether an outsider is within the tolerance of a member, once the members are lowered by `drop`.
-spec fn agrees(
-  junction: Junction,
-  members: [Size],
-  drop: Int,
-  outsiders: Outsiders,
-  offsets: [Int],
-  tolerance: Int,
-) -> Bool {
+spec fn agrees(junction: Junction, members: [Size], drop: Int, baseline: Baseline) -> Bool {
   any own in junction.readings {
     any other in junction.readings {
-      are_opposed(own, other, members, outsiders, offsets)
-        and (level(own, offsets) - drop - level(other, offsets)).abs() <= tolerance
+      are_opposed(own, other, members, baseline)
+        and (level(own, baseline.offsets) - drop - level(other, baseline.offsets)).abs()
+          <= baseline.tolerance
     }
   }
 }
@@ -39,21 +35,12 @@ spec fn mends_supporters(
   junctions: [Junction],
   members: [Size],
   offset: Offset,
-  outsiders: Outsiders,
-  offsets: [Int],
-  tolerance: Int,
+  baseline: Baseline,
 ) -> Bool {
   every supporter in offset.supporters {
     supporter.junction < junctions.size
-      and not agrees(junctions[supporter.junction], members, 0, outsiders, offsets, tolerance)
-      and agrees(
-        junctions[supporter.junction],
-        members,
-        offset.millimeters,
-        outsiders,
-        offsets,
-        tolerance,
-      )
+      and not agrees(junctions[supporter.junction], members, 0, baseline)
+      and agrees(junctions[supporter.junction], members, offset.millimeters, baseline)
   }
 }
 
@@ -70,16 +57,12 @@ spec fn outweighs_the_rest(
   junctions: [Junction],
   members: [Size],
   offset: Offset,
-  outsiders: Outsiders,
-  offsets: [Int],
-  tolerance: Int,
+  baseline: Baseline,
 ) -> Bool {
-  offset.boundary_size
-      == junctions.count(junction => is_on_boundary(junction, members, outsiders, offsets))
+  offset.boundary_size == junctions.count(junction => is_on_boundary(junction, members, baseline))
     and 2 * offset.supporters.size > offset.boundary_size
     and offset.supporters.size
-      >= 3
-        * junctions.count(junction => agrees(junction, members, 0, outsiders, offsets, tolerance))
+      >= 3 * junctions.count(junction => agrees(junction, members, 0, baseline))
 }
 
 // The witnesses are `needed` different supporters, and no link joins two of them.
@@ -103,20 +86,19 @@ spec fn is_supported(
   city: Network,
   members: [Size],
   offset: Offset,
-  outsiders: Outsiders,
-  offsets: [Int],
-  tolerance: Int,
+  baseline: Baseline,
   needed: Int,
 ) -> Bool {
-  mends_supporters(city.junctions, members, offset, outsiders, offsets, tolerance)
+  mends_supporters(city.junctions, members, offset, baseline)
     and has_distinct_supporters(offset)
-    and outweighs_the_rest(city.junctions, members, offset, outsiders, offsets, tolerance)
+    and outweighs_the_rest(city.junctions, members, offset, baseline)
     and has_witnesses(city.links, offset, needed)
 }
 
 // Each survey's offset once these errors are corrected.
 pub spec fn offsets_after(errors: [ReferenceError], survey_count: Int) -> [Int] {
   claim result.size == max(survey_count, 0)
+  claim every offset in result { Int.min_value() <= offset <= Int.max_value() }
 
   last = errors.last() else return range_list(0, max(survey_count, 0)).map(_ => 0)
   before = offsets_after(errors[..errors.size - 1], survey_count)
@@ -126,11 +108,20 @@ pub spec fn offsets_after(errors: [ReferenceError], survey_count: Int) -> [Int] 
   })
 }
 
+spec fn baseline_after(
+  city: Network,
+  errors: [ReferenceError],
+  outsiders: Outsiders,
+  tolerance: Size,
+) -> Baseline {
+  Baseline { outsiders, offsets: offsets_after(errors, city.surveys.size), tolerance }
+}
+
 // Each error is supported once those that are reported before it have been corrected.
 pub spec fn are_supported(
   city: Network,
   errors: [ReferenceError],
-  tolerance: Int,
+  tolerance: Size,
   needed: Int,
 ) -> Bool {
   every at, error in errors {
@@ -138,9 +129,7 @@ pub spec fn are_supported(
       city,
       error.surveys,
       error.offset,
-      error.outsiders,
-      offsets_after(errors[..at], city.surveys.size),
-      tolerance,
+      baseline_after(city, errors[..at], error.outsiders, tolerance),
       needed,
     )
   }
@@ -152,13 +141,11 @@ spec fn fits(
   members: [Size],
   supporters: [Comparison],
   drop: Int,
-  outsiders: Outsiders,
-  offsets: [Int],
-  tolerance: Int,
+  baseline: Baseline,
 ) -> Bool {
   every supporter in supporters {
     supporter.junction < junctions.size
-      and all_agree(junctions[supporter.junction], members, drop, outsiders, offsets, tolerance)
+      and all_agree(junctions[supporter.junction], members, drop, baseline)
   }
 }
 
@@ -166,27 +153,23 @@ spec fn fits_if_any_does(
   junctions: [Junction],
   members: [Size],
   offset: Offset,
-  outsiders: Outsiders,
-  offsets: [Int],
-  tolerance: Int,
+  baseline: Baseline,
 ) -> Bool {
   every drop: Int {
-    if fits(junctions, members, offset.supporters, drop, outsiders, offsets, tolerance) {
-      fits(junctions, members, offset.supporters, offset.millimeters, outsiders, offsets, tolerance)
+    if fits(junctions, members, offset.supporters, drop, baseline) {
+      fits(junctions, members, offset.supporters, offset.millimeters, baseline)
     }
   }
 }
 
 // Each offset fits if any would, once the errors that are reported before it have been corrected.
-pub spec fn are_fitted(city: Network, errors: [ReferenceError], tolerance: Int) -> Bool {
+pub spec fn are_fitted(city: Network, errors: [ReferenceError], tolerance: Size) -> Bool {
   every at, error in errors {
     fits_if_any_does(
       city.junctions,
       error.surveys,
       error.offset,
-      error.outsiders,
-      offsets_after(errors[..at], city.surveys.size),
-      tolerance,
+      baseline_after(city, errors[..at], error.outsiders, tolerance),
     )
   }
 }
@@ -280,9 +263,7 @@ fn References.blame_in_turn(
             city,
             judged[number].members,
             offset,
-            outsiders,
-            @offsets,
-            tolerance,
+            @baseline(outsiders, tolerance),
             needed,
           ))
     }
@@ -295,9 +276,7 @@ fn References.blame_in_turn(
               city,
               judged[other].members,
               offset,
-              outsiders,
-              @offsets,
-              tolerance,
+              @baseline(outsiders, tolerance),
               needed,
             ))
       }
@@ -307,9 +286,7 @@ fn References.blame_in_turn(
         city,
         party,
         adjacent,
-        outsiders,
-        @offsets,
-        tolerance,
+        @baseline(outsiders, tolerance),
         needed,
         edit shortfalls[number],
       ) {
@@ -328,9 +305,14 @@ fn References.blame_in_turn(
     (_, _, _, first) = ranks.min() else break
     suspected = suspects.swap_remove(first) else panic("it was picked from the suspects")
     culprit = judged[first]
-    millimeters = nearest_fit(city, culprit, suspected, outsiders, @offsets, tolerance)
+    millimeters = nearest_fit(city, culprit, suspected, @baseline(outsiders, tolerance))
     proof fit_is_supported(
-      city, culprit.members, suspected, millimeters, outsiders, @offsets, tolerance, needed,
+      city,
+      culprit.members,
+      suspected,
+      millimeters,
+      @baseline(outsiders, tolerance),
+      needed,
     )
 
     offset = Offset { ..suspected, millimeters }
@@ -342,7 +324,7 @@ fn References.blame_in_turn(
     to_judge = parties_touching(city, culprit, parties_with)
     prove every number, kept in suspects {
       if not to_judge.has(number) {
-        may_blame(city, judged[number].members, kept, outsiders, @offsets, tolerance, needed)
+        may_blame(city, judged[number].members, kept, @baseline(outsiders, tolerance), needed)
       }
     } by {
       prove are_apart(city.junctions, judged[number].members, culprit.members) by {
@@ -353,16 +335,18 @@ fn References.blame_in_turn(
         city,
         judged[number].members,
         kept,
-        outsiders,
-        before.offsets,
-        @offsets,
-        tolerance,
+        before.baseline(outsiders, tolerance),
+        @baseline(outsiders, tolerance),
         needed,
       )
     }
 
     for number in to_judge { shortfalls[number] -= culprit.border.size }
   }
+}
+
+fn References.baseline(self, outsiders: Outsiders, tolerance: Size) -> Baseline {
+  Baseline { outsiders, offsets: @offsets, tolerance }
 }
 
 fn References.add(edit self, error: ReferenceError) {
@@ -378,22 +362,18 @@ fn judge(
   city: Network,
   party: Party,
   adjacent: [List<Size>],
-  outsiders: Outsiders,
-  offsets: [Int],
-  tolerance: Size,
+  baseline: Baseline,
   needed: Several,
   edit shortfall: Int,
 ) -> Offset? {
   proved require party.is_of(city.junctions)
   proved require evidence.lists_both_ends(adjacent, city.links)
 
-  claim if result is some(offset) {
-    may_blame(city, party.members, offset, outsiders, offsets, tolerance, needed)
-  }
+  claim if result is some(offset) { may_blame(city, party.members, offset, baseline, needed) }
 
-  if shortfall > 0 or party.members.any(member => offsets[member] != 0) { return none }
-  boundary = boundaries.compare(city, party, outsiders, offsets)
-  offset = match take evidence.supported_offset(boundary, adjacent, tolerance, needed) {
+  if shortfall > 0 or party.members.any(member => baseline.offsets[member] != 0) { return none }
+  boundary = boundaries.compare(city, party, baseline)
+  offset = match take evidence.supported_offset(boundary, adjacent, baseline.tolerance, needed) {
     :supported(found) => found
     :unsupported(lacking) => {
       shortfall = lacking
@@ -404,43 +384,36 @@ fn judge(
   proof boundary_is_counted(
     city.junctions,
     boundary,
-    junction => is_on_boundary(junction, party.members, outsiders, offsets),
+    junction => is_on_boundary(junction, party.members, baseline),
     _ => true,
   )
 
   proof boundary_is_counted(
     city.junctions,
     boundary,
-    junction => agrees(junction, party.members, 0, outsiders, offsets, tolerance),
-    comparison => comparison.difference.abs() <= tolerance,
+    junction => agrees(junction, party.members, 0, baseline),
+    comparison => comparison.difference.abs() <= baseline.tolerance,
   )
 
-  prove mends_supporters(city.junctions, party.members, offset, outsiders, offsets, tolerance)
-  prove outweighs_the_rest(city.junctions, party.members, offset, outsiders, offsets, tolerance)
+  prove mends_supporters(city.junctions, party.members, offset, baseline)
+  prove outweighs_the_rest(city.junctions, party.members, offset, baseline)
   offset
 }
 
 // The evidence has only the closest member and outsider at each junction. This moves its offset as
 // little as it takes to suit all the others too, or not at all if no offset does.
-fn nearest_fit(
-  city: Network,
-  party: Party,
-  offset: Offset,
-  outsiders: Outsiders,
-  offsets: [Int],
-  tolerance: Size,
-) -> Int {
+fn nearest_fit(city: Network, party: Party, offset: Offset, baseline: Baseline) -> Int {
   claim result == offset.millimeters
-    or fits(city.junctions, party.members, offset.supporters, result, outsiders, offsets, tolerance)
+    or fits(city.junctions, party.members, offset.supporters, result, baseline)
   claim every drop: Int {
-    if fits(city.junctions, party.members, offset.supporters, drop, outsiders, offsets, tolerance) {
-      fits(city.junctions, party.members, offset.supporters, result, outsiders, offsets, tolerance)
+    if fits(city.junctions, party.members, offset.supporters, drop, baseline) {
+      fits(city.junctions, party.members, offset.supporters, result, baseline)
         and (result - offset.millimeters).abs() <= (drop - offset.millimeters).abs()
     }
   }
 
   leeways = offset.supporters.map(supporter => {
-    boundaries.leeway_at(city.junctions[supporter.junction], party, outsiders, offsets, tolerance)
+    boundaries.leeway_at(city.junctions[supporter.junction], party, baseline)
   })
 
   least = leeways.map(leeway => leeway.least).max() else panic("an offset has supporters")

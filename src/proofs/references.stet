@@ -34,7 +34,7 @@ proof fn boundary_is_counted(
 }
 
 // What holds of the errors after each correction.
-spec fn References.are_sound(self, city: Network, tolerance: Int, needed: Int) -> Bool {
+spec fn References.are_sound(self, city: Network, tolerance: Size, needed: Int) -> Bool {
   @offsets == offsets_after(@errors, city.surveys.size)
     and are_supported(city, @errors, tolerance, needed)
     and are_fitted(city, @errors, tolerance)
@@ -61,14 +61,14 @@ spec fn may_blame(
   city: Network,
   members: [Size],
   offset: Offset,
-  outsiders: Outsiders,
-  offsets: [Int],
-  tolerance: Int,
+  baseline: Baseline,
   needed: Int,
 ) -> Bool {
   offset.millimeters != 0
-    and (every member in members { member < offsets.size and offsets[member] == 0 })
-    and is_supported(city, members, offset, outsiders, offsets, tolerance, needed)
+    and (every member in members {
+      member < baseline.offsets.size and baseline.offsets[member] == 0
+    })
+    and is_supported(city, members, offset, baseline, needed)
 }
 
 // An offset that suits every member and outsider suits the closest two.
@@ -77,25 +77,15 @@ proof fn fit_is_supported(
   members: [Size],
   offset: Offset,
   millimeters: Int,
-  outsiders: Outsiders,
-  offsets: [Int],
-  tolerance: Int,
+  baseline: Baseline,
   needed: Int,
 ) {
-  require may_blame(city, members, offset, outsiders, offsets, tolerance, needed)
+  require may_blame(city, members, offset, baseline, needed)
   require Int.min_value() <= millimeters <= Int.max_value()
   require millimeters == offset.millimeters
-    or fits(city.junctions, members, offset.supporters, millimeters, outsiders, offsets, tolerance)
+    or fits(city.junctions, members, offset.supporters, millimeters, baseline)
 
-  claim may_blame(
-    city,
-    members,
-    Offset { ..offset, millimeters },
-    outsiders,
-    offsets,
-    tolerance,
-    needed,
-  )
+  claim may_blame(city, members, Offset { ..offset, millimeters }, baseline, needed)
 }
 
 spec fn is_corrected(before: References, after: References, error: ReferenceError) -> Bool {
@@ -112,15 +102,22 @@ proof fn stays_sound(
   before: References,
   after: References,
   error: ReferenceError,
-  tolerance: Int,
+  tolerance: Size,
   needed: Int,
 ) {
   require before.are_sound(city, tolerance, needed), is_corrected(before, after, error)
   require may_blame(
-    city, error.surveys, error.offset, error.outsiders, before.offsets, tolerance, needed,
+    city,
+    error.surveys,
+    error.offset,
+    before.baseline(error.outsiders, tolerance),
+    needed,
   )
   require fits_if_any_does(
-    city.junctions, error.surveys, error.offset, error.outsiders, before.offsets, tolerance,
+    city.junctions,
+    error.surveys,
+    error.offset,
+    before.baseline(error.outsiders, tolerance),
   )
 
   claim after.are_sound(city, tolerance, needed)
@@ -157,31 +154,32 @@ proof fn stays_supported(
   city: Network,
   members: [Size],
   offset: Offset,
-  outsiders: Outsiders,
-  before: [Int],
-  after: [Int],
-  tolerance: Int,
+  before: Baseline,
+  after: Baseline,
   needed: Int,
 ) {
-  require is_supported(city, members, offset, outsiders, before, tolerance, needed)
+  require after.outsiders == before.outsiders and after.tolerance == before.tolerance
+  require is_supported(city, members, offset, before, needed)
   require every junction in city.junctions {
     every own in junction.readings {
       every other in junction.readings {
-        if members.has(own.survey) { before.get(other.survey) == after.get(other.survey) }
+        if members.has(own.survey) {
+          before.offsets.get(other.survey) == after.offsets.get(other.survey)
+        }
       }
     }
   }
 
-  claim is_supported(city, members, offset, outsiders, after, tolerance, needed)
+  claim is_supported(city, members, offset, after, needed)
 
   count_same(
     city.junctions,
-    junction => is_on_boundary(junction, members, outsiders, before),
-    junction => is_on_boundary(junction, members, outsiders, after),
+    junction => is_on_boundary(junction, members, before),
+    junction => is_on_boundary(junction, members, after),
   )
   count_same(
     city.junctions,
-    junction => agrees(junction, members, 0, outsiders, before, tolerance),
-    junction => agrees(junction, members, 0, outsiders, after, tolerance),
+    junction => agrees(junction, members, 0, before),
+    junction => agrees(junction, members, 0, after),
   )
 }
