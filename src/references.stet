@@ -5,95 +5,18 @@
 // correction.
 part proofs/references
 
-import ./boundaries {
-  Baseline, Comparison, Outsiders, all_agree, are_opposed, is_on_boundary, level,
-}
+import ./boundaries { Baseline, Outsiders, is_on_boundary }
 import ./evidence { Offset, Several }
 import ./groups { Groups }
-import ./network { Junction, Link, Network }
+import ./network { Junction, Network }
 import ./parties { Party }
+import ./support { agrees, fits, fits_if_any_does, is_supported, may_blame }
 
 // `offset` says by how much the surveys are too high, compared with those `outsiders`.
 pub data ReferenceError { surveys: List<Size>, offset: Offset, outsiders: Outsiders }
 
 // `offsets` has the millimeters for every survey, which are 0 for one that has no error.
 pub data References { errors: List<ReferenceError>, offsets: List<Int> }
-
-// Whether an outsider is within the tolerance of a member, once the members are lowered by `drop`.
-spec fn agrees(junction: Junction, members: [Size], drop: Int, baseline: Baseline) -> Bool {
-  any own in junction.readings {
-    any other in junction.readings {
-      are_opposed(own, other, members, baseline)
-        and (level(own, baseline.offsets) - drop - level(other, baseline.offsets)).abs()
-          <= baseline.tolerance
-    }
-  }
-}
-
-// No member agrees with an outsider at any supporter, and one would once the offset was taken off.
-spec fn mends_supporters(
-  junctions: [Junction],
-  members: [Size],
-  offset: Offset,
-  baseline: Baseline,
-) -> Bool {
-  every supporter in offset.supporters {
-    supporter.junction < junctions.size
-      and not agrees(junctions[supporter.junction], members, 0, baseline)
-      and agrees(junctions[supporter.junction], members, offset.millimeters, baseline)
-  }
-}
-
-spec fn has_distinct_supporters(offset: Offset) -> Bool {
-  every later in 0..offset.supporters.size {
-    every earlier in 0..later {
-      offset.supporters[earlier].junction < offset.supporters[later].junction
-    }
-  }
-}
-
-// The supporters are most of the members' boundary, and three for each junction that agrees.
-spec fn outweighs_the_rest(
-  junctions: [Junction],
-  members: [Size],
-  offset: Offset,
-  baseline: Baseline,
-) -> Bool {
-  offset.boundary_size == junctions.count(junction => is_on_boundary(junction, members, baseline))
-    and 2 * offset.supporters.size > offset.boundary_size
-    and offset.supporters.size
-      >= 3 * junctions.count(junction => agrees(junction, members, 0, baseline))
-}
-
-// The witnesses are `needed` different supporters, and no link joins two of them.
-spec fn has_witnesses(links: [Link], offset: Offset, needed: Int) -> Bool {
-  witnesses = offset.witnesses
-  witnesses.size == needed
-    and witnesses.size >= 3
-    and (every witness in witnesses {
-      any supporter in offset.supporters { supporter.junction == witness }
-    })
-    and (every later in 0..witnesses.size {
-      every earlier in 0..later { witnesses[earlier] != witnesses[later] }
-    })
-    and every link in links {
-      link.from == link.to or not (witnesses.has(link.from) and witnesses.has(link.to))
-    }
-}
-
-// Whether the city's own readings, less `offsets`, and its own links support the survey's offset.
-spec fn is_supported(
-  city: Network,
-  members: [Size],
-  offset: Offset,
-  baseline: Baseline,
-  needed: Int,
-) -> Bool {
-  mends_supporters(city.junctions, members, offset, baseline)
-    and has_distinct_supporters(offset)
-    and outweighs_the_rest(city.junctions, members, offset, baseline)
-    and has_witnesses(city.links, offset, needed)
-}
 
 // Each survey's offset once these errors are corrected.
 pub spec fn offsets_after(errors: [ReferenceError], survey_count: Int) -> [Int] {
@@ -132,33 +55,6 @@ pub spec fn are_supported(
       baseline_after(city, errors[..at], error.outsiders, tolerance),
       needed,
     )
-  }
-}
-
-// Whether lowering the members by `drop` leaves no disagreement with an outsider at any supporter.
-spec fn fits(
-  junctions: [Junction],
-  members: [Size],
-  supporters: [Comparison],
-  drop: Int,
-  baseline: Baseline,
-) -> Bool {
-  every supporter in supporters {
-    supporter.junction < junctions.size
-      and all_agree(junctions[supporter.junction], members, drop, baseline)
-  }
-}
-
-spec fn fits_if_any_does(
-  junctions: [Junction],
-  members: [Size],
-  offset: Offset,
-  baseline: Baseline,
-) -> Bool {
-  every drop: Int {
-    if fits(junctions, members, offset.supporters, drop, baseline) {
-      fits(junctions, members, offset.supporters, offset.millimeters, baseline)
-    }
   }
 }
 
@@ -395,8 +291,8 @@ fn judge(
     comparison => comparison.difference.abs() <= baseline.tolerance,
   )
 
-  prove mends_supporters(city.junctions, party.members, offset, baseline)
-  prove outweighs_the_rest(city.junctions, party.members, offset, baseline)
+  prove support.mends_supporters(city.junctions, party.members, offset, baseline)
+  prove support.outweighs_the_rest(city.junctions, party.members, offset, baseline)
   offset
 }
 

@@ -57,20 +57,6 @@ spec fn are_added(
   }
 }
 
-spec fn may_blame(
-  city: Network,
-  members: [Size],
-  offset: Offset,
-  baseline: Baseline,
-  needed: Int,
-) -> Bool {
-  offset.millimeters != 0
-    and (every member in members {
-      member < baseline.offsets.size and baseline.offsets[member] == 0
-    })
-    and is_supported(city, members, offset, baseline, needed)
-}
-
 // An offset that suits every member and outsider suits the closest two.
 proof fn fit_is_supported(
   city: Network,
