@@ -7,7 +7,8 @@ part proofs/references
 
 import ./boundaries { Baseline, Outsiders, is_on_boundary }
 import ./evidence { Offset, Several }
-import ./groups { Groups }
+import ./groups
+import ./inquiry { Inquiry }
 import ./network { Junction, Network }
 import ./parties { Party }
 import ./support { agrees, fits, fits_if_any_does, is_supported, may_blame }
@@ -96,20 +97,13 @@ pub fn find_reference_errors(
 
   alone = parties.lone_surveys(city)
   grouped = groups.groups_of(city, alone, tolerance)
-  adjacent = evidence.adjacent_junctions(city.junctions.size, city.links)
+  inquiry = Inquiry(city, grouped, tolerance, needed)
   var found = References { errors: [], offsets: List.filled(city.surveys.size, 0) }
 
   other_groups = grouped.all.filter(group => not group.has_any(trusted))
   if not trusted.is_empty() {
-    found.blame_in_turn(
-      city,
-      other_groups,
-      :settled(Frozen.of(grouped.grouped_with(trusted))),
-      grouped,
-      adjacent,
-      tolerance,
-      needed,
-    )
+    settled = Outsiders.settled(Frozen.of(grouped.grouped_with(trusted)))
+    found.blame_in_turn(inquiry, other_groups, settled)
   }
 
   // A group that's larger than all of its neighbors would be passed over whatever its evidence.
@@ -118,28 +112,21 @@ pub fn find_reference_errors(
     group.members.size > 1 and not grouped.are_smaller_than(group, group.neighbors(city))
   })
 
-  found.blame_in_turn(city, judged, :everyone, grouped, adjacent, tolerance, needed)
+  found.blame_in_turn(inquiry, judged, :everyone)
   found
 }
 
 // Blames and corrects the party with the strongest evidence, and so on until none has enough.
-fn References.blame_in_turn(
-  edit self,
-  city: Network,
-  judged: [Party],
-  outsiders: Outsiders,
-  grouped: Groups,
-  adjacent: [List<Size>],
-  tolerance: Size,
-  needed: Several,
-) {
-  proved require every party in judged { party.is_of(city.junctions) }
-  proved require evidence.lists_both_ends(adjacent, city.links)
-  proved require @are_sound(city, tolerance, needed)
+fn References.blame_in_turn(edit self, inquiry: Inquiry, judged: [Party], outsiders: Outsiders) {
+  proved require every party in judged { party.is_of(inquiry.city.junctions) }
+  proved require @are_sound(inquiry)
 
-  claim @are_sound(city, tolerance, needed)
+  claim @are_sound(inquiry)
   claim are_added(old @errors, @errors, judged, outsiders)
 
+  city = inquiry.city
+  tolerance = inquiry.tolerance
+  spec needed = inquiry.needed
   parties_with = parties_by_survey(city.surveys.size, judged)
   var suspects = Map<Size, Offset>(), to_judge = Set<Size>()
   for number, _ in judged { to_judge.add(number) }
@@ -148,7 +135,7 @@ fn References.blame_in_turn(
   var shortfalls = List.filled(judged.size, 0)
 
   loop {
-    invariant @are_sound(city, tolerance, needed)
+    invariant @are_sound(inquiry)
     invariant are_added(old @errors, @errors, judged, outsiders)
 
     // A suspect's evidence is only out of date if it's about to be judged again.
@@ -178,17 +165,15 @@ fn References.blame_in_turn(
       }
 
       party = judged[number]
-      match judge(
-        city,
-        party,
-        adjacent,
-        @baseline(outsiders, tolerance),
-        needed,
-        edit shortfalls[number],
-      ) {
-        some(offset) if outsiders is :settled(_) or not is_larger_side(party, offset, grouped) =>
+      _ = suspects.swap_remove(number)
+      if shortfalls[number] > 0 or party.members.any(member => @offsets[member] != 0) { continue }
+
+      baseline = @baseline(outsiders, tolerance)
+      match take inquiry.verdict_on(party, baseline) {
+        :supported(offset) => if not inquiry.spares_as_larger_side(party, offset, baseline) {
           suspects[number] = offset
-        else => _ = suspects.swap_remove(number)
+        }
+        :unsupported(shortfall) => shortfalls[number] = shortfall
       }
     }
 
@@ -215,7 +200,7 @@ fn References.blame_in_turn(
     spec before = self
     error = ReferenceError { surveys: culprit.members, offset, outsiders }
     @add(error)
-    proof stays_sound(city, before, self, error, tolerance, needed)
+    proof stays_sound(inquiry, before, self, error)
 
     to_judge = parties_touching(city, culprit, parties_with)
     prove every number, kept in suspects {
@@ -252,50 +237,6 @@ fn References.add(edit self, error: ReferenceError) {
   @errors.push(error)
 }
 
-// A party is passed over once any of its members has been blamed. `shortfall` is how many more of
-// its junctions have to change before it's worth judging again.
-fn judge(
-  city: Network,
-  party: Party,
-  adjacent: [List<Size>],
-  baseline: Baseline,
-  needed: Several,
-  edit shortfall: Int,
-) -> Offset? {
-  proved require party.is_of(city.junctions)
-  proved require evidence.lists_both_ends(adjacent, city.links)
-
-  claim if result is some(offset) { may_blame(city, party.members, offset, baseline, needed) }
-
-  if shortfall > 0 or party.members.any(member => baseline.offsets[member] != 0) { return none }
-  boundary = boundaries.compare(city, party, baseline)
-  offset = match take evidence.supported_offset(boundary, adjacent, baseline.tolerance, needed) {
-    :supported(found) => found
-    :unsupported(lacking) => {
-      shortfall = lacking
-      return none
-    }
-  }
-
-  proof boundary_is_counted(
-    city.junctions,
-    boundary,
-    junction => is_on_boundary(junction, party.members, baseline),
-    _ => true,
-  )
-
-  proof boundary_is_counted(
-    city.junctions,
-    boundary,
-    junction => agrees(junction, party.members, 0, baseline),
-    comparison => comparison.difference.abs() <= baseline.tolerance,
-  )
-
-  prove support.mends_supporters(city.junctions, party.members, offset, baseline)
-  prove support.outweighs_the_rest(city.junctions, party.members, offset, baseline)
-  offset
-}
-
 // The evidence has only the closest member and outsider at each junction. This moves its offset as
 // little as it takes to suit all the others too, or not at all if no offset does.
 fn nearest_fit(city: Network, party: Party, offset: Offset, baseline: Baseline) -> Int {
@@ -315,12 +256,6 @@ fn nearest_fit(city: Network, party: Party, offset: Offset, baseline: Baseline) 
   least = leeways.map(leeway => leeway.least).max() else panic("an offset has supporters")
   most = leeways.map(leeway => leeway.most).min() else panic("an offset has supporters")
   if least <= most { offset.millimeters.clamp(least, most) } else { offset.millimeters }
-}
-
-// Whether it's a group of several that's larger than the groups that its evidence is against.
-fn is_larger_side(party: Party, offset: Offset, grouped: Groups) -> Bool {
-  party.members.size > 1
-    and grouped.are_smaller_than(party, offset.supporters.map(supporter => supporter.neighbor))
 }
 
 // The boundary junctions that an offset mends, less those that already agree. One that disagrees

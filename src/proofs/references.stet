@@ -1,43 +1,11 @@
 // Lemmas for the claims in src/references.stet.
 part of references
 
-// If a test only passes at junctions that were compared, counting there counts the whole city.
-proof fn boundary_is_counted(
-  junctions: [Junction],
-  boundary: [boundaries.Comparison],
-  of_junction: fn(Junction) -> Bool,
-  of_comparison: fn(boundaries.Comparison) -> Bool,
-) {
-  require every later in 0..boundary.size {
-    every earlier in 0..later { boundary[earlier].junction < boundary[later].junction }
-  }
-
-  require every comparison in boundary {
-    comparison.junction < junctions.size
-      and of_comparison(comparison) == of_junction(junctions[comparison.junction])
-  }
-
-  require every at, junction in junctions {
-    if of_junction(junction) {
-      any comparison in boundary { comparison.junction == at }
-    }
-  }
-
-  decreases junctions.size
-  claim boundary.count(of_comparison) == junctions.count(of_junction)
-
-  if junctions.size > 0 {
-    is_compared = boundary.last() is some(last) and last.junction == junctions.size - 1
-    earlier = if is_compared { boundary[..boundary.size - 1] } else { boundary }
-    boundary_is_counted(junctions[..junctions.size - 1], earlier, of_junction, of_comparison)
-  }
-}
-
 // What holds of the errors after each correction.
-spec fn References.are_sound(self, city: Network, tolerance: Size, needed: Int) -> Bool {
-  @offsets == offsets_after(@errors, city.surveys.size)
-    and are_supported(city, @errors, tolerance, needed)
-    and are_fitted(city, @errors, tolerance)
+spec fn References.are_sound(self, inquiry: Inquiry) -> Bool {
+  @offsets == offsets_after(@errors, inquiry.city.surveys.size)
+    and are_supported(inquiry.city, @errors, inquiry.tolerance, inquiry.needed)
+    and are_fitted(inquiry.city, @errors, inquiry.tolerance)
     and blames_each_once(@errors)
     and every error in @errors {
       every survey in error.surveys { survey < @offsets.size and @offsets[survey] != 0 }
@@ -84,32 +52,21 @@ spec fn is_corrected(before: References, after: References, error: ReferenceErro
 }
 
 proof fn stays_sound(
-  city: Network,
+  inquiry: Inquiry,
   before: References,
   after: References,
   error: ReferenceError,
-  tolerance: Size,
-  needed: Int,
 ) {
-  require before.are_sound(city, tolerance, needed), is_corrected(before, after, error)
-  require may_blame(
-    city,
-    error.surveys,
-    error.offset,
-    before.baseline(error.outsiders, tolerance),
-    needed,
-  )
-  require fits_if_any_does(
-    city.junctions,
-    error.surveys,
-    error.offset,
-    before.baseline(error.outsiders, tolerance),
-  )
+  spec baseline = before.baseline(error.outsiders, inquiry.tolerance)
 
-  claim after.are_sound(city, tolerance, needed)
+  require before.are_sound(inquiry), is_corrected(before, after, error)
+  require may_blame(inquiry.city, error.surveys, error.offset, baseline, inquiry.needed)
+  require fits_if_any_does(inquiry.city.junctions, error.surveys, error.offset, baseline)
+
+  claim after.are_sound(inquiry)
 
   prove after.errors[..before.errors.size] == before.errors
-  prove after.offsets == offsets_after(after.errors, city.surveys.size)
+  prove after.offsets == offsets_after(after.errors, inquiry.city.surveys.size)
 }
 
 // Whether two parties have no survey or junction in common.
