@@ -5,13 +5,14 @@
 // correction.
 part proofs/references
 
-import ./boundaries { Baseline, Outsiders, is_on_boundary }
+import ./boundaries { Baseline, Outsiders }
 import ./evidence { Offset, Several }
 import ./groups
 import ./inquiry { Inquiry }
-import ./network { Junction, Network }
+import ./network { Network }
 import ./parties { Party }
-import ./support { agrees, fits, fits_if_any_does, is_supported, may_blame }
+import ./support { fits, fits_if_any_does, is_supported, may_blame }
+import ./suspects { Suspects }
 
 // `offset` says by how much the surveys are too high, compared with those `outsiders`.
 pub data ReferenceError { surveys: List<Size>, offset: Offset, outsiders: Outsiders }
@@ -124,106 +125,51 @@ fn References.blame_in_turn(edit self, inquiry: Inquiry, judged: [Party], outsid
   claim @are_sound(inquiry)
   claim are_added(old @errors, @errors, judged, outsiders)
 
-  city = inquiry.city
   tolerance = inquiry.tolerance
-  spec needed = inquiry.needed
-  parties_with = parties_by_survey(city.surveys.size, judged)
-  var suspects = Map<Size, Offset>(), to_judge = Set<Size>()
-  for number, _ in judged { to_judge.add(number) }
+  var suspects = Suspects(inquiry, judged, @baseline(outsiders, tolerance))
+  while suspects.take_strongest() is some((number, suspected)) {
+    invariant @are_sound(inquiry) and are_added(old @errors, @errors, judged, outsiders)
+    invariant suspects.are_current(@baseline(outsiders, tolerance))
 
-  // A large group has many neighbors, so it waits until their corrections could make a difference.
-  var shortfalls = List.filled(judged.size, 0)
+    spec before = @baseline(outsiders, tolerance)
+    culprit = judged[number]
+    @blame(inquiry, culprit, suspected, outsiders)
 
-  loop {
-    invariant @are_sound(inquiry)
-    invariant are_added(old @errors, @errors, judged, outsiders)
-
-    // A suspect's evidence is only out of date if it's about to be judged again.
-    invariant every number, offset in suspects {
-      number < judged.size
-        and (to_judge.has(number)
-          or may_blame(
-            city,
-            judged[number].members,
-            offset,
-            @baseline(outsiders, tolerance),
-            needed,
-          ))
-    }
-
-    for number in to_judge {
-      invariant every other, offset in suspects {
-        other < judged.size
-          and (_rest.has(other)
-            or may_blame(
-              city,
-              judged[other].members,
-              offset,
-              @baseline(outsiders, tolerance),
-              needed,
-            ))
-      }
-
-      party = judged[number]
-      _ = suspects.swap_remove(number)
-      if shortfalls[number] > 0 or party.members.any(member => @offsets[member] != 0) { continue }
-
-      baseline = @baseline(outsiders, tolerance)
-      match take inquiry.verdict_on(party, baseline) {
-        :supported(offset) => if not inquiry.spares_as_larger_side(party, offset, baseline) {
-          suspects[number] = offset
-        }
-        :unsupported(shortfall) => shortfalls[number] = shortfall
-      }
-    }
-
-    // Where the evidence is even, as between two surveys alone, the smaller one is suspected. A
-    // survey is listed before its group, and so wins a tie with it.
-    ranks = suspects.map((number, offset) => {
-      (-strength(offset), judged[number].junctions.size, judged[number].members[0], number)
-    })
-
-    (_, _, _, first) = ranks.min() else break
-    suspected = suspects.swap_remove(first) else panic("it was picked from the suspects")
-    culprit = judged[first]
-    millimeters = nearest_fit(city, culprit, suspected, @baseline(outsiders, tolerance))
-    proof fit_is_supported(
-      city,
-      culprit.members,
-      suspected,
-      millimeters,
-      @baseline(outsiders, tolerance),
-      needed,
-    )
-
-    offset = Offset { ..suspected, millimeters }
-    spec before = self
-    error = ReferenceError { surveys: culprit.members, offset, outsiders }
-    @add(error)
-    proof stays_sound(inquiry, before, self, error)
-
-    to_judge = parties_touching(city, culprit, parties_with)
-    prove every number, kept in suspects {
-      if not to_judge.has(number) {
-        may_blame(city, judged[number].members, kept, @baseline(outsiders, tolerance), needed)
-      }
-    } by {
-      prove are_apart(city.junctions, judged[number].members, culprit.members) by {
-        untouched_is_apart(city.junctions, judged[number].members, culprit)
-      }
-
-      stays_supported(
-        city,
-        judged[number].members,
-        kept,
-        before.baseline(outsiders, tolerance),
-        @baseline(outsiders, tolerance),
-        needed,
-      )
-    }
-
-    for number in to_judge { shortfalls[number] -= culprit.border.size }
+    corrected = @baseline(outsiders, tolerance)
+    proof suspects.stay_current_away_from(culprit, before, corrected)
+    suspects.judge_again_around(culprit, corrected)
   }
+}
+
+// Fits the suspected offset to all of the outsiders, and corrects the culprit by it.
+fn References.blame(
+  edit self,
+  inquiry: Inquiry,
+  culprit: Party,
+  suspected: Offset,
+  outsiders: Outsiders,
+) {
+  proved require @are_sound(inquiry)
+  proved require may_blame(
+    inquiry.city,
+    culprit.members,
+    suspected,
+    @baseline(outsiders, inquiry.tolerance),
+    inquiry.needed,
+  )
+
+  claim @are_sound(inquiry)
+  claim are_added(old @errors, @errors, [culprit], outsiders)
+
+  spec before = self
+  baseline = @baseline(outsiders, inquiry.tolerance)
+  millimeters = nearest_fit(inquiry.city, culprit, suspected, baseline)
+  proof fit_is_supported(inquiry, culprit.members, suspected, millimeters, baseline)
+
+  offset = Offset { ..suspected, millimeters }
+  error = ReferenceError { surveys: culprit.members, offset, outsiders }
+  @add(error)
+  proof stays_sound(inquiry, before, self, error)
 }
 
 fn References.baseline(self, outsiders: Outsiders, tolerance: Size) -> Baseline {
@@ -256,44 +202,4 @@ fn nearest_fit(city: Network, party: Party, offset: Offset, baseline: Baseline) 
   least = leeways.map(leeway => leeway.least).max() else panic("an offset has supporters")
   most = leeways.map(leeway => leeway.most).min() else panic("an offset has supporters")
   if least <= most { offset.millimeters.clamp(least, most) } else { offset.millimeters }
-}
-
-// The boundary junctions that an offset mends, less those that already agree. One that disagrees
-// either way isn't counted, or a wrong survey would look better for having a wrong neighbor.
-fn strength(offset: Offset) -> Int { offset.supporters.size - offset.agreeing_count }
-
-// Lists for each survey the positions of the parties that it's in.
-fn parties_by_survey(survey_count: Size, judged: [Party]) -> List<List<Size>> {
-  claim every number, party in judged {
-    every member in party.members { member < result.size and result[member].has(number) }
-  }
-
-  var parties_with = List.filled(survey_count, List<Size>())
-  for number, party in judged {
-    for member in party.members { parties_with[member].push(number) }
-  }
-
-  parties_with
-}
-
-// The parties that have a survey or a junction in common with the culprit.
-fn parties_touching(city: Network, culprit: Party, parties_with: [List<Size>]) -> Set<Size> {
-  claim every member in culprit.members {
-    every number in parties_with[member] { result.has(number) }
-  }
-
-  claim every at in culprit.border {
-    at < city.junctions.size and every reading in city.junctions[at].readings {
-      reading.survey < parties_with.size
-        and every number in parties_with[reading.survey] { result.has(number) }
-    }
-  }
-
-  var touching = Set<Size>()
-  for member in culprit.members { touching.extend(parties_with[member]) }
-  for at in culprit.border {
-    for reading in city.junctions[at].readings { touching.extend(parties_with[reading.survey]) }
-  }
-
-  touching
 }

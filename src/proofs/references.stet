@@ -27,19 +27,18 @@ spec fn are_added(
 
 // An offset that suits every member and outsider suits the closest two.
 proof fn fit_is_supported(
-  city: Network,
+  inquiry: Inquiry,
   members: [Size],
   offset: Offset,
   millimeters: Int,
   baseline: Baseline,
-  needed: Int,
 ) {
-  require may_blame(city, members, offset, baseline, needed)
+  require may_blame(inquiry.city, members, offset, baseline, inquiry.needed)
   require Int.min_value() <= millimeters <= Int.max_value()
   require millimeters == offset.millimeters
-    or fits(city.junctions, members, offset.supporters, millimeters, baseline)
+    or fits(inquiry.city.junctions, members, offset.supporters, millimeters, baseline)
 
-  claim may_blame(city, members, Offset { ..offset, millimeters }, baseline, needed)
+  claim may_blame(inquiry.city, members, Offset { ..offset, millimeters }, baseline, inquiry.needed)
 }
 
 spec fn is_corrected(before: References, after: References, error: ReferenceError) -> Bool {
@@ -67,62 +66,4 @@ proof fn stays_sound(
 
   prove after.errors[..before.errors.size] == before.errors
   prove after.offsets == offsets_after(after.errors, inquiry.city.surveys.size)
-}
-
-// Whether two parties have no survey or junction in common.
-spec fn are_apart(junctions: [Junction], members: [Size], others: [Size]) -> Bool {
-  (every member in members { not others.has(member) }) and every junction in junctions {
-    every own in junction.readings {
-      every other in junction.readings {
-        not (members.has(own.survey) and others.has(other.survey))
-      }
-    }
-  }
-}
-
-proof fn untouched_is_apart(junctions: [Junction], members: [Size], culprit: Party) {
-  require culprit.is_of(junctions)
-  require every member in members { not culprit.members.has(member) }
-  require every at, junction in junctions {
-    every reading in junction.readings {
-      not (culprit.border.has(at) and members.has(reading.survey))
-    }
-  }
-
-  claim are_apart(junctions, members, culprit.members)
-}
-
-// Correcting a party leaves the evidence alone for those that share no junction with it.
-proof fn stays_supported(
-  city: Network,
-  members: [Size],
-  offset: Offset,
-  before: Baseline,
-  after: Baseline,
-  needed: Int,
-) {
-  require after.outsiders == before.outsiders and after.tolerance == before.tolerance
-  require is_supported(city, members, offset, before, needed)
-  require every junction in city.junctions {
-    every own in junction.readings {
-      every other in junction.readings {
-        if members.has(own.survey) {
-          before.offsets.get(other.survey) == after.offsets.get(other.survey)
-        }
-      }
-    }
-  }
-
-  claim is_supported(city, members, offset, after, needed)
-
-  count_same(
-    city.junctions,
-    junction => is_on_boundary(junction, members, before),
-    junction => is_on_boundary(junction, members, after),
-  )
-  count_same(
-    city.junctions,
-    junction => agrees(junction, members, 0, before),
-    junction => agrees(junction, members, 0, after),
-  )
 }
