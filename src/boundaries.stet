@@ -140,6 +140,7 @@ fn compare_at(city: Network, junction: Size, party: Party, baseline: Baseline) -
   readings = city.junctions[junction].readings
   var closest: Comparison? = none
   for owns_done, own in readings {
+    // `closest` is the closest pair for the members so far.
     invariant if closest is some(best) {
       best.junction == junction
         and is_made_at(best, city.junctions[junction], party.members, baseline)
@@ -156,6 +157,7 @@ fn compare_at(city: Network, junction: Size, party: Party, baseline: Baseline) -
     if not party.has(own.survey) { continue }
     bottom = corrected(own, baseline.offsets)
     for others_done, other in readings {
+      // That stays so as each outsider is tried with this member.
       invariant if closest is some(best) {
         best.junction == junction
           and is_made_at(best, city.junctions[junction], party.members, baseline)

@@ -113,6 +113,11 @@ pub fn find_reference_errors(
     group.members.size > 1 and not grouped.are_smaller_than(group, group.neighbors(city))
   })
 
+  // Only a party that's judged can be blamed.
+  prove every party in judged {
+    every survey in party.members { not trusted.has(survey) }
+  }
+
   found.blame_in_turn(inquiry, judged, :everyone)
   found
 }
@@ -164,6 +169,8 @@ fn References.blame(
   spec before = self
   baseline = @baseline(outsiders, inquiry.tolerance)
   millimeters = nearest_fit(inquiry.city, culprit, suspected, baseline)
+
+  // Moving the offset loses none of its support.
   proof fit_is_supported(inquiry, culprit.members, suspected, millimeters, baseline)
 
   offset = Offset { ..suspected, millimeters }

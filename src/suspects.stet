@@ -58,11 +58,7 @@ pub fn Suspects.new(inquiry: Inquiry, judged: [Party], baseline: Baseline) -> Su
     shortfalls: List.filled(judged.size, 0),
   }
 
-  for number in 0..judged.size {
-    invariant suspects.are_current(baseline)
-
-    suspects.judge(number, baseline)
-  }
+  for number in 0..judged.size { suspects.judge(number, baseline) }
 
   suspects
 }

@@ -108,12 +108,7 @@ fn with_links_turned(city: Network, reversals: [Reversal]) -> Network {
   claim result.links == mended_links(city.links, reversals)
 
   var mended = copy city
-  for done, reversal in reversals {
-    invariant every number, link in city.links {
-      mended.links[number]
-        == if is_reversed(reversals[..done], number) { link.turned() } else { link }
-    }
-
+  for reversal in reversals {
     mended.links[reversal.link] = city.links[reversal.link].turned()
   }
 

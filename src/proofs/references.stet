@@ -64,6 +64,5 @@ proof fn stays_sound(
 
   claim after.are_sound(inquiry)
 
-  prove after.errors[..before.errors.size] == before.errors
   prove after.offsets == offsets_after(after.errors, inquiry.city.surveys.size)
 }
