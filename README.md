@@ -200,14 +200,14 @@ the first. If none does, it keeps the first, with the mismatches that it leaves.
   uphill instead, or nothing if it's level. Its junctions are then listed under that dead end.
 
 ### Time and memory
-A city of 250,000 junctions takes about half a second and 200 MB, and one of 4 million takes
+A city of 250,000 junctions takes about half a second and 250 MB, and one of 4 million takes
 12 seconds and 3.4 GB. It's about the same with 2,500 surveys and a wrong block of 400, with or
 without `--trust`. `--closed` adds about 15%, since the water is first followed with every gate
 open.
 
 It's slower if thousands of surveys list the same junction: with a tenth of them wrong, 1,000 take
 0.2 seconds, and 4,000 take 11. It's also slower if one survey borders thousands that are mostly
-wrong: 2,500 take 2 seconds, and 50,000 take about a minute.
+wrong. With 50,000 of them, it takes about a minute.
 
 ## What's proved, and what's only tested
 `stet prove` checks the proofs, and `stet test --scripts` runs the tests.
@@ -260,8 +260,8 @@ planted in sound towns and in large cities. These rest on tests alone:
 - A reference error or a reversed link is reported whenever the rules call for one, and the blame
   falls on the survey, group or link that the rules pick. As the limits say, that may not be the one
   at fault.
-- The rules decide which surveys form a group or start out settled, which offset is given where
-  several would do, and which finding a stranded junction goes under.
+- The program follows the rules on which surveys form a group or start out settled, which offset is
+  given where several would do, and which finding a stranded junction goes under.
 - `--trust` changes no finding but reference errors and height mismatches.
 - A dead end names the right closed gates. The other findings about the water are word for word
   those of a town without those gates, if the two have the same reversed links. Closing a gate
@@ -275,3 +275,19 @@ planted in sound towns and in large cities. These rest on tests alone:
 - The report has the right details. Those are the links that a step or a bottleneck names, which end
   is called below bottom, the size of a climb, a step, a depth or a mismatch, the words, the JSON
   and the exit code.
+
+## Finding your way in the code
+| Job | Where it's done, in src/ |
+|-|-|
+| The command, and running every check | main, checks |
+| Reading files into a network | cells, tables, heights, assembly, network |
+| Dead ends and reversed links | tracing, reach, routes |
+| Climbs, depths and bottlenecks | slopes, depths, bottlenecks, loops |
+| Comparing a survey or a group with its neighbors | parties, groups, boundaries, evidence, inquiry |
+| Choosing which to blame, and what justifies that | references, suspects, support |
+| Wording and printing the findings | findings, report |
+
+A module's own tests are beside it, and its longer proofs are in src/proofs/. The tests in
+src/command/ run the whole command on a simulated machine. Those in src/checker/ compare the checks
+with two slow models, on the towns that src/towns.tests makes up. The scripts in test/ run the built
+program, on the example and on large cities.
